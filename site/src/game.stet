@@ -1,0 +1,109 @@
+// One player's attempt at one wash, and the moves that they can make.
+import ./blends { Blend }
+import ./dealer { WashNumber }
+import ./garments { Garment, Group }
+import ./sheets { Sample, Sheet, lanes_on_a_sheet }
+import ./wash { Cycle, Wash }
+
+pub const sheet_count = 3
+
+pub type SheetIndex = Int where 0 <= it < sheet_count
+
+// What the player has decided about a garment.
+pub type Mark = undecided | cleared | suspected
+
+pub type Game {
+  pub readonly cycle: Cycle,
+  pub readonly number: WashNumber,
+  pub readonly sheets: List<Sheet>,
+  pub readonly cleared: Group = Group {},
+  pub readonly suspects: Group = Group {},
+  pub readonly is_over: Bool = false,
+}
+  claim @sheets.size == sheet_count
+  claim every garment: Garment { not (@cleared.has(garment) and @suspects.has(garment)) }
+  // Only an allowed group is ever accused.
+  claim if @is_over { @cycle.allows(@suspects) }
+
+pub fn Game.new(cycle: Cycle, number: WashNumber) -> Game {
+  Game { cycle, number, sheets: List.filled(sheet_count, Sheet {}) }
+}
+
+// Dabs the sample on the sheet's next lane, or takes it off if it's there. Returns false if the
+// sheet has been run or is full.
+pub fn Game.toggle_dab(edit self, index: SheetIndex, sample: Sample) -> Bool {
+  spec before = old @sheets[index]
+  claim result
+    == (not old @is_over
+      and before.is_dry()
+      and (before.lanes.has(sample) or before.lanes.size < lanes_on_a_sheet))
+  claim if result { @sheets[index].lanes.has(sample) != before.lanes.has(sample) }
+  claim if not result { identical(self, old self) }
+
+  // Evidence can't be tampered with.
+  claim every i, sheet in old @sheets {
+    if not sheet.is_dry() { @sheets[i] == sheet }
+  }
+
+  if @is_over or not @sheets[index].is_dry() { return false }
+  var lanes = @sheets[index].lanes.filter(other => other != sample)
+  if not @sheets[index].lanes.has(sample) {
+    if lanes.size == lanes_on_a_sheet { return false }
+    lanes.push(sample)
+  }
+
+  @sheets[index] = Sheet { lanes }
+  true
+}
+
+// Runs a dry sheet, or turns one that has had its first run.
+pub fn Game.run(edit self, index: SheetIndex, blend: Blend) -> Bool {
+  spec before = old @sheets[index]
+  claim result == (not old @is_over and before.can_run(blend))
+  claim if result { @sheets[index].lanes == before.lanes }
+  claim if result { @sheets[index].runs == before.runs + [blend] }
+  claim if not result { identical(self, old self) }
+  claim every i, sheet in old @sheets { i == index or @sheets[i] == sheet }
+
+  if @is_over or not @sheets[index].can_run(blend) { return false }
+  @sheets[index].runs.push(blend)
+  true
+}
+
+pub fn Game.first_dry_sheet(self) -> SheetIndex? {
+  SheetIndex.of(try @sheets.find_where(sheet => sheet.is_dry()))
+}
+
+pub fn Game.mark_on(self, garment: Garment) -> Mark {
+  if @suspects.has(garment) { return :suspected }
+  if @cleared.has(garment) { :cleared } else { :undecided }
+}
+
+// Gives the garment this mark, or takes the mark off if it has it already.
+pub fn Game.toggle_mark(edit self, garment: Garment, mark: Mark) {
+  // An accusation is final.
+  claim if old @is_over { identical(self, old self) }
+
+  if @is_over { return }
+  was_marked = @mark_on(garment) == mark
+  @cleared.remove(garment)
+  @suspects.remove(garment)
+  if was_marked { return }
+  if mark == :cleared { @cleared.add(garment) }
+  if mark == :suspected { @suspects.add(garment) }
+}
+
+pub fn Game.can_accuse(self) -> Bool { not @is_over and @cycle.allows(@suspects) }
+
+pub fn Game.accuse(edit self) {
+  if @can_accuse() { @is_over = true }
+}
+
+pub fn Game.is_won(self, wash: Wash) -> Bool {
+  // Any accusation that explains the stain wins, and no other does.
+  claim if wash.cycle == @cycle {
+    result == (@is_over and wash.load.explains(@suspects, wash.stain))
+  }
+
+  @is_over and @suspects == wash.guilty
+}
