@@ -10,11 +10,14 @@ pub type WashNumber = Int where 1 <= it <= last_wash_number, "Choose a number fr
 
 const most_dyes_in_a_stain = 7
 
+// This was picked to make the first wash a colorful one. Changing it changes every wash.
+const first_seed = 15
+
 // The same cycle and number always give the same wash, so a saved game needs nothing more.
 pub fn deal(cycle: Cycle, number: WashNumber) -> Wash {
   claim result.cycle == cycle
 
-  var rng = random.stream(number, Int(cycle))
+  var rng = random.stream(first_seed + number, Int(cycle))
   loop {
     if propose(edit rng, cycle) is some(wash) { return wash }
   }

@@ -1,6 +1,6 @@
 // A wash is one puzzle: the dyes in each garment, the garments that ran, and the stain they made.
 import ./blends { Blend }
-import ./dyes { Dye, look_alike }
+import ./dyes { Dye, Hue, look_alike }
 import ./garments { Garment, Group, garment_count }
 
 // The cycle sets the difficulty, by saying how many garments may have run.
@@ -16,6 +16,16 @@ pub fn Cycle.allows(self, group: Group) -> Bool { @fewest <= group.size() <= @mo
 pub data Load { dyes: List<List<Dye>> } where dyes.size == garment_count
 
 pub fn Load.dyes_in(self, garment: Garment) -> [Dye] { @dyes[Int(garment)] }
+
+// The hues that anyone can see in the garment, without running it.
+pub fn Load.hues_in(self, garment: Garment) -> List<Hue> {
+  var hues = List<Hue>()
+  for dye in @dyes_in(garment) {
+    if not hues.has(dye.hue) { hues.push(dye.hue) }
+  }
+
+  hues
+}
 
 pub fn Load.group_has(self, group: Group, dye: Dye) -> Bool {
   Garment.all.any(garment => group.has(garment) and @dyes_in(garment).has(dye))

@@ -1,0 +1,17 @@
+// The colors that the canvases share.
+import ./dyes { Hue }
+
+pub data Color { red: Int, green: Int, blue: Int }
+
+pub fn Color.css(self, opacity: F64 = 1.0) -> Text { "rgb({@red} {@green} {@blue} / {opacity})" }
+
+pub table color_of(hue: Hue) -> Color {
+  :pink   => Color { red: 232, green: 72, blue: 128 }
+  :blue   => Color { red: 52, green: 124, blue: 214 }
+  :yellow => Color { red: 244, green: 186, blue: 32 }
+  :green  => Color { red: 40, green: 158, blue: 110 }
+}
+
+pub const undyed = Color { red: 253, green: 249, blue: 240 }
+pub const pencil = Color { red: 66, green: 58, blue: 72 }
+pub const murky_pink = Color { red: 190, green: 118, blue: 136 }

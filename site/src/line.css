@@ -1,0 +1,107 @@
+.line {
+  display: grid;
+  grid-template-columns: repeat(9, 1fr);
+  row-gap: 0.9rem;
+  margin: 0;
+  padding: 0.4rem 0 0;
+  list-style: none;
+}
+
+li {
+  position: relative;
+  display: grid;
+  align-content: start;
+  justify-items: center;
+  gap: 0.3rem;
+  min-width: 0;
+}
+
+/* Each item has its own length of rope, so the line can wrap on a phone. */
+li::before {
+  content: "";
+  position: absolute;
+  inset: 3px 0 auto;
+  height: 3px;
+  background: repeating-linear-gradient(110deg, #b59873 0 4px, #8d7250 4px 6px);
+}
+
+.cloth {
+  position: relative;
+  display: grid;
+  justify-items: center;
+  width: 100%;
+  padding: 0;
+}
+
+/* The peg. */
+.cloth::after {
+  content: "";
+  position: absolute;
+  top: -6px;
+  left: calc(50% - 4px);
+  width: 8px;
+  height: 22px;
+  border: 1.5px solid var(--pencil);
+  border-radius: 3px;
+  background: linear-gradient(#e7c58e 40%, #8b8790 0 55%, #e7c58e 0);
+}
+
+canvas {
+  width: min(100%, 6.4rem);
+  filter: drop-shadow(2px 4px 2px rgb(80 50 40 / 0.18));
+  transform-origin: 50% 4%;
+  transition: opacity 0.3s;
+  animation: sway 4.2s ease-in-out infinite alternate;
+}
+
+li:nth-child(3n) canvas { animation-duration: 3.4s; animation-delay: -2s }
+li:nth-child(3n + 1) canvas { animation-duration: 5s; animation-delay: -3.5s }
+
+@keyframes sway {
+  from { rotate: -2deg }
+  to { rotate: 2deg }
+}
+
+.name {
+  padding: 0 0.5rem;
+  border-radius: 1rem;
+  font-size: 0.875rem;
+  font-weight: 600;
+  white-space: nowrap;
+}
+
+small { color: var(--muted-foreground); font-style: italic; line-height: 1.75rem }
+.is-cleared canvas { opacity: 0.4 }
+
+.marks {
+  display: flex;
+  border: 1px solid var(--edge);
+  border-radius: 1rem;
+  background: var(--paper);
+}
+
+.marks button {
+  min-height: 1.65rem;
+  padding: 0 0.6rem;
+  border-radius: 1rem;
+  color: var(--muted-foreground);
+  font-size: 0.78rem;
+}
+
+.marks button[aria-pressed="true"] { color: white }
+.marks .mark-cleared[aria-pressed="true"] { background: var(--bench) }
+.marks .mark-suspected[aria-pressed="true"] { background: var(--primary) }
+
+@media (max-width: 54rem) {
+  .line { grid-template-columns: repeat(5, 1fr) }
+  .stain { grid-row: span 2; align-content: center }
+  .stain::before { top: calc(50% - 3.6rem); display: none }
+  canvas { width: min(88%, 5rem) }
+  .name { padding: 0 0.25rem; font-size: 0.75rem }
+  small { display: none }
+  .marks button { min-height: 2rem; padding: 0 0.3rem; font-size: 0.7rem }
+}
+
+@media (prefers-reduced-motion: reduce) {
+  canvas { animation: none }
+}
