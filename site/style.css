@@ -40,3 +40,13 @@ main > header hgroup { margin-right: auto }
 h1 { font-size: 2rem }
 h1 em { color: var(--primary) }
 .wash-name { font-weight: 600 }
+
+.room {
+  display: grid;
+  grid-template-columns: minmax(0, 1fr) 21rem;
+  gap: 1rem;
+}
+
+@media (max-width: 54rem) {
+  .room { grid-template-columns: minmax(0, 1fr) }
+}

@@ -1,3 +1,5 @@
+import widgets/toasts
+import ./bench { Bench }
 import ./line { WashingLine }
 import ./play
 
@@ -11,5 +13,7 @@ view Page() {
       <p class="wash-name">"{play.game.cycle.label}, no. {play.game.number}"</p>
     </header>
     <WashingLine/>
+    <div class="room"><Bench/></div>
+    <toasts.ToastList/>
   </main>
 }

@@ -7,7 +7,15 @@ import ./garments { Garment }
 import ./patterns { pattern_of, pillowcase }
 
 pub fn paint_garment(canvas: HTMLCanvasElement, garment: Garment, hues: [Hue]) {
-  pen = start(canvas) else return
+  if start(canvas) is some(pen) { draw_garment(pen, garment, hues) }
+}
+
+pub fn paint_stain(canvas: HTMLCanvasElement) {
+  if start(canvas) is some(pen) { draw_stain(pen) }
+}
+
+// Draws in a square of 100 units, as `draw_stain` does too.
+pub fn draw_garment(pen: CanvasRenderingContext2D, garment: Garment, hues: [Hue]) {
   pattern = pattern_of(garment)
   outline = Path2D(pattern.outline)
   pen.save()
@@ -22,8 +30,7 @@ pub fn paint_garment(canvas: HTMLCanvasElement, garment: Garment, hues: [Hue]) {
   sew(pen, outline, Path2D(pattern.seams))
 }
 
-pub fn paint_stain(canvas: HTMLCanvasElement) {
-  pen = start(canvas) else return
+pub fn draw_stain(pen: CanvasRenderingContext2D) {
   outline = Path2D(pillowcase)
   pen.save()
   pen.clip(outline)

@@ -15,3 +15,13 @@ pub table color_of(hue: Hue) -> Color {
 pub const undyed = Color { red: 253, green: 249, blue: 240 }
 pub const pencil = Color { red: 66, green: 58, blue: 72 }
 pub const murky_pink = Color { red: 190, green: 118, blue: 136 }
+
+pub fn mix(colors: [Color]) -> Color {
+  require not colors.is_empty()
+
+  Color {
+    red: colors.sum(color => color.red) / colors.size,
+    green: colors.sum(color => color.green) / colors.size,
+    blue: colors.sum(color => color.blue) / colors.size,
+  }
+}

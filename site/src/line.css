@@ -31,6 +31,7 @@ li::before {
   justify-items: center;
   width: 100%;
   padding: 0;
+  background: none;
 }
 
 /* The peg. */
@@ -50,7 +51,7 @@ canvas {
   width: min(100%, 6.4rem);
   filter: drop-shadow(2px 4px 2px rgb(80 50 40 / 0.18));
   transform-origin: 50% 4%;
-  transition: opacity 0.3s;
+  transition: opacity 0.3s, scale 0.15s;
   animation: sway 4.2s ease-in-out infinite alternate;
 }
 
@@ -70,6 +71,8 @@ li:nth-child(3n + 1) canvas { animation-duration: 5s; animation-delay: -3.5s }
   white-space: nowrap;
 }
 
+.cloth:enabled:hover canvas { scale: 1.07 }
+.cloth[aria-pressed="true"] .name { background: #ffd95e }
 small { color: var(--muted-foreground); font-style: italic; line-height: 1.75rem }
 .is-cleared canvas { opacity: 0.4 }
 

@@ -4,19 +4,19 @@ import ./cloth_picture { paint_garment, paint_stain }
 import ./game { Mark }
 import ./garments { Garment }
 import ./play
+import ./sheets { Sample }
 
 pub view WashingLine() {
   <ul class="line" aria-label="The washing line">
     <li class="stain">
-      <div class="cloth">
+      <DabButton sample={:stain} detail="murky pink">
         <canvas
           width="240"
           height="240"
           aria-hidden="true"
           on.mount={paint_stain(element)}
         ></canvas>
-        <span class="name">"Stain"</span>
-      </div>
+      </DabButton>
       <small>"It was white."</small>
     </li>
     for garment in Garment.all { <Suspect garment={garment}/> }
@@ -27,22 +27,33 @@ view Suspect(garment: Garment) {
   live hues = play.wash.load.hues_in(garment)
 
   <li class="is-{play.game.mark_on(garment).name}">
-    <div class="cloth">
+    <DabButton sample={:garment(garment)} detail={@hues.map(hue => hue.name).join(", ")}>
       <canvas
         key={@hues}
         width="240"
         height="240"
-        role="img"
-        aria-label="{garment.label}: {@hues.map(hue => hue.name).join(", ")}"
+        aria-hidden="true"
         on.mount={paint_garment(element, garment, @hues)}
       ></canvas>
-      <span class="name">{garment.label}</span>
-    </div>
+    </DabButton>
     <div class="marks">
       <MarkButton garment={garment} mark={:cleared} word="Clean"/>
       <MarkButton garment={garment} mark={:suspected} word="Ran"/>
     </div>
   </li>
+}
+
+view DabButton(sample: Sample, detail: Str, children: view()) {
+  <button
+    class="plain cloth"
+    aria-label="Dab {sample.label()}"
+    aria-description={detail}
+    aria-pressed={play.sheet.lanes.has(sample)}
+    on.click={play.toggle_dab(sample)}
+  >
+    children()
+    <span class="name">{sample.label()}</span>
+  </button>
 }
 
 view MarkButton(garment: Garment, mark: Mark, word: Str) {

@@ -1,0 +1,66 @@
+// The bench, where the sheet at hand is shown on a canvas.
+import browser
+import widgets/tabs
+import ./bench_picture { paint_bench }
+import ./game { SheetIndex }
+import ./layout { Layout }
+import ./play
+import ./scene { Scene, lanes_of }
+import ./sheets { Sheet }
+
+const sheet_indexes: List<SheetIndex> = [0, 1, 2]
+
+// The canvas has this many pixels for each of the layout's units, to stay sharp on any screen.
+const sharpness = 2.0
+
+var shape = Layout.wide
+
+task follow_window {
+  loop {
+    @shape = if Window.size().0 < 600 { :tall } else { :wide }
+    await Window.wait_for(["resize"])
+  }
+}
+
+live picture = Scene { layout: @shape, lanes: lanes_of(play.sheet, play.wash) }
+
+pub view Bench() {
+  task paint {
+    restart on @picture
+
+    await next_draw()
+    paint_bench(document.element("canvas#paper"), @picture)
+  }
+
+  <section id="bench" class="bench" aria-label="The bench">
+    <tabs.Tabs
+      id="sheets"
+      aria-label="Sheets"
+      items={sheet_indexes}
+      selected={play.sheet_index}
+      on.select={play.pick_sheet(value)}
+    >
+      view label(index) {
+        "Sheet {index + 1} " <small>{progress_of(play.game.sheets[index])}</small>
+      }
+    </tabs.Tabs>
+    <tabs.Panel id="sheets">
+      <canvas
+        id="paper"
+        width={@shape.width * sharpness}
+        height={@shape.height * sharpness}
+        role="img"
+        aria-label={describe(@picture)}
+      ></canvas>
+    </tabs.Panel>
+  </section>
+}
+
+fn progress_of(sheet: Sheet) -> Text {
+  if sheet.lanes.is_empty() { "blank" } else { sheet.lanes.size.with_noun("dab", "dabs") }
+}
+
+fn describe(scene: Scene) -> Text {
+  if scene.lanes.is_empty() { return "A blank sheet." }
+  "Dabs of {scene.lanes.map(lane => lane.sample.label()).join(", ")}."
+}
