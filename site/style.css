@@ -50,3 +50,10 @@ h1 em { color: var(--primary) }
 @media (max-width: 54rem) {
   .room { grid-template-columns: minmax(0, 1fr) }
 }
+
+.panel {
+  padding: 0.9rem 1rem 1rem;
+  border: 1px solid var(--edge);
+  border-radius: 1rem;
+  background: var(--paper);
+}

@@ -1,5 +1,6 @@
 import widgets/toasts
 import ./bench { Bench }
+import ./controls { Controls }
 import ./line { WashingLine }
 import ./play
 
@@ -13,7 +14,7 @@ view Page() {
       <p class="wash-name">"{play.game.cycle.label}, no. {play.game.number}"</p>
     </header>
     <WashingLine/>
-    <div class="room"><Bench/></div>
+    <div class="room"><Bench/><Controls/></div>
     <toasts.ToastList/>
   </main>
 }

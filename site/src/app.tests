@@ -1,4 +1,5 @@
-import test_tabs { css, open_tab }
+import test_tabs { BrowserTab, css, open_tab, wait }
+import ./player { dab, hue_at, open_game, paper, run_in }
 
 with test_tabs
 
@@ -35,4 +36,63 @@ test "a sixth dab is refused, with the reason" {
 
   expect tab.attribute("Dab Bed sock", "aria-pressed") == "false"
   expect tab.has_text(css(".toast"), "A sheet has just 5 lanes.")
+}
+
+// Reads the painted spots up one lane of a sheet that hasn't been turned.
+fn painted_in_lane(tab: BrowserTab, lane: Int) -> List<Text> {
+  var found = List<Text>()
+  for distance in 1..=10 {
+    hue = hue_at(tab, 158.0 + 136.0 * F64(lane), 437.0 - 34.0 * F64(distance))
+    if hue != "paper" { found.push("{hue} {distance}") }
+  }
+
+  found
+}
+
+test "a run paints each dye at its distance, and says the same in words" {
+  tab = open_game()
+  dab(tab, ["Stain", "Ankle sock"])
+  run_in(tab, "pure vinegar")
+  expect paper(tab)
+    == "Stain: pink at 6 cm; pink at 8 cm; blue at 8 cm; yellow at 10 cm; green at 1 cm."
+      + " Ankle sock: pink at 8 cm; green at 1 cm."
+  expect painted_in_lane(tab, 0) == ["green 1", "pink 6", "mixed 8", "yellow 10"]
+  expect painted_in_lane(tab, 1) == ["green 1", "pink 8"]
+  expect painted_in_lane(tab, 2) == []
+}
+
+test "a dye goes the same distance on another sheet, in another lane and from another garment" {
+  tab = open_game()
+  dab(tab, ["Shorts"])
+  run_in(tab, "2 water + 2 spirit")
+  expect painted_in_lane(tab, 0) == ["pink 3", "yellow 7"]
+  dab(tab, ["Mitten", "T-shirt"])
+  run_in(tab, "2 water + 2 spirit")
+  expect painted_in_lane(tab, 0) == ["green 4", "yellow 7", "blue 9"]
+  expect painted_in_lane(tab, 1) == ["pink 3", "green 4"]
+}
+
+test "a blank sheet can't be run, and nor can the next while one is running" {
+  tab = open_game()
+  expect tab.is_disabled("Run the sheet")
+  dab(tab, ["Stain"])
+  tab.click("Run the sheet")
+  wait(1s)
+  expect paper(tab) == "The solvent is creeping up the paper."
+  dab(tab, ["Scarf"])
+  expect paper(tab) == "Dabs of Scarf." and tab.is_disabled("Run the sheet")
+  wait(4s)
+  expect not tab.is_disabled("Run the sheet")
+}
+
+test "there's no fourth sheet" {
+  tab = open_game()
+  for _ in 0..3 {
+    dab(tab, ["Stain"])
+    run_in(tab, "pure water")
+  }
+
+  dab(tab, ["Scarf"])
+  expect tab.has_text(css(".toast"), "There's no dry paper left.")
+  expect tab.texts(css("[role=tab]")) == ["Sheet 1 run", "Sheet 2 run", "Sheet 3 run"]
 }

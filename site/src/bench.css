@@ -3,15 +3,13 @@
   border-radius: 1rem;
   background: radial-gradient(at 50% 30%, #2e5f62, var(--bench) 75%);
   color: white;
+  --foreground: white;
+  --muted-foreground: #c3d8d6;
+  --border: rgb(255 255 255 / 0.18);
+  --ring: white;
 }
 
-.bench :global([role="tablist"]) {
-  margin: 0 0.8rem;
-  border-color: rgb(255 255 255 / 0.18);
-}
-
-.bench :global([role="tab"]) { background: none; color: #c3d8d6; outline-color: white }
-.bench :global([role="tab"][aria-selected="true"]) { border-color: #ffb3cb; color: white }
+.bench :global([role="tablist"]) { margin: 0 1rem }
 .bench :global([role="tabpanel"]) { padding: 0 }
 
 small { color: inherit; font-weight: 400 }

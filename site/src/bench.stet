@@ -22,7 +22,13 @@ task follow_window {
   }
 }
 
-live picture = Scene { layout: @shape, lanes: lanes_of(play.sheet, play.wash) }
+live picture = Scene {
+  layout: @shape,
+  lanes: lanes_of(play.sheet, play.wash),
+  runs: play.sheet.runs,
+  motion: play.sheet_motion,
+  next_blend: play.blend,
+}
 
 pub view Bench() {
   task paint {
@@ -57,10 +63,18 @@ pub view Bench() {
 }
 
 fn progress_of(sheet: Sheet) -> Text {
+  if not sheet.is_dry() { return "run" }
   if sheet.lanes.is_empty() { "blank" } else { sheet.lanes.size.with_noun("dab", "dabs") }
 }
 
 fn describe(scene: Scene) -> Text {
   if scene.lanes.is_empty() { return "A blank sheet." }
-  "Dabs of {scene.lanes.map(lane => lane.sample.label()).join(", ")}."
+  if scene.runs.is_empty() {
+    return "Dabs of {scene.lanes.map(lane => lane.sample.label()).join(", ")}."
+  }
+
+  if not scene.motion.is_over() { return "The solvent is creeping up the paper." }
+  scene.lanes
+    .map(lane => "{lane.sample.label()}: {lane.spots.map(spot => spot.describe()).join("; ")}.")
+    .join(" ")
 }

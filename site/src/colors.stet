@@ -1,4 +1,5 @@
 // The colors that the canvases share.
+import ./blends { Blend, Solvent }
 import ./dyes { Hue }
 
 pub data Color { red: Int, green: Int, blue: Int }
@@ -24,4 +25,17 @@ pub fn mix(colors: [Color]) -> Color {
     green: colors.sum(color => color.green) / colors.size,
     blue: colors.sum(color => color.blue) / colors.size,
   }
+}
+
+// controls.css has these too.
+table solvent_color(solvent: Solvent) -> Color {
+  :water   => Color { red: 140, green: 210, blue: 232 }
+  :vinegar => Color { red: 222, green: 164, blue: 96 }
+  :spirit  => Color { red: 172, green: 146, blue: 228 }
+}
+
+pub fn tint_of(blend: Blend) -> Color {
+  mix(
+    Solvent.all.flat_map(solvent => List.filled(blend.measures_of(solvent), solvent_color(solvent)))
+  )
 }

@@ -48,7 +48,7 @@ view DabButton(sample: Sample, detail: Str, children: view()) {
     class="plain cloth"
     aria-label="Dab {sample.label()}"
     aria-description={detail}
-    aria-pressed={play.sheet.lanes.has(sample)}
+    aria-pressed={play.sheet.is_dry() and play.sheet.lanes.has(sample)}
     on.click={play.toggle_dab(sample)}
   >
     children()

@@ -1,19 +1,20 @@
 // Paints one lane's piece of paper. The pen measures in centimeters from the dab, so up is
 // negative.
 import browser
-import math { tau }
-import ./colors { Color, color_of, mix, murky_pink, pencil, undyed }
+import ./colors { pencil, undyed }
 import ./dyes { farthest_distance }
+import ./ink_picture { paint_ink, paint_solvent }
 import ./layout { Pose, foot, reach }
-import ./scene { Lane }
+import ./scene { Scene }
 
-pub fn paint_piece(pen: CanvasRenderingContext2D, pose: Pose, lane: Lane?) {
+pub fn paint_piece(pen: CanvasRenderingContext2D, scene: Scene, pose: Pose, lane: Int) {
   pen.save()
   dab = pose.point(0.0, 0.0)
   pen.translate(dab.x, dab.y)
   pen.scale(pose.scale, pose.scale)
   paint_paper(pen, pose)
-  if lane is some(used) { paint_dab(pen, dab_color(used), 1.0) }
+  paint_solvent(pen, scene, pose, lane)
+  if scene.lanes.get(lane) is some(used) { paint_ink(pen, scene, pose, used) }
   pen.restore()
 }
 
@@ -40,19 +41,4 @@ fn paint_paper(pen: CanvasRenderingContext2D, pose: Pose) {
 
   pen.fill_style = pencil.css(opacity: 0.6)
   pen.fill_rect(-hairline / 2.0, -0.2, hairline, 0.4)
-}
-
-fn dab_color(lane: Lane) -> Color {
-  if lane.sample == :stain { murky_pink } else { mix(lane.hues.map(hue => color_of(hue))) }
-}
-
-fn paint_dab(pen: CanvasRenderingContext2D, color: Color, opacity: F64) {
-  ink = pen.create_radial_gradient(0, 0, 0.2, 0, 0, 0.55)
-  ink.add_color_stop(0, color.css(opacity: opacity * 0.9))
-  ink.add_color_stop(0.6, color.css(opacity: opacity))
-  ink.add_color_stop(1, color.css(opacity: 0.0))
-  pen.fill_style = ink
-  pen.begin_path()
-  pen.arc(0, 0, 0.55, 0, tau)
-  pen.fill()
 }

@@ -1,0 +1,58 @@
+.panel {
+  display: flex;
+  flex-direction: column;
+  gap: 0.6rem;
+}
+
+.triangle {
+  position: relative;
+  display: grid;
+  gap: 0;
+  margin: auto 0;
+  padding: 0.3rem 0 0.4rem;
+  border: 0;
+}
+
+legend { width: 100%; padding: 0; font-size: 0.9rem; font-weight: 400; text-align: center }
+.tier { display: flex; justify-content: center; gap: 0.45rem }
+
+.corner { position: absolute; color: var(--muted-foreground); font: italic 0.95rem var(--font-heading) }
+.corner-spirit { top: 0.8rem; left: calc(50% + 1.6rem) }
+.corner-water { bottom: 2.8rem; right: calc(50% + 5.7rem) }
+.corner-vinegar { bottom: 2.8rem; left: calc(50% + 5.7rem) }
+
+/* A choice is a dish that's filled a measure at a time, with its radio button hidden on top. */
+.choice {
+  position: relative;
+  display: grid;
+  grid-template: repeat(4, 1fr) / 1fr;
+  place-items: stretch;
+  gap: 0;
+  width: 2.25rem;
+  height: 2.25rem;
+  overflow: hidden;
+  border: 1.5px solid var(--pencil);
+  border-radius: 50%;
+  transition: scale 0.15s;
+}
+
+.choice input { position: absolute; inset: 0; width: 100%; height: 100%; margin: 0; opacity: 0; cursor: pointer }
+.choice:hover { scale: 1.1 }
+.choice:has(:checked) { z-index: 1; outline: 3px solid var(--primary); outline-offset: 2px }
+.choice:has(:focus-visible) { outline-style: double; outline-width: 6px }
+
+.used::after {
+  content: "✓";
+  position: absolute;
+  inset: 0;
+  display: grid;
+  place-content: center;
+  font-weight: 700;
+  pointer-events: none;
+}
+
+.measure-water { background: rgb(140 210 232) }
+.measure-vinegar { background: rgb(222 164 96) }
+.measure-spirit { background: rgb(172 146 228) }
+
+.panel > button { min-height: 2.6rem; font-weight: 600 }

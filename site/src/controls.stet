@@ -1,0 +1,44 @@
+// The panel beside the bench, where a blend is picked and a sheet is run.
+import ./blends { Blend, Solvent, measures_in_a_blend }
+import ./play
+
+pub view Controls() {
+  <section class="panel" aria-label="Controls">
+    <BlendPicker/>
+    <button class="primary" disabled={not play.can_run} on.click={play.run_sheet()}>
+      "Run the sheet"
+    </button>
+  </section>
+}
+
+// The blends make a triangle, with a pure solvent at each corner.
+view BlendPicker() {
+  <fieldset class="triangle">
+    <legend>"Blend: " <strong>{play.blend.recipe()}</strong></legend>
+    for solvent in Solvent.all {
+      <span class="corner corner-{solvent.name}" aria-hidden="true">{solvent.label}</span>
+    }
+    for spirit in reverse 0..=measures_in_a_blend {
+      <div class="tier">
+        for blend in Blend.all.filter(blend => blend.spirit == spirit) {
+          <BlendChoice blend={blend}/>
+        }
+      </div>
+    }
+  </fieldset>
+}
+
+view BlendChoice(blend: Blend) {
+  <label class="choice" class.used={play.game.sheets.any(sheet => sheet.runs.has(blend))}>
+    <input
+      type="radio"
+      name="blend"
+      aria-label={blend.recipe()}
+      checked={play.blend == blend}
+      on.change={play.pick_blend(blend)}
+    />
+    for solvent in Solvent.all {
+      for measure in 0..blend.measures_of(solvent) { <span class="measure-{solvent.name}"></span> }
+    }
+  </label>
+}

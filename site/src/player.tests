@@ -1,0 +1,45 @@
+// What the page tests do as a player. They all play the first wash, which has these dyes.
+//
+//     Stain       prawnol, flamingine, duskol, custardine, gherkinol
+//     Ankle sock  gherkinol, rhubarbin
+//     T-shirt     prawnol, gherkinol
+//     Mitten      custardine, gherkinol, duskol (it ran)
+//     Rugby sock  flamingine, prawnol (it ran)
+//     Shorts      custardine, prawnol
+//     Scarf       custardine, rhubarbin, prawnol
+//     Bed sock    waspol, gherkinol, denimite
+//     Bobble hat  gherkinol, flamingine, mackerelin
+import test_tabs { BrowserTab, css, open_tab, wait }
+
+// Few frames are drawn, so that a run is quick to wait for.
+pub fn open_game() -> BrowserTab {
+  tab = open_tab("/")
+  tab.resize(1280, 900)
+  tab.set_frame_rate(2)
+  tab
+}
+
+pub fn dab(tab: BrowserTab, names: [Str]) {
+  for name in names { tab.click("Dab {name}") }
+}
+
+pub fn run_in(tab: BrowserTab, recipe: Str) {
+  tab.click(recipe)
+  tab.click("Run the sheet")
+  wait(5s)
+}
+
+pub fn paper(tab: BrowserTab) -> Text { tab.attribute(css("#paper"), "aria-label") else "" }
+
+// The hue that's painted at a place on the bench, which is given in the wide layout's units.
+pub fn hue_at(tab: BrowserTab, x: F64, y: F64) -> Text {
+  zoom = tab.bounding_box(css("#paper")).width / 840.0
+  color = tab.color_at(css("#paper"), x * zoom, y * zoom)
+  if min(color.r, min(color.g, color.b)) > 185 { return "paper" }
+  if color.r > 200 {
+    return if color.g > 150 { "yellow" } else { "pink" }
+  }
+
+  if color.r > 110 { return "mixed" }
+  if color.b > 180 { "blue" } else if color.g > 140 { "green" } else { "mixed" }
+}
