@@ -1,5 +1,5 @@
 import test_tabs { BrowserTab, css, open_tab, wait }
-import ./player { dab, hue_at, open_game, paper, run_in }
+import ./player { dab, hue_at, open_game, paper, run_in, turn_in }
 
 with test_tabs
 
@@ -95,4 +95,40 @@ test "there's no fourth sheet" {
   dab(tab, ["Scarf"])
   expect tab.has_text(css(".toast"), "There's no dry paper left.")
   expect tab.texts(css("[role=tab]")) == ["Sheet 1 run", "Sheet 2 run", "Sheet 3 run"]
+}
+
+// Reads the painted spots on one of the top three squares of a turned sheet.
+fn painted_on_square(tab: BrowserTab, lane: Int) -> List<Text> {
+  var found = List<Text>()
+  for across in 1..=10 {
+    for up in 1..=10 {
+      // This is just beside the crossing of two grid lines, which would darken the color.
+      hue = hue_at(tab, 67.5 + 270.0 * F64(lane) + 17.0 * F64(across), 230.5 - 17.0 * F64(up))
+      if hue != "paper" { found.push("{hue} {across},{up}") }
+    }
+  }
+
+  found
+}
+
+test "turning the paper parts the dyes that traveled together" {
+  tab = open_game()
+  dab(tab, ["Ankle sock", "Rugby sock"])
+  run_in(tab, "pure water")
+  expect painted_in_lane(tab, 1) == ["pink 2"]
+  turn_in(tab, "pure vinegar")
+  expect painted_on_square(tab, 0) == ["pink 2,8", "green 6,1"]
+  expect painted_on_square(tab, 1) == ["pink 2,6", "pink 2,8"]
+  expect paper(tab).ends_with("Rugby sock: pink at 2 cm, then 6 cm; pink at 2 cm, then 8 cm.")
+}
+
+test "a sheet is turned once, and not in the blend that it has had" {
+  tab = open_game()
+  dab(tab, ["Stain"])
+  run_in(tab, "pure water")
+  expect tab.is_disabled("Turn it and run again")
+  turn_in(tab, "pure spirit")
+  tab.click("pure vinegar")
+  expect tab.is_disabled("Turn it and run again")
+  expect tab.texts(css("[role=tab]"))[0] == "Sheet 1 turned"
 }

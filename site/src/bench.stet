@@ -63,6 +63,7 @@ pub view Bench() {
 }
 
 fn progress_of(sheet: Sheet) -> Text {
+  if sheet.is_turned() { return "turned" }
   if not sheet.is_dry() { return "run" }
   if sheet.lanes.is_empty() { "blank" } else { sheet.lanes.size.with_noun("dab", "dabs") }
 }

@@ -1,9 +1,10 @@
 // Paints the bench: the sheet, with its labels, its ruler and its trough of solvent.
 import browser
+import ./blends { Blend }
 import ./cloth_picture { draw_garment, draw_stain }
-import ./colors { pencil, tint_of, undyed }
+import ./colors { Color, black, pencil, tint_of, undyed }
 import ./dyes { farthest_distance }
-import ./layout { Layout, Point, Pose }
+import ./layout { Point, Pose }
 import ./motion { between, fraction }
 import ./paper_picture { paint_piece }
 import ./scene { Lane, Scene }
@@ -14,32 +15,49 @@ pub fn paint_bench(canvas: HTMLCanvasElement, scene: Scene) {
   pen.reset()
   zoom = F64(canvas.width) / scene.layout.width
   pen.scale(zoom, zoom)
-  pen.text_baseline = :middle
-  for i in 0..lanes_on_a_sheet {
-    pose = scene.layout.pose(i)
-    paint_piece(pen, scene, pose, i)
-    if scene.lanes.get(i) is some(lane) { paint_label(pen, scene.layout, pose, lane) }
+  for lane in 0..lanes_on_a_sheet { paint_piece(pen, scene, lane) }
+
+  // The labels fade out as the sheet starts to turn, and others fade in as it stops.
+  pen.global_alpha = 1.0 - fraction(scene.turned(), 0.0, 0.1)
+  if scene.turned() < 0.1 { paint_around_pleats(pen, scene) }
+  pen.global_alpha = fraction(scene.turned(), 0.9, 0.1)
+  if scene.turned() > 0.9 { paint_around_squares(pen, scene) }
+}
+
+fn paint_around_pleats(pen: CanvasRenderingContext2D, scene: Scene) {
+  for i, lane in scene.lanes {
+    pose = scene.layout.pleat(i)
+    if scene.layout == :tall {
+      paint_stacked_label(pen, pose, lane)
+    } else {
+      paint_label(pen, pose, lane)
+    }
   }
 
   paint_trough(pen, scene)
-  paint_ruler(pen, scene.layout.pose(0))
-  if scene.lanes.is_empty() { paint_invitation(pen, scene.layout.pose(2)) }
+  paint_ruler(pen, scene.layout.pleat(0))
+  if scene.lanes.is_empty() { paint_invitation(pen, scene.layout.pleat(2)) }
 }
 
-fn paint_label(pen: CanvasRenderingContext2D, layout: Layout, pose: Pose, lane: Lane) {
-  name = lane.sample.label()
-  pen.fill_style = undyed.css()
-  pen.text_align = :center
-  if layout == :tall {
-    pen.font = "600 12px sans-serif"
-    pen.fill_text(name, pose.center.x, pose.top() - 10.0, 66)
-    return paint_icon(pen, lane, Point { x: pose.center.x, y: pose.top() - 34.0 }, 32.0)
+fn paint_around_squares(pen: CanvasRenderingContext2D, scene: Scene) {
+  for i, lane in scene.lanes {
+    paint_label(pen, scene.layout.square(i), lane)
+    paint_axes(pen, scene.layout.square(i))
   }
 
-  pen.font = "600 15px sans-serif"
-  pen.fill_text(name, pose.center.x + 16.0, pose.top() - 15.0)
+  paint_legend(pen, scene.layout.square(lanes_on_a_sheet), scene.runs)
+}
+
+fn paint_label(pen: CanvasRenderingContext2D, pose: Pose, lane: Lane) {
+  name = lane.sample.label()
+  write(pen, name, Point { x: pose.center.x + 15.0, y: pose.top() - 13.0 }, "bold 15px", undyed)
   x = pose.center.x - pen.measure_text(name).width / 2.0 - 2.0
-  paint_icon(pen, lane, Point { x, y: pose.top() - 17.0 }, 28.0)
+  paint_icon(pen, lane, Point { x, y: pose.top() - 15.0 }, 26.0)
+}
+
+fn paint_stacked_label(pen: CanvasRenderingContext2D, pose: Pose, lane: Lane) {
+  write(pen, lane.sample.label(), Point { x: pose.center.x, y: pose.top() - 9.0 }, "12px", undyed)
+  paint_icon(pen, lane, Point { x: pose.center.x, y: pose.top() - 31.0 }, 28.0)
 }
 
 fn paint_icon(pen: CanvasRenderingContext2D, lane: Lane, center: Point, size: F64) {
@@ -56,13 +74,13 @@ fn paint_icon(pen: CanvasRenderingContext2D, lane: Lane, center: Point, size: F6
 
 // The solvent lies just under the paper, and rises to meet it during a run.
 fn paint_trough(pen: CanvasRenderingContext2D, scene: Scene) {
-  (first, last) = (scene.layout.pose(0), scene.layout.pose(lanes_on_a_sheet - 1))
+  (first, last) = (scene.layout.pleat(0), scene.layout.pleat(lanes_on_a_sheet - 1))
   left = first.point(0.0, first.margin).x - 8.0
   width = last.point(0.0, -last.margin).x + 8.0 - left
   (rim, floor) = (first.bottom() - 26.0, first.bottom() + 28.0)
-  risen = fraction(scene.motion.crept, 0.0, 0.06) - scene.motion.dried
+  risen = fraction(scene.motion_of(0).crept, 0.0, 0.06) - scene.motion_of(0).dried
   level = between(first.bottom() + 5.0, first.bottom() - 16.0, risen)
-  blend = scene.runs.last() else scene.next_blend
+  blend = scene.runs.first() else scene.next_blend
 
   pen.fill_style = tint_of(blend).css(opacity: 0.85)
   pen.begin_path()
@@ -75,33 +93,43 @@ fn paint_trough(pen: CanvasRenderingContext2D, scene: Scene) {
   pen.stroke_style = "rgb(170 205 210 / 0.8)"
   pen.line_width = 1.5
   pen.stroke()
-
-  pen.font = "bold 13px sans-serif"
-  pen.text_align = :center
-  pen.fill_style = "#17151c"
-  pen.fill_text(blend.recipe(), left + width / 2.0, floor - 11.0)
+  write(pen, blend.recipe(), Point { x: left + width / 2.0, y: floor - 11.0 }, "bold 13px", black)
 }
 
 fn paint_ruler(pen: CanvasRenderingContext2D, first_lane: Pose) {
-  pen.font = "13px sans-serif"
-  pen.text_align = :right
-  pen.fill_style = undyed.css(opacity: 0.8)
   for distance in 0..=farthest_distance + 1 {
     edge = first_lane.point(F64(distance), first_lane.margin)
-    pen.fill_text(
-      if distance > farthest_distance { "cm" } else { "{distance}" },
-      edge.x - 8.0,
-      edge.y,
-    )
+    text = if distance > farthest_distance { "cm" } else { "{distance}" }
+    write(pen, text, Point { ..edge, x: edge.x - 15.0 }, "13px", undyed)
+  }
+}
+
+fn paint_axes(pen: CanvasRenderingContext2D, square: Pose) {
+  for distance in 2..=farthest_distance by 2 {
+    write(pen, "{distance}", square.point(F64(distance), -0.75), "11px", pencil)
+    write(pen, "{distance}", square.point(-0.75, F64(distance)), "11px", pencil)
+  }
+}
+
+// Says which blend carried the dyes which way.
+fn paint_legend(pen: CanvasRenderingContext2D, place: Pose, runs: [Blend]) {
+  for run, heading in ["→ First run, across", "↑ Second run, up"] {
+    y = place.center.y - 44.0 + 56.0 * F64(run)
+    write(pen, heading, Point { ..place.center, y }, "bold 15px", undyed)
+    write(pen, runs[run].recipe(), Point { ..place.center, y: y + 21.0 }, "13px", undyed)
   }
 }
 
 fn paint_invitation(pen: CanvasRenderingContext2D, middle_lane: Pose) {
-  pen.font = "italic 22px Georgia, 'Liberation Serif', serif"
-  pen.text_align = :center
-  pen.fill_style = pencil.css(opacity: 0.8)
   for i, line in ["Pick things off the line", "to dab them here."] {
-    place = middle_lane.point(6.45 - F64(i), 0.0)
-    pen.fill_text(line, place.x, place.y)
+    write(pen, line, middle_lane.point(6.45 - F64(i), 0.0), "italic 21px", pencil)
   }
+}
+
+fn write(pen: CanvasRenderingContext2D, text: Str, center: Point, style: Str, color: Color) {
+  pen.font = "{style} sans-serif"
+  pen.text_align = :center
+  pen.text_baseline = :middle
+  pen.fill_style = color.css()
+  pen.fill_text(text, center.x, center.y)
 }

@@ -14,6 +14,7 @@ pub table color_of(hue: Hue) -> Color {
 }
 
 pub const undyed = Color { red: 253, green: 249, blue: 240 }
+pub const black = Color { red: 23, green: 21, blue: 28 }
 pub const pencil = Color { red: 66, green: 58, blue: 72 }
 pub const murky_pink = Color { red: 190, green: 118, blue: 136 }
 

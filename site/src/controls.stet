@@ -6,7 +6,7 @@ pub view Controls() {
   <section class="panel" aria-label="Controls">
     <BlendPicker/>
     <button class="primary" disabled={not play.can_run} on.click={play.run_sheet()}>
-      "Run the sheet"
+      if play.sheet.is_dry() { "Run the sheet" } else { "Turn it and run again" }
     </button>
   </section>
 }

@@ -49,14 +49,14 @@ pub fn toggle_mark(garment: Garment, mark: Mark) { @game.toggle_mark(garment, ma
 pub action run_sheet() {
   skip if running
 
-  index = @sheet_index
+  (index, is_turn) = (@sheet_index, not @sheet.is_dry())
   if not @game.run(index, @blend) { return }
   if Window.matches_media("(prefers-reduced-motion: reduce)") { return }
-  @showing = Showing { sheet_index: index, motion: motion_after(0.0) }
+  @showing = Showing { sheet_index: index, motion: motion_after(0.0, is_turn) }
   start = await Window.next_frame()
   loop {
     now = await Window.next_frame()
-    shown = motion_after((now - start) / 1000.0)
+    shown = motion_after((now - start) / 1000.0, is_turn)
     if shown.is_over() { break }
     @showing = Showing { sheet_index: index, motion: shown }
   }

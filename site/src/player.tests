@@ -29,6 +29,12 @@ pub fn run_in(tab: BrowserTab, recipe: Str) {
   wait(5s)
 }
 
+pub fn turn_in(tab: BrowserTab, recipe: Str) {
+  tab.click(recipe)
+  tab.click("Turn it and run again")
+  wait(7s)
+}
+
 pub fn paper(tab: BrowserTab) -> Text { tab.attribute(css("#paper"), "aria-label") else "" }
 
 // The hue that's painted at a place on the bench, which is given in the wide layout's units.

@@ -1,9 +1,9 @@
 // All that the bench's canvas shows at one moment.
 import ./blends { Blend }
 import ./dyes { Hue }
-import ./layout { Layout }
+import ./layout { Layout, Pose }
 import ./motion { Motion }
-import ./sheets { Sample, Sheet, Spot, spots_of }
+import ./sheets { Sample, Sheet, Spot, runs_on_a_sheet, spots_of }
 import ./wash { Wash }
 
 pub data Lane { sample: Sample, hues: List<Hue>, spots: List<Spot> }
@@ -15,6 +15,20 @@ pub data Scene {
   // How far the last of those runs has got.
   motion: Motion,
   next_blend: Blend,
+}
+
+pub fn Scene.is_turned(self) -> Bool { @runs.size == runs_on_a_sheet }
+
+// How far the sheet is through its turn, from 0 to 1.
+pub fn Scene.turned(self) -> F64 {
+  if @is_turned() { @motion.turned } else { 0.0 }
+}
+
+pub fn Scene.pose(self, lane: Int) -> Pose { @layout.pose(lane, @turned()) }
+
+// How far one of the sheet's runs has got. Only the last can still be moving.
+pub fn Scene.motion_of(self, run: Int) -> Motion {
+  if run == @runs.size - 1 { @motion } else { Motion {} }
 }
 
 pub fn lanes_of(sheet: Sheet, wash: Wash) -> List<Lane> {
