@@ -132,3 +132,23 @@ test "a sheet is turned once, and not in the blend that it has had" {
   expect tab.is_disabled("Turn it and run again")
   expect tab.texts(css("[role=tab]"))[0] == "Sheet 1 turned"
 }
+
+// Whether the top of a ring is painted round this distance, in the first lane.
+fn has_ring(tab: BrowserTab, distance: Int) -> Bool {
+  y = 440.0 - 34.0 * (F64(distance) + 0.48)
+  List.filled_by(10, i => 150.0 + F64(i)).any(x => hue_at(tab, x, y) != "paper")
+}
+
+test "the stain's spots are traced onto another sheet, but only in a blend that it has had" {
+  tab = open_game()
+  dab(tab, ["Stain"])
+  run_in(tab, "pure vinegar")
+  dab(tab, ["Mitten"])
+  run_in(tab, "pure vinegar")
+  expect has_ring(tab, 6) and not has_ring(tab, 4)
+
+  // The stain has a pink spot at 4 cm in this blend, though nobody has seen it.
+  dab(tab, ["Mitten"])
+  run_in(tab, "pure spirit")
+  expect not has_ring(tab, 4) and not has_ring(tab, 6)
+}

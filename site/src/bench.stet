@@ -5,7 +5,7 @@ import ./bench_picture { paint_bench }
 import ./game { SheetIndex }
 import ./layout { Layout }
 import ./play
-import ./scene { Scene, lanes_of }
+import ./scene { Scene, lanes_of, tracing_for }
 import ./sheets { Sheet }
 
 const sheet_indexes: List<SheetIndex> = [0, 1, 2]
@@ -28,6 +28,7 @@ live picture = Scene {
   runs: play.sheet.runs,
   motion: play.sheet_motion,
   next_blend: play.blend,
+  tracing: tracing_for(play.sheet, play.game.sheets, play.wash),
 }
 
 pub view Bench() {

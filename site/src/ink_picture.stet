@@ -1,7 +1,7 @@
 // Paints the dyes and the solvent on one lane. The pen measures in centimeters from the dab.
 import browser
 import math { tau }
-import ./colors { Color, color_of, mix, murky_pink, tint_of }
+import ./colors { Color, color_of, mix, murky_pink, pencil, tint_of }
 import ./dyes { Hue }
 import ./layout { Point, foot, reach }
 import ./motion { Motion, between, fraction }
@@ -22,6 +22,7 @@ pub fn paint_ink(pen: CanvasRenderingContext2D, scene: Scene, lane: Lane) {
   paint_blob(pen, dab_color(lane), between(1.0, 0.1, lifted), Point { x: 0.0, y: 0.0 }, 0.55, 0.55)
   if scene.runs.is_empty() { return }
   for spot in lane.spots { paint_spot(pen, scene, spot, lifted) }
+  for spot in scene.tracing { paint_ring(pen, scene, spot) }
 }
 
 fn dab_color(lane: Lane) -> Color {
@@ -52,6 +53,20 @@ fn paint_spot(pen: CanvasRenderingContext2D, scene: Scene, spot: Spot, opacity: 
   }
 
   paint_blob(pen, color, opacity * 0.9, center, width, height)
+}
+
+// Once the paper is dry, every lane gets a dashed ring wherever the stain has a spot.
+fn paint_ring(pen: CanvasRenderingContext2D, scene: Scene, spot: Spot) {
+  left = if scene.is_turned() { F64(spot.distances[1]) } else { 0.0 }
+  center = spot_center(scene, spot.hue, F64(spot.distances[0]), left)
+  (width, height) = spot_size(scene)
+  pen.stroke_style =
+    mix([color_of(spot.hue), color_of(spot.hue), pencil]).css(opacity: scene.motion.dried)
+  pen.line_width = between(0.045, 0.08, scene.turned())
+  pen.set_line_dash([0.18, 0.13])
+  pen.begin_path()
+  pen.ellipse(center.x, center.y, width + 0.06, height + 0.02, 0, 0, tau)
+  pen.stroke()
 }
 
 // Half of a spot's width and height. It's an oval on a pleat, and a circle on a square.

@@ -1,6 +1,7 @@
 // All that the bench's canvas shows at one moment.
 import ./blends { Blend }
 import ./dyes { Hue }
+import ./evidence { can_trace_stain }
 import ./layout { Layout, Pose }
 import ./motion { Motion }
 import ./sheets { Sample, Sheet, Spot, runs_on_a_sheet, spots_of }
@@ -15,6 +16,8 @@ pub data Scene {
   // How far the last of those runs has got.
   motion: Motion,
   next_blend: Blend,
+  // The stain's spots in those runs, if the player has seen them.
+  tracing: List<Spot>,
 }
 
 pub fn Scene.is_turned(self) -> Bool { @runs.size == runs_on_a_sheet }
@@ -40,4 +43,9 @@ pub fn lanes_of(sheet: Sheet, wash: Wash) -> List<Lane> {
 
     Lane { sample, hues, spots: spots_of(sample.dyes(wash), sheet.runs) }
   })
+}
+
+pub fn tracing_for(sheet: Sheet, sheets: [Sheet], wash: Wash) -> List<Spot> {
+  if sheet.is_dry() or not can_trace_stain(sheets, sheet.runs) { return [] }
+  spots_of(wash.stain, sheet.runs)
 }
