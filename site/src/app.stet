@@ -1,6 +1,8 @@
+import widgets/dialog
 import widgets/toasts
 import ./bench { Bench }
 import ./controls { Controls }
+import ./ending { Ending }
 import ./line { WashingLine }
 import ./play
 
@@ -14,7 +16,10 @@ view Page() {
       <p class="wash-name">"{play.game.cycle.label}, no. {play.game.number}"</p>
     </header>
     <WashingLine/>
-    <div class="room"><Bench/><Controls/></div>
+    <div class="room">
+      <Bench/>if play.game.is_over { <Ending/> } else { <Controls/> }
+    </div>
+    <dialog.ConfirmDialog/>
     <toasts.ToastList/>
   </main>
 }

@@ -2,13 +2,10 @@
 import browser
 import widgets/tabs
 import ./bench_picture { paint_bench }
-import ./game { SheetIndex }
 import ./layout { Layout }
 import ./play
 import ./scene { Scene, lanes_of, tracing_for }
 import ./sheets { Sheet }
-
-const sheet_indexes: List<SheetIndex> = [0, 1, 2]
 
 // The canvas has this many pixels for each of the layout's units, to stay sharp on any screen.
 const sharpness = 2.0
@@ -28,7 +25,7 @@ live picture = Scene {
   runs: play.sheet.runs,
   motion: play.sheet_motion,
   next_blend: play.blend,
-  tracing: tracing_for(play.sheet, play.game.sheets, play.wash),
+  tracing: tracing_for(play.sheet, play.papers, play.wash),
 }
 
 pub view Bench() {
@@ -43,12 +40,16 @@ pub view Bench() {
     <tabs.Tabs
       id="sheets"
       aria-label="Sheets"
-      items={sheet_indexes}
+      items={List.filled_by(play.papers.size, index => index)}
       selected={play.sheet_index}
       on.select={play.pick_sheet(value)}
     >
       view label(index) {
-        "Sheet {index + 1} " <small>{progress_of(play.game.sheets[index])}</small>
+        if index == play.proof_index {
+          "The proof"
+        } else {
+          "Sheet {index + 1} " <small>{progress_of(play.game.sheets[index])}</small>
+        }
       }
     </tabs.Tabs>
     <tabs.Panel id="sheets">

@@ -56,3 +56,6 @@ legend { width: 100%; padding: 0; font-size: 0.9rem; font-weight: 400; text-alig
 .measure-spirit { background: rgb(172 146 228) }
 
 .panel > button { min-height: 2.6rem; font-weight: 600 }
+.others { display: flex; gap: 0.6rem }
+.others button { flex: 1 }
+.tally { color: var(--muted-foreground); font-size: 0.78rem; text-align: center }

@@ -8,6 +8,12 @@ pub view Controls() {
     <button class="primary" disabled={not play.can_run} on.click={play.run_sheet()}>
       if play.sheet.is_dry() { "Run the sheet" } else { "Turn it and run again" }
     </button>
+    <div class="others">
+      <button disabled={not play.game.can_accuse()} on.click={play.accuse()}>"Accuse"</button>
+    </div>
+    <p class="tally">
+      "Mark {play.game.cycle.how_many()} as “Ran” to accuse. You've marked {play.game.suspects.size()}."
+    </p>
   </section>
 }
 

@@ -74,7 +74,31 @@ li:nth-child(3n + 1) canvas { animation-duration: 5s; animation-delay: -3.5s }
 .cloth:enabled:hover canvas { scale: 1.07 }
 .cloth[aria-pressed="true"] .name { background: #ffd95e }
 small { color: var(--muted-foreground); font-style: italic; line-height: 1.75rem }
-.is-cleared canvas { opacity: 0.4 }
+.faded canvas { opacity: 0.4 }
+button:disabled { opacity: 1 }
+
+/* A garment that has been caught drips. */
+.caught .name { background: var(--primary); color: white }
+
+.caught .cloth::before {
+  content: "";
+  position: absolute;
+  top: 55%;
+  left: 46%;
+  z-index: 1;
+  width: 0.6rem;
+  height: 0.6rem;
+  border-radius: 0 50% 50%;
+  background: var(--primary);
+  opacity: 0;
+  rotate: 45deg;
+  animation: drip 1.3s ease-in infinite;
+}
+
+@keyframes drip {
+  20% { opacity: 1 }
+  to { translate: 0 2.4rem; opacity: 0.2 }
+}
 
 .marks {
   display: flex;
@@ -106,5 +130,5 @@ small { color: var(--muted-foreground); font-style: italic; line-height: 1.75rem
 }
 
 @media (prefers-reduced-motion: reduce) {
-  canvas { animation: none }
+  canvas, .caught .cloth::before { animation: none }
 }

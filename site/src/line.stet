@@ -25,8 +25,10 @@ pub view WashingLine() {
 
 view Suspect(garment: Garment) {
   live hues = play.wash.load.hues_in(garment)
+  live is_caught = play.game.is_over and play.wash.guilty.has(garment)
+  live is_faded = if play.game.is_over { not @is_caught } else { play.game.cleared.has(garment) }
 
-  <li class="is-{play.game.mark_on(garment).name}">
+  <li class.faded={@is_faded} class.caught={@is_caught}>
     <DabButton sample={:garment(garment)} detail={@hues.map(hue => hue.name).join(", ")}>
       <canvas
         key={@hues}
@@ -49,6 +51,7 @@ view DabButton(sample: Sample, detail: Str, children: view()) {
     aria-label="Dab {sample.label()}"
     aria-description={detail}
     aria-pressed={play.sheet.is_dry() and play.sheet.lanes.has(sample)}
+    disabled={play.game.is_over}
     on.click={play.toggle_dab(sample)}
   >
     children()
@@ -61,6 +64,7 @@ view MarkButton(garment: Garment, mark: Mark, word: Str) {
     class="plain mark-{mark.name}"
     aria-label="{garment.label}: {word}"
     aria-pressed={play.game.mark_on(garment) == mark}
+    disabled={play.game.is_over}
     on.click={play.toggle_mark(garment, mark)}
   >
     {word}

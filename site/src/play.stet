@@ -1,18 +1,20 @@
 // The page's state, and what each control does to it.
+import widgets/dialog
 import widgets/toasts
 import ./blends { Blend }
 import ./dealer { deal }
-import ./game { Game, Mark, SheetIndex }
+import ./game { Game, Mark, SheetIndex, sheet_count }
 import ./garments { Garment }
 import ./motion { Motion, motion_after }
 import ./sheets { Sample, lanes_on_a_sheet }
+import ./verdict { garment_names, proof_sheet }
 
 pub var game = Game(:cottons, 1)
-pub var sheet_index: SheetIndex = 0
+pub var sheet_index = 0
 pub var blend = Blend.wwvs
 
 // The run that's being shown, if there is one.
-data Showing { sheet_index: SheetIndex, motion: Motion }
+data Showing { sheet_index: Int, motion: Motion }
 
 var showing: Showing? = none
 
@@ -20,8 +22,18 @@ var showing: Showing? = none
 live wash_name = (@game.cycle, @game.number)
 pub live wash = deal(@wash_name.0, @wash_name.1)
 
-pub live sheet = @game.sheets[@sheet_index]
-pub live can_run = @showing is none and @sheet.can_run(@blend)
+// When the game is over, the proof comes after the player's own sheets.
+pub const proof_index = sheet_count
+
+pub live papers = if @game.is_over {
+  @game.sheets + [proof_sheet(@wash, @game.suspects)]
+} else {
+  @game.sheets
+}
+
+pub live sheet = @papers[@sheet_index]
+pub live is_running = @showing is not none
+pub live can_run = not @is_running and @sheet.can_run(@blend)
 
 pub live sheet_motion = match @showing {
   some(run) if run.sheet_index == @sheet_index => run.motion
@@ -30,7 +42,7 @@ pub live sheet_motion = match @showing {
 
 pub fn pick_blend(picked: Blend) { @blend = picked }
 
-pub fn pick_sheet(index: SheetIndex) { @sheet_index = index }
+pub fn pick_sheet(index: Int) { @sheet_index = index }
 
 // If the sheet at hand has been run, the dab goes on one that hasn't.
 pub fn toggle_dab(sample: Sample) {
@@ -39,19 +51,44 @@ pub fn toggle_dab(sample: Sample) {
     if @sheet.lanes.has(sample) { return }
   }
 
-  if not @game.toggle_dab(@sheet_index, sample) {
+  index = SheetIndex.of(@sheet_index) else return
+  if not @game.toggle_dab(index, sample) {
     toasts.show("A sheet has just {lanes_on_a_sheet} lanes. Pick a sample again to take it off.")
   }
 }
 
 pub fn toggle_mark(garment: Garment, mark: Mark) { @game.toggle_mark(garment, mark) }
 
-pub action run_sheet() {
+pub fn run_sheet() {
+  index = SheetIndex.of(@sheet_index) else return
+  if @game.run(index, @blend) { show_run() }
+}
+
+pub action accuse() {
   skip if running
 
-  (index, is_turn) = (@sheet_index, not @sheet.is_dry())
-  if not @game.run(index, @blend) { return }
+  question = "Accuse {garment_names(@game.suspects)}?"
+  if not await dialog.confirm(
+    question,
+    detail: "You only get one accusation.",
+    accept: "Yes, accuse",
+  ) {
+    return
+  }
+
+  @game.accuse()
+  if not @game.is_over { return }
+  @sheet_index = proof_index
+  show_run()
+}
+
+// Plays out the last run of the sheet at hand.
+action show_run() {
+  restart if running
+
+  @showing = none
   if Window.matches_media("(prefers-reduced-motion: reduce)") { return }
+  (index, is_turn) = (@sheet_index, @sheet.is_turned())
   @showing = Showing { sheet_index: index, motion: motion_after(0.0, is_turn) }
   start = await Window.next_frame()
   loop {

@@ -35,6 +35,13 @@ pub fn turn_in(tab: BrowserTab, recipe: Str) {
   wait(7s)
 }
 
+pub fn accuse(tab: BrowserTab, names: [Str]) {
+  for name in names { tab.click("{name}: Ran") }
+  tab.click("Accuse")
+  tab.click("Yes, accuse")
+  wait(7s)
+}
+
 pub fn paper(tab: BrowserTab) -> Text { tab.attribute(css("#paper"), "aria-label") else "" }
 
 // The hue that's painted at a place on the bench, which is given in the wide layout's units.

@@ -12,6 +12,14 @@ pub table Cycle | label: Str  | fewest: Int | most: Int {
 
 pub fn Cycle.allows(self, group: Group) -> Bool { @fewest <= group.size() <= @most }
 
+pub fn Cycle.how_many(self) -> Text {
+  if @fewest == @most {
+    @most.with_noun("garment", "garments")
+  } else {
+    "{@fewest} or {@most} garments"
+  }
+}
+
 // The dyes in each garment, in the order of Garment's cases.
 pub data Load { dyes: List<List<Dye>> } where dyes.size == garment_count
 

@@ -1,0 +1,20 @@
+// The panel that takes the controls' place once an accusation has been made.
+import ./play
+import ./verdict { garment_names, objections }
+
+pub view Ending() {
+  live is_won = play.game.is_won(play.wash)
+
+  <section class="panel ending" aria-label="The verdict">
+    <h2 tabindex="-1" autofocus>
+      if @is_won { "Caught pink-handed!" } else { "That won't wash." }
+    </h2>
+    <p class="culprits">"It was " <strong>{garment_names(play.wash.guilty)}</strong> "."</p>
+    <ul class="objections">
+      for objection in objections(play.wash, play.game.suspects) { <li>{objection}</li> }
+    </ul>
+    <p class="muted">
+      "The proof is on the bench, in two blends that tell the stain's dyes from all their lookalikes in this wash."
+    </p>
+  </section>
+}

@@ -1,0 +1,47 @@
+import test_tabs { css }
+import ./player { accuse, dab, open_game, paper }
+
+with test_tabs
+
+test "accusing needs just as many suspects as ran, and can be called off" {
+  tab = open_game()
+  tab.click("Mitten: Ran")
+  expect tab.is_disabled("Accuse")
+  tab.click("Scarf: Ran")
+  tab.click("Accuse")
+  expect tab.is_visible("Accuse the mitten and the scarf?")
+  tab.press("escape")
+  tab.click("Shorts: Ran")
+  expect tab.is_disabled("Accuse")
+  expect tab.texts(css(".tally")) == ["Mark 2 garments as “Ran” to accuse. You've marked 3."]
+}
+
+test "the right accusation wins, and the proof shows that the spots add up" {
+  tab = open_game()
+  accuse(tab, ["Mitten", "Rugby sock"])
+  expect tab.is_focused(css("h2", text: "Caught pink-handed!"))
+  expect tab.count(css(".objections li")) == 0
+  pinks = "pink at 2 cm, then 5 cm; pink at 2 cm, then 7 cm"
+  others = "blue at 6 cm, then 9 cm; yellow at 10 cm, then 9 cm; green at 6 cm, then 1 cm"
+  expect paper(tab) == "Stain: {pinks}; {others}. Mitten: {others}. Rugby sock: {pinks}."
+}
+
+test "a wrong accusation loses, says why, and can't be taken back" {
+  tab = open_game()
+  accuse(tab, ["Mitten", "Scarf"])
+  expect tab.is_visible("That won't wash.")
+  expect tab.texts(css(".culprits")) == ["It was the mitten and the rugby sock."]
+  expect tab.texts(css(".objections li"))
+    == ["The stain has no Rhubarbin from the scarf.", "Nothing you named has its Flamingine."]
+  expect tab.texts(css(".caught .name")) == ["Mitten", "Rugby sock"]
+  expect tab.is_disabled("Rugby sock: Ran") and tab.is_disabled("Dab Stain")
+}
+
+test "an accusation in the middle of a run leaves that sheet finished" {
+  tab = open_game()
+  dab(tab, ["Rugby sock"])
+  tab.click("Run the sheet")
+  accuse(tab, ["Mitten", "Rugby sock"])
+  tab.click("Sheet 1 run")
+  expect paper(tab) == "Rugby sock: pink at 3 cm; pink at 4 cm."
+}

@@ -1,0 +1,52 @@
+// What the player is told after an accusation.
+import ./dyes { Dye }
+import ./garments { Garment, Group }
+import ./sheets { Sample, Sheet, lanes_on_a_sheet }
+import ./wash { Wash }
+
+// The sheet that settles the case. It has the stain, the guilty and, as far as there's room, anyone
+// who was wrongly accused, and it's run in the wash's key.
+pub fn proof_sheet(wash: Wash, accused: Group) -> Sheet {
+  var lanes: List<Sample> = [:stain]
+  for garment in wash.guilty.members() + accused.members() {
+    sample = Sample.garment(garment)
+    if lanes.size < lanes_on_a_sheet and not lanes.has(sample) { lanes.push(sample) }
+  }
+
+  Sheet { lanes, runs: wash.key }
+}
+
+// Says how the accused garments' dyes differ from the stain's.
+pub fn objections(wash: Wash, accused: Group) -> List<Text> {
+  var found = List<Text>()
+  for garment in accused.members() {
+    strays = wash.load.dyes_in(garment).filter(dye => not wash.stain.has(dye))
+    if not strays.is_empty() {
+      found.push("The stain has no {dye_names(strays, "or")} from {name_in_a_sentence(garment)}.")
+    }
+  }
+
+  missed = wash.stain.filter(dye => not wash.load.group_has(accused, dye))
+  if not missed.is_empty() {
+    found.push("Nothing you named has its {dye_names(missed, "or")}.")
+  }
+
+  found
+}
+
+pub fn garment_names(group: Group) -> Text {
+  in_words(group.members().map(garment => name_in_a_sentence(garment)), "and")
+}
+
+pub fn dye_names(dyes: [Dye], conjunction: Str) -> Text {
+  in_words(dyes.map(dye => Text(dye.label)), conjunction)
+}
+
+fn name_in_a_sentence(garment: Garment) -> Text {
+  if garment == :t_shirt { "the T-shirt" } else { "the {garment.label.lower_ascii()}" }
+}
+
+fn in_words(names: [Text], conjunction: Str) -> Text {
+  if names.size < 2 { return names.join("") }
+  "{names[..names.size - 1].join(", ")} {conjunction} {names[names.size - 1]}"
+}
