@@ -38,6 +38,7 @@ main > header hgroup {
 
 main > header hgroup { margin-right: auto }
 h1 { font-size: 2rem }
+h2 { font-family: var(--font-heading) }
 h1 em { color: var(--primary) }
 .wash-name { font-weight: 600 }
 

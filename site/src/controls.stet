@@ -1,18 +1,26 @@
 // The panel beside the bench, where a blend is picked and a sheet is run.
+import icons { Icon }
 import ./blends { Blend, Solvent, measures_in_a_blend }
 import ./play
 
 pub view Controls() {
   <section class="panel" aria-label="Controls">
+    <h2>"{play.game.cycle.how_many()} ran. Which?"</h2>
+    <p class="advice" class.hint={play.is_hinting} role="status">{play.advice}</p>
     <BlendPicker/>
     <button class="primary" disabled={not play.can_run} on.click={play.run_sheet()}>
       if play.sheet.is_dry() { "Run the sheet" } else { "Turn it and run again" }
     </button>
     <div class="others">
-      <button disabled={not play.game.can_accuse()} on.click={play.accuse()}>"Accuse"</button>
+      <button disabled={play.is_running} on.click={play.ask_for_hint()}>
+        <Icon name={icons.lightbulb}/>"Hint"
+      </button>
+      <button disabled={not play.game.can_accuse()} on.click={play.accuse()}>
+        <Icon name={icons.gavel}/>"Accuse"
+      </button>
     </div>
     <p class="tally">
-      "Mark {play.game.cycle.how_many()} as “Ran” to accuse. You've marked {play.game.suspects.size()}."
+      "To accuse, mark {play.game.cycle.how_many()} “Ran” ({play.game.suspects.size()} so far)."
     </p>
   </section>
 }

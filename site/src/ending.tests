@@ -13,7 +13,7 @@ test "accusing needs just as many suspects as ran, and can be called off" {
   tab.press("escape")
   tab.click("Shorts: Ran")
   expect tab.is_disabled("Accuse")
-  expect tab.texts(css(".tally")) == ["Mark 2 garments as “Ran” to accuse. You've marked 3."]
+  expect tab.texts(css(".tally")) == ["To accuse, mark 2 garments “Ran” (3 so far)."]
 }
 
 test "the right accusation wins, and the proof shows that the spots add up" {

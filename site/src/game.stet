@@ -18,6 +18,7 @@ pub type Game {
   pub readonly sheets: List<Sheet>,
   pub readonly cleared: Group = Group {},
   pub readonly suspects: Group = Group {},
+  pub readonly has_had_hint: Bool = false,
   pub readonly is_over: Bool = false,
 }
   claim @sheets.size == sheet_count
@@ -68,6 +69,18 @@ pub fn Game.run(edit self, index: SheetIndex, blend: Blend) -> Bool {
   if @is_over or not @sheets[index].can_run(blend) { return false }
   @sheets[index].runs.push(blend)
   true
+}
+
+// Notes that a hint was given, and dabs its samples if the sheet is still dry.
+pub fn Game.take_hint(edit self, index: SheetIndex, hinted: Sheet) {
+  claim if old @is_over { identical(self, old self) }
+  claim every i, sheet in old @sheets {
+    if not sheet.is_dry() { @sheets[i] == sheet }
+  }
+
+  if @is_over { return }
+  @has_had_hint = true
+  if @sheets[index].is_dry() { @sheets[index] = Sheet { lanes: hinted.lanes } }
 }
 
 pub fn Game.first_dry_sheet(self) -> SheetIndex? {

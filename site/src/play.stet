@@ -2,9 +2,12 @@
 import widgets/dialog
 import widgets/toasts
 import ./blends { Blend }
+import ./coach { advise, explain_hint }
 import ./dealer { deal }
+import ./evidence { confusions }
 import ./game { Game, Mark, SheetIndex, sheet_count }
 import ./garments { Garment }
+import ./hints { Hint, find_hint }
 import ./motion { Motion, motion_after }
 import ./sheets { Sample, lanes_on_a_sheet }
 import ./verdict { garment_names, proof_sheet }
@@ -17,6 +20,7 @@ pub var blend = Blend.wwvs
 data Showing { sheet_index: Int, motion: Motion }
 
 var showing: Showing? = none
+var last_hint: Hint? = none
 
 // A move doesn't change this, so the wash isn't dealt again after each one.
 live wash_name = (@game.cycle, @game.number)
@@ -38,6 +42,16 @@ pub live can_run = not @is_running and @sheet.can_run(@blend)
 pub live sheet_motion = match @showing {
   some(run) if run.sheet_index == @sheet_index => run.motion
   else => Motion {}
+}
+
+// A hint is shown only while the bench is set as it says.
+pub live is_hinting = @last_hint is some(hint)
+  and (hint.index, hint.sheet, hint.blend) == (@sheet_index, @sheet, @blend)
+
+pub live advice = match @last_hint {
+  some(hint) if @is_hinting => explain_hint(@wash, @game.sheets, hint)
+  _ if not @sheet_motion.is_over() => "Watch the dyes climb…"
+  else => advise(@game.sheets, @sheet, @blend)
 }
 
 pub fn pick_blend(picked: Blend) { @blend = picked }
@@ -62,6 +76,23 @@ pub fn toggle_mark(garment: Garment, mark: Mark) { @game.toggle_mark(garment, ma
 pub fn run_sheet() {
   index = SheetIndex.of(@sheet_index) else return
   if @game.run(index, @blend) { show_run() }
+}
+
+pub fn ask_for_hint() {
+  at_hand = SheetIndex.of(@sheet_index) else return
+  hint = find_hint(@wash, @game.sheets, at_hand) else return toasts.show(why_no_hint())
+  @game.take_hint(hint.index, hint.sheet)
+  @sheet_index = hint.index
+  @blend = hint.blend
+  @last_hint = hint
+}
+
+fn why_no_hint() -> Str {
+  if confusions(@wash, @game.sheets).is_empty() {
+    "No spots are confused any more. Find the garments whose spots add up to the stain's."
+  } else {
+    "No run that's left would separate the spots that are still confused."
+  }
 }
 
 pub action accuse() {

@@ -46,7 +46,8 @@ fn name_in_a_sentence(garment: Garment) -> Text {
   if garment == :t_shirt { "the T-shirt" } else { "the {garment.label.lower_ascii()}" }
 }
 
-fn in_words(names: [Text], conjunction: Str) -> Text {
+// Joins names as a sentence would, as in "a, b and c".
+pub fn in_words(names: [Text], conjunction: Str) -> Text {
   if names.size < 2 { return names.join("") }
   "{names[..names.size - 1].join(", ")} {conjunction} {names[names.size - 1]}"
 }

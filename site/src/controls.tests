@@ -1,0 +1,42 @@
+import test_tabs { BrowserTab, css, wait }
+import ./player { dab, open_game, paper, run_in }
+
+with test_tabs
+
+fn advice(tab: BrowserTab) -> Text { tab.texts(css(".advice"))[0] }
+
+test "a hint picks the blend that parts a lookalike, and it does part it" {
+  tab = open_game()
+  dab(tab, ["Stain", "Ankle sock"])
+  run_in(tab, "pure vinegar")
+  tab.click("Hint")
+
+  // Other blends would part Rhubarbin from Flamingine too. The hint takes the first in the table.
+  expect advice(tab)
+    == "Turn this sheet in 2 water + 1 vinegar + 1 spirit. That will separate pink spots that are still confused."
+  tab.click("Turn it and run again")
+  wait(7s)
+  expect paper(tab).starts_with("Stain: pink at 6 cm, then 3 cm; pink at 8 cm, then 4 cm;")
+  expect paper(tab).contains("Ankle sock: pink at 8 cm, then 3 cm;")
+  expect advice(tab).starts_with("The rings trace the stain.")
+}
+
+test "a hint goes away when the player picks another blend" {
+  tab = open_game()
+  tab.click("Hint")
+  expect paper(tab).starts_with("Dabs of Stain, ") and advice(tab).starts_with("Run this sheet in ")
+  tab.click("pure water")
+  expect advice(tab).starts_with("Choose a blend")
+}
+
+test "hints run out when nothing is confused" {
+  tab = open_game()
+  for _ in 0..2 {
+    tab.click("Hint")
+    tab.click("Run the sheet")
+    wait(5s)
+  }
+
+  tab.click("Hint")
+  expect tab.has_text(css(".toast"), "No spots are confused any more.")
+}
