@@ -1,4 +1,5 @@
 // The three solvents, and the blends that can be mixed from them.
+import json { Json }
 
 pub table Solvent | label: Str {
   water           | "water"
@@ -26,6 +27,8 @@ pub table Blend | water: Int | vinegar: Int | spirit: Int {
   vsss          | 0          | 1            | 3
   ssss          | 0          | 0            | 4
 }
+
+pub Blend is Json
 
 claim every blend: Blend {
   blend.water + blend.vinegar + blend.spirit == measures_in_a_blend

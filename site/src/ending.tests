@@ -21,6 +21,7 @@ test "the right accusation wins, and the proof shows that the spots add up" {
   accuse(tab, ["Mitten", "Rugby sock"])
   expect tab.is_focused(css("h2", text: "Caught pink-handed!"))
   expect tab.count(css(".objections li")) == 0
+  expect tab.texts(css(".earned")) == ["Named what ran", "Had a sheet to spare", "Took no hints"]
   pinks = "pink at 2 cm, then 5 cm; pink at 2 cm, then 7 cm"
   others = "blue at 6 cm, then 9 cm; yellow at 10 cm, then 9 cm; green at 6 cm, then 1 cm"
   expect paper(tab) == "Stain: {pinks}; {others}. Mitten: {others}. Rugby sock: {pinks}."
@@ -44,4 +45,12 @@ test "an accusation in the middle of a run leaves that sheet finished" {
   accuse(tab, ["Mitten", "Rugby sock"])
   tab.click("Sheet 1 run")
   expect paper(tab) == "Rugby sock: pink at 3 cm; pink at 4 cm."
+}
+
+test "a hint costs a star, even after a reload" {
+  tab = open_game()
+  tab.click("Hint")
+  tab.reload()
+  accuse(tab, ["Mitten", "Rugby sock"])
+  expect tab.texts(css(".earned")) == ["Named what ran", "Had a sheet to spare"]
 }

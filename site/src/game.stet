@@ -1,4 +1,5 @@
 // One player's attempt at one wash, and the moves that they can make.
+import json { Json }
 import ./blends { Blend }
 import ./dealer { WashNumber }
 import ./garments { Garment, Group }
@@ -22,9 +23,11 @@ pub type Game {
   pub readonly is_over: Bool = false,
 }
   claim @sheets.size == sheet_count
-  claim every garment: Garment { not (@cleared.has(garment) and @suspects.has(garment)) }
+  claim not Garment.all.any(garment => @cleared.has(garment) and @suspects.has(garment))
   // Only an allowed group is ever accused.
   claim if @is_over { @cycle.allows(@suspects) }
+
+pub Game is Json
 
 pub fn Game.new(cycle: Cycle, number: WashNumber) -> Game {
   Game { cycle, number, sheets: List.filled(sheet_count, Sheet {}) }

@@ -1,4 +1,5 @@
 // The eight garments that are in every wash, and groups of them.
+import json { Json }
 
 pub table Garment | label: Str {
   ankle_sock      | "Ankle sock"
@@ -11,10 +12,12 @@ pub table Garment | label: Str {
   bobble_hat      | "Bobble hat"
 }
 
+pub Garment is Json
+
 pub const garment_count = 8
 
 // A group has one bit for each garment, so a claim or a loop can go over all 256 of them.
-pub data Group { bits: u8 = 0 }
+pub data Group is Json { bits: u8 = 0 }
 
 fn bit(garment: Garment) -> u8 { u8(1) << Int(garment) }
 

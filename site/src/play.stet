@@ -1,4 +1,5 @@
 // The page's state, and what each control does to it.
+import storage
 import widgets/dialog
 import widgets/toasts
 import ./blends { Blend }
@@ -9,11 +10,21 @@ import ./game { Game, Mark, SheetIndex, sheet_count }
 import ./garments { Garment }
 import ./hints { Hint, find_hint }
 import ./motion { Motion, motion_after }
+import ./progress { Progress }
 import ./sheets { Sample, lanes_on_a_sheet }
 import ./verdict { garment_names, proof_sheet }
 
-pub var game = Game(:cottons, 1)
-pub var sheet_index = 0
+live saved = storage.slot(
+  "which-sock-ran",
+  Progress { game: Game(:cottons, 1) },
+  on.outside_change: stop_showing(),
+)
+
+pub live progress = @saved.value
+pub live game = @progress.game
+
+// Until a sheet is picked, the one at hand is the last that has anything on it.
+var picked_index: Int? = none
 pub var blend = Blend.wwvs
 
 // The run that's being shown, if there is one.
@@ -33,6 +44,12 @@ pub live papers = if @game.is_over {
   @game.sheets + [proof_sheet(@wash, @game.suspects)]
 } else {
   @game.sheets
+}
+
+// Another tab can start a new wash, which takes the proof away.
+pub live sheet_index = match @picked_index {
+  some(index) if index < @papers.size => index
+  else => @papers.find_last_where(paper => not paper.lanes.is_empty()) else 0
 }
 
 pub live sheet = @papers[@sheet_index]
@@ -56,33 +73,37 @@ pub live advice = match @last_hint {
 
 pub fn pick_blend(picked: Blend) { @blend = picked }
 
-pub fn pick_sheet(index: Int) { @sheet_index = index }
+pub fn pick_sheet(index: Int) { @picked_index = index }
 
 // If the sheet at hand has been run, the dab goes on one that hasn't.
 pub fn toggle_dab(sample: Sample) {
   if not @sheet.is_dry() {
-    @sheet_index = @game.first_dry_sheet() else return toasts.show("There's no dry paper left.")
+    @picked_index = @game.first_dry_sheet() else return toasts.show("There's no dry paper left.")
     if @sheet.lanes.has(sample) { return }
   }
 
   index = SheetIndex.of(@sheet_index) else return
-  if not @game.toggle_dab(index, sample) {
+  @picked_index = index
+  if not @saved.change(it => it.game.toggle_dab(index, sample)) {
     toasts.show("A sheet has just {lanes_on_a_sheet} lanes. Pick a sample again to take it off.")
   }
 }
 
-pub fn toggle_mark(garment: Garment, mark: Mark) { @game.toggle_mark(garment, mark) }
+pub fn toggle_mark(garment: Garment, mark: Mark) {
+  @saved.change(it => it.game.toggle_mark(garment, mark))
+}
 
 pub fn run_sheet() {
   index = SheetIndex.of(@sheet_index) else return
-  if @game.run(index, @blend) { show_run() }
+  chosen = @blend
+  if @saved.change(it => it.game.run(index, chosen)) { show_run() }
 }
 
 pub fn ask_for_hint() {
   at_hand = SheetIndex.of(@sheet_index) else return
   hint = find_hint(@wash, @game.sheets, at_hand) else return toasts.show(why_no_hint())
-  @game.take_hint(hint.index, hint.sheet)
-  @sheet_index = hint.index
+  @saved.change(it => it.game.take_hint(hint.index, hint.sheet))
+  @picked_index = hint.index
   @blend = hint.blend
   @last_hint = hint
 }
@@ -98,7 +119,8 @@ fn why_no_hint() -> Str {
 pub action accuse() {
   skip if running
 
-  question = "Accuse {garment_names(@game.suspects)}?"
+  (asked, dealt) = (copy @game, copy @wash)
+  question = "Accuse {garment_names(asked.suspects)}?"
   if not await dialog.confirm(
     question,
     detail: "You only get one accusation.",
@@ -107,10 +129,16 @@ pub action accuse() {
     return
   }
 
-  @game.accuse()
+  // Another tab may have changed the game while the question was open.
+  @saved.change(it => if it.game == asked { it.accuse(dealt) })
   if not @game.is_over { return }
-  @sheet_index = proof_index
+  @picked_index = proof_index
   show_run()
+}
+
+fn stop_showing() {
+  show_run.stop()
+  @showing = none
 }
 
 // Plays out the last run of the sheet at hand.

@@ -1,10 +1,12 @@
 // A sheet of paper: what's dabbed on it, the blends that it's run in, and the spots that appear.
+import json { Json }
 import ./blends { Blend }
 import ./dyes { Distance, Dye, Hue, look_alike }
 import ./garments { Garment }
 import ./wash { Wash }
 
 pub type Sample = stain | garment(Garment)
+pub Sample is Json
 
 pub fn Sample.label(self) -> Str {
   match self {
@@ -25,7 +27,7 @@ pub const lanes_on_a_sheet = 5
 // A sheet is run once, and may then be turned and run again.
 pub const runs_on_a_sheet = 2
 
-pub data Sheet { lanes: List<Sample> = [], runs: List<Blend> = [] }
+pub data Sheet is Json { lanes: List<Sample> = [], runs: List<Blend> = [] }
   where lanes.size <= lanes_on_a_sheet and runs.size <= runs_on_a_sheet
 
 pub fn Sheet.is_dry(self) -> Bool { @runs.is_empty() }

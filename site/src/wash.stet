@@ -1,4 +1,5 @@
 // A wash is one puzzle: the dyes in each garment, the garments that ran, and the stain they made.
+import json { Json }
 import ./blends { Blend }
 import ./dyes { Dye, Hue, look_alike }
 import ./garments { Garment, Group, garment_count }
@@ -9,6 +10,8 @@ pub table Cycle | label: Str  | fewest: Int | most: Int {
   cottons       | "Cottons"   | 2           | 2
   boil          | "Boil wash" | 2           | 3
 }
+
+pub Cycle is Json
 
 pub fn Cycle.allows(self, group: Group) -> Bool { @fewest <= group.size() <= @most }
 

@@ -1,0 +1,45 @@
+import test_tabs { css }
+import ./player { accuse, dab, open_game, paper, run_in }
+
+with test_tabs
+
+test "a reload keeps the sheets and the marks, and doesn't undo a run that it interrupts" {
+  tab = open_game()
+  dab(tab, ["Stain"])
+  run_in(tab, "pure water")
+  tab.click("Scarf: Clean")
+  dab(tab, ["Rugby sock"])
+  tab.click("Run the sheet")
+  tab.reload()
+  expect tab.texts(css("[role=tab]")) == ["Sheet 1 run", "Sheet 2 run", "Sheet 3 blank"]
+  expect paper(tab) == "Rugby sock: pink at 2 cm."
+  expect tab.attribute("Scarf: Clean", "aria-pressed") == "true"
+}
+
+test "a reload doesn't take back an accusation" {
+  tab = open_game()
+  accuse(tab, ["Mitten", "Scarf"])
+  tab.reload()
+  expect tab.is_visible("That won't wash.") and paper(tab).starts_with("Stain: ")
+}
+
+test "two tabs share one game, and a question that the other has outdated accuses nobody" {
+  (first, second) = (open_game(), open_game())
+  first.click("Mitten: Ran")
+  second.click("Scarf: Ran")
+  first.click("Accuse")
+  second.click("Scarf: Ran")
+  second.click("Shorts: Ran")
+  first.click("Yes, accuse")
+  expect first.is_visible("Accuse") and second.is_visible("Accuse")
+  expect first.attribute("Shorts: Ran", "aria-pressed") == "true"
+}
+
+test "a saved game that breaks the rules is set aside" {
+  tab = open_game()
+  dab(tab, ["Stain"])
+  text = tab.stored(:local, "which-sock-ran") else panic("nothing was saved")
+  tab.store(:local, "which-sock-ran", text.replace(`"sheets":[`, `"sheets":[{},`))
+  tab.reload()
+  expect tab.texts(css("[role=tab]")) == ["Sheet 1 blank", "Sheet 2 blank", "Sheet 3 blank"]
+}

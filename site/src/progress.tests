@@ -1,0 +1,43 @@
+import ./garments { Garment }
+import ./helpers { handmade_wash }
+import ./sheets { Sheet }
+
+fn suspecting(garments: [Garment], number: WashNumber) -> Game {
+  var game = Game(:cottons, number)
+  for garment in garments { game.toggle_mark(garment, :suspected) }
+  game
+}
+
+test "a win earns a star, and a spare sheet and no hints earn one each" {
+  (sheets_run, is_hinted, expected) = each(
+    (2, false, "solved thrifty unaided"),
+    (3, false, "solved unaided"),
+    (2, true, "solved thrifty"),
+    (3, true, "solved"),
+  )
+
+  var game = suspecting([:ankle_sock, :mitten], 1)
+  if is_hinted { game.take_hint(0, Sheet {}) }
+  for index in 0..3 { expect game.toggle_dab(index, :stain) }
+  for index in 0..sheets_run { expect game.run(index, :wwww) }
+  game.accuse()
+  expect awards(game, handmade_wash()).map(award => award.name).join(" ") == expected
+}
+
+test "playing a lost wash again doesn't improve its score" {
+  var progress = Progress { game: suspecting([:ankle_sock, :scarf], 1) }
+  progress.accuse(handmade_wash())
+  for number in [1, 3] {
+    progress.game = suspecting([:ankle_sock, :mitten], number)
+    progress.accuse(handmade_wash())
+  }
+
+  expect progress.record_in(:cottons) == "Solved 1 of 2, with 3 stars"
+  expect progress.record_in(:boil) == "Not played yet"
+  expect progress.next_number(:cottons) == 2 and progress.next_number(:boil) == 1
+}
+
+test "someone who has finished every wash still gets another" {
+  scores = List.filled_by(999, i => Score { cycle: :boil, number: i + 1, stars: 3 })
+  expect Progress { game: Game(:boil, 999), scores }.next_number(:boil) == 1
+}
