@@ -38,8 +38,10 @@ main > header hgroup {
 
 main > header hgroup { margin-right: auto }
 h1 { font-size: 2rem }
+main > header p, .panel p { margin: 0 }
 h2 { font-family: var(--font-heading) }
 h1 em { color: var(--primary) }
+main > header button { color: var(--primary-text); font-size: 0.875rem }
 .wash-name { font-weight: 600 }
 
 .room {
@@ -58,3 +60,6 @@ h1 em { color: var(--primary) }
   border-radius: 1rem;
   background: var(--paper);
 }
+
+dialog h2 { font-size: 1.4rem }
+dialog li + li { margin-top: 0.4rem }

@@ -3,10 +3,15 @@ import widgets/toasts
 import ./bench { Bench }
 import ./controls { Controls }
 import ./ending { Ending }
+import ./help { Help }
 import ./line { WashingLine }
+import ./new_wash { NewWash }
 import ./play
 
 view Page() {
+  var is_helping = false
+  var is_choosing = false
+
   <main class="light">
     <header>
       <hgroup>
@@ -14,11 +19,15 @@ view Page() {
         <p>"The whole wash has turned a murky pink."</p>
       </hgroup>
       <p class="wash-name">"{play.game.cycle.label}, no. {play.game.number}"</p>
+      <button class="ghost small" on.click={@is_helping = true}>"How to play"</button>
+      <button class="ghost small" on.click={@is_choosing = true}>"New wash"</button>
     </header>
     <WashingLine/>
     <div class="room">
       <Bench/>if play.game.is_over { <Ending/> } else { <Controls/> }
     </div>
+    if @is_helping { <Help on.close={@is_helping = false}/> }
+    if @is_choosing { <NewWash on.close={@is_choosing = false}/> }
     <dialog.ConfirmDialog/>
     <toasts.ToastList/>
   </main>

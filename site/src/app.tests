@@ -152,3 +152,11 @@ test "the stain's spots are traced onto another sheet, but only in a blend that 
   run_in(tab, "pure spirit")
   expect not has_ring(tab, 4) and not has_ring(tab, 6)
 }
+
+test "the help opens, and closes again" {
+  tab = open_game()
+  tab.click("How to play")
+  expect tab.count(css("dialog li")) == 5
+  tab.click("To the bench")
+  expect tab.count(css("dialog li")) == 0
+}

@@ -10,3 +10,4 @@ h2 { margin-top: 0.6rem; outline: none; color: var(--primary); font-size: 1.9rem
 .awards :global(svg) { width: 2rem; height: 2rem; stroke-width: 1.3 }
 .awards .earned { color: var(--pencil); font-weight: 600 }
 .earned :global(svg) { fill: #f4ba20 }
+button { min-height: 2.6rem; margin-top: auto; font-weight: 600 }

@@ -29,5 +29,6 @@ pub view Ending() {
     <p class="muted">
       "The proof is on the bench, in two blends that tell the stain's dyes from all their lookalikes in this wash."
     </p>
+    <button class="primary" on.click={play.start_next_wash()}>"Next wash"</button>
   </section>
 }

@@ -4,7 +4,7 @@ import widgets/dialog
 import widgets/toasts
 import ./blends { Blend }
 import ./coach { advise, explain_hint }
-import ./dealer { deal }
+import ./dealer { WashNumber, deal }
 import ./evidence { confusions }
 import ./game { Game, Mark, SheetIndex, sheet_count }
 import ./garments { Garment }
@@ -13,6 +13,7 @@ import ./motion { Motion, motion_after }
 import ./progress { Progress }
 import ./sheets { Sample, lanes_on_a_sheet }
 import ./verdict { garment_names, proof_sheet }
+import ./wash { Cycle }
 
 live saved = storage.slot(
   "which-sock-ran",
@@ -135,6 +136,15 @@ pub action accuse() {
   @picked_index = proof_index
   show_run()
 }
+
+pub fn start_wash(cycle: Cycle, number: WashNumber) {
+  @saved.change(it => it.game = Game(cycle, number))
+  stop_showing()
+  @picked_index = none
+  @last_hint = none
+}
+
+pub fn start_next_wash() { start_wash(@game.cycle, @progress.next_number(@game.cycle)) }
 
 fn stop_showing() {
   show_run.stop()

@@ -1,0 +1,60 @@
+// The dialog for choosing another wash.
+import widgets/dialog
+import ./dealer { WashNumber, last_wash_number }
+import ./play
+import ./wash { Cycle }
+
+pub view NewWash(on.close) {
+  var cycle = play.game.cycle
+  var number: WashNumber? = play.progress.next_number(play.game.cycle)
+  live is_midway = not play.game.is_over and play.game.sheets.any(sheet => not sheet.is_dry())
+
+  fn pick_cycle(picked: Cycle) {
+    @cycle = picked
+    @number = play.progress.next_number(picked)
+  }
+
+  fn start() {
+    chosen = @number else return
+    play.start_wash(@cycle, chosen)
+    on.close()
+  }
+
+  <dialog.Dialog aria-label="New wash" on.close={on.close()}>
+    <h2>"Put on a new wash"</h2>
+    <form on.submit={start()}>
+      <fieldset aria-label="Cycle">
+        for choice in Cycle.all {
+          <label>
+            <input
+              type="radio"
+              name="cycle"
+              aria-label={choice.label}
+              checked={@cycle == choice}
+              on.change={pick_cycle(choice)}
+            />
+            <span>
+              <strong>{choice.label}</strong>
+              ": {choice.how_many()} ran"
+              <small class="record">{play.progress.record_in(choice)}</small>
+            </span>
+          </label>
+        }
+      </fieldset>
+      <label>
+        "Number"
+        <input inputmode="numeric" aria-label="Number" value={edit @number}/>
+        <small>
+          "From 1 to {last_wash_number}. A friend who picks the same one gets the same wash."
+        </small>
+      </label>
+      if @is_midway {
+        <p class="alert warning">"You'll lose the sheets of the wash that you're on."</p>
+      }
+      <footer>
+        <button type="button" on.click={on.close()}>"Cancel"</button>
+        <button class="primary" disabled={@number is none}>"Start"</button>
+      </footer>
+    </form>
+  </dialog.Dialog>
+}
