@@ -40,6 +40,8 @@ main > header hgroup { margin-right: auto }
 h1 { font-size: 2rem }
 main > header p, .panel p { margin: 0 }
 h2 { font-family: var(--font-heading) }
+.panel h2 { font-size: 1.35rem }
+.panel .muted { font-size: 0.85rem }
 h1 em { color: var(--primary) }
 main > header button { color: var(--primary-text); font-size: 0.875rem }
 .wash-name { font-weight: 600 }
@@ -63,3 +65,9 @@ main > header button { color: var(--primary-text); font-size: 0.875rem }
 
 dialog h2 { font-size: 1.4rem }
 dialog li + li { margin-top: 0.4rem }
+
+/* These match colors.stet. */
+.dye-pink { --dye: rgb(232 72 128) }
+.dye-blue { --dye: rgb(52 124 214) }
+.dye-yellow { --dye: rgb(244 186 32) }
+.dye-green { --dye: rgb(40 158 110) }

@@ -6,6 +6,7 @@ import ./ending { Ending }
 import ./help { Help }
 import ./line { WashingLine }
 import ./new_wash { NewWash }
+import ./notebook { Notebook }
 import ./play
 
 view Page() {
@@ -25,6 +26,7 @@ view Page() {
     <WashingLine/>
     <div class="room">
       <Bench/>if play.game.is_over { <Ending/> } else { <Controls/> }
+      <Notebook/>
     </div>
     if @is_helping { <Help on.close={@is_helping = false}/> }
     if @is_choosing { <NewWash on.close={@is_choosing = false}/> }

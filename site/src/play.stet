@@ -11,7 +11,7 @@ import ./garments { Garment }
 import ./hints { Hint, find_hint }
 import ./motion { Motion, motion_after }
 import ./progress { Progress }
-import ./sheets { Sample, lanes_on_a_sheet }
+import ./sheets { Sample, Sheet, lanes_on_a_sheet }
 import ./verdict { garment_names, proof_sheet }
 import ./wash { Cycle }
 
@@ -61,6 +61,15 @@ pub live sheet_motion = match @showing {
   some(run) if run.sheet_index == @sheet_index => run.motion
   else => Motion {}
 }
+
+// The player's sheets, without a run that's still being shown, so that nothing spoils it.
+pub live dried_sheets = List.filled_by(sheet_count, index => {
+  paper = @game.sheets[index]
+  is_wet = @wet_index == index and not paper.is_dry()
+  if is_wet { Sheet { ..paper, runs: paper.runs[..paper.runs.size - 1] } } else { paper }
+})
+
+live wet_index = @showing?.sheet_index
 
 // A hint is shown only while the bench is set as it says.
 pub live is_hinting = @last_hint is some(hint)
