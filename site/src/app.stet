@@ -2,6 +2,7 @@ import widgets/dialog
 import widgets/toasts
 import ./bench { Bench }
 import ./controls { Controls }
+import ./dye_book { DyeBook }
 import ./ending { Ending }
 import ./help { Help }
 import ./line { WashingLine }
@@ -27,6 +28,7 @@ view Page() {
     <div class="room">
       <Bench/>if play.game.is_over { <Ending/> } else { <Controls/> }
       <Notebook/>
+      <DyeBook/>
     </div>
     if @is_helping { <Help on.close={@is_helping = false}/> }
     if @is_choosing { <NewWash on.close={@is_choosing = false}/> }

@@ -14,3 +14,5 @@
 
 small { color: inherit; font-weight: 400 }
 canvas { display: block; width: 100% }
+
+.lookup { min-height: 1.2rem; margin: 0; padding: 0 0.6rem; font-size: 0.85rem; line-height: 1.2rem; text-align: center }

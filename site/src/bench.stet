@@ -2,10 +2,11 @@
 import browser
 import widgets/tabs
 import ./bench_picture { paint_bench }
-import ./layout { Layout }
+import ./layout { Layout, Point }
 import ./play
 import ./scene { Scene, lanes_of, tracing_for }
 import ./sheets { Sheet }
+import ./verdict { dye_names }
 
 // The canvas has this many pixels for each of the layout's units, to stay sharp on any screen.
 const sharpness = 2.0
@@ -26,6 +27,21 @@ live picture = Scene {
   motion: play.sheet_motion,
   next_blend: play.blend,
   tracing: tracing_for(play.sheet, play.papers, play.wash),
+  picked: play.picked_spot,
+}
+
+live lookup = match play.picked_spot {
+  some(spot) => {
+    verb = if play.candidates.size == 1 { "can only be" } else { "could be" }
+    "The {spot.describe()} {verb} {dye_names(play.candidates, "or")}."
+  }
+  none if play.sheet.is_dry() or not play.sheet_motion.is_over() => ""
+  none => "Pick a spot to see which dyes it could be."
+}
+
+fn pick_spot_at(event: PointerEvent) {
+  zoom = @shape.width / event.width
+  play.pick_spot(@picture.spot_near(Point { x: event.x * zoom, y: event.y * zoom }))
 }
 
 pub view Bench() {
@@ -59,7 +75,9 @@ pub view Bench() {
         height={@shape.height * sharpness}
         role="img"
         aria-label={describe(@picture)}
+        on.click={pick_spot_at(event)}
       ></canvas>
+      <p class="lookup" role="status">{@lookup}</p>
     </tabs.Panel>
   </section>
 }

@@ -23,6 +23,7 @@ pub fn paint_ink(pen: CanvasRenderingContext2D, scene: Scene, lane: Lane) {
   if scene.runs.is_empty() { return }
   for spot in lane.spots { paint_spot(pen, scene, spot, lifted) }
   for spot in scene.tracing { paint_ring(pen, scene, spot) }
+  if scene.picked is some(spot) and lane.spots.has(spot) { paint_pick(pen, scene, spot) }
 }
 
 fn dab_color(lane: Lane) -> Color {
@@ -57,15 +58,25 @@ fn paint_spot(pen: CanvasRenderingContext2D, scene: Scene, spot: Spot, opacity: 
 
 // Once the paper is dry, every lane gets a dashed ring wherever the stain has a spot.
 fn paint_ring(pen: CanvasRenderingContext2D, scene: Scene, spot: Spot) {
-  left = if scene.is_turned() { F64(spot.distances[1]) } else { 0.0 }
-  center = spot_center(scene, spot.hue, F64(spot.distances[0]), left)
-  (width, height) = spot_size(scene)
-  pen.stroke_style =
-    mix([color_of(spot.hue), color_of(spot.hue), pencil]).css(opacity: scene.motion.dried)
+  ink = mix([color_of(spot.hue), color_of(spot.hue), pencil])
+  pen.stroke_style = ink.css(opacity: scene.motion.dried)
   pen.line_width = between(0.045, 0.08, scene.turned())
   pen.set_line_dash([0.18, 0.13])
+  circle(pen, scene, spot, 0.04)
+}
+
+fn paint_pick(pen: CanvasRenderingContext2D, scene: Scene, spot: Spot) {
+  pen.stroke_style = pencil.css()
+  pen.line_width = between(0.08, 0.14, scene.turned())
+  pen.set_line_dash(List<F64>())
+  circle(pen, scene, spot, 0.16)
+}
+
+fn circle(pen: CanvasRenderingContext2D, scene: Scene, spot: Spot, gap: F64) {
+  (up, left) = scene.place_of(spot)
+  (width, height) = spot_size(scene)
   pen.begin_path()
-  pen.ellipse(center.x, center.y, width + 0.06, height + 0.02, 0, 0, tau)
+  pen.ellipse(-left, -up, width + gap, height + gap, 0, 0, tau)
   pen.stroke()
 }
 
@@ -76,15 +87,7 @@ fn spot_size(scene: Scene) -> (F64, F64) {
 }
 
 fn spot_center(scene: Scene, hue: Hue, up: F64, left: F64) -> Point {
-  Point { x: sidestep(hue) * between(scene.layout.lane_width, 1.8, scene.turned()) - left, y: -up }
-}
-
-// Each hue keeps to its own side of the lane, so that one never quite hides another.
-table sidestep(hue: Hue) -> F64 {
-  :pink   => -0.03
-  :blue   => -0.09
-  :yellow => 0.04
-  :green  => 0.1
+  Point { x: scene.sidestep(hue) - left, y: -up }
 }
 
 // A soft, slightly uneven oval, as ink makes in wet paper.

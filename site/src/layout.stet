@@ -13,6 +13,8 @@ const side = foot + reach
 
 pub data Point { x: F64, y: F64 }
 
+pub fn Point.distance_to(self, other: Point) -> F64 { (@x - other.x).hypot(@y - other.y) }
+
 // The canvas has one of two shapes. A scale is the number of its units in a centimeter.
 pub table Layout | width: F64 | height: F64 | lane_width: F64 | scale: F64 | columns: Int
     | open_scale: F64 {

@@ -5,13 +5,14 @@ import widgets/toasts
 import ./blends { Blend }
 import ./coach { advise, explain_hint }
 import ./dealer { WashNumber, deal }
+import ./dyes { Dye }
 import ./evidence { confusions }
 import ./game { Game, Mark, SheetIndex, sheet_count }
 import ./garments { Garment }
 import ./hints { Hint, find_hint }
 import ./motion { Motion, motion_after }
 import ./progress { Progress }
-import ./sheets { Sample, Sheet, lanes_on_a_sheet }
+import ./sheets { Sample, Sheet, Spot, lanes_on_a_sheet }
 import ./verdict { garment_names, proof_sheet }
 import ./wash { Cycle }
 
@@ -33,6 +34,9 @@ data Showing { sheet_index: Int, motion: Motion }
 
 var showing: Showing? = none
 var last_hint: Hint? = none
+
+// A spot that was picked, with the sheet as it was then.
+var last_pick: (Sheet, Spot)? = none
 
 // A move doesn't change this, so the wash isn't dealt again after each one.
 live wash_name = (@game.cycle, @game.number)
@@ -71,6 +75,13 @@ pub live dried_sheets = List.filled_by(sheet_count, index => {
 
 live wet_index = @showing?.sheet_index
 
+pub live picked_spot: Spot? = match @last_pick {
+  some((paper, spot)) if paper == @sheet => spot
+  else => none
+}
+
+pub live candidates = @picked_spot?.candidates(@sheet.runs) else List<Dye>()
+
 // A hint is shown only while the bench is set as it says.
 pub live is_hinting = @last_hint is some(hint)
   and (hint.index, hint.sheet, hint.blend) == (@sheet_index, @sheet, @blend)
@@ -82,6 +93,8 @@ pub live advice = match @last_hint {
 }
 
 pub fn pick_blend(picked: Blend) { @blend = picked }
+
+pub fn pick_spot(spot: Spot?) { @last_pick = spot.map(picked => (copy @sheet, picked)) }
 
 pub fn pick_sheet(index: Int) { @picked_index = index }
 
@@ -151,6 +164,7 @@ pub fn start_wash(cycle: Cycle, number: WashNumber) {
   stop_showing()
   @picked_index = none
   @last_hint = none
+  @last_pick = none
 }
 
 pub fn start_next_wash() { start_wash(@game.cycle, @progress.next_number(@game.cycle)) }

@@ -44,6 +44,13 @@ pub fn accuse(tab: BrowserTab, names: [Str]) {
 
 pub fn paper(tab: BrowserTab) -> Text { tab.attribute(css("#paper"), "aria-label") else "" }
 
+pub fn click_bench(tab: BrowserTab, x: F64, y: F64) {
+  zoom = tab.bounding_box(css("#paper")).width / 840.0
+  tab.point_at(css("#paper"), x * zoom, y * zoom)
+  tab.pointer_down()
+  tab.pointer_up()
+}
+
 // The hue that's painted at a place on the bench, which is given in the wide layout's units.
 pub fn hue_at(tab: BrowserTab, x: F64, y: F64) -> Text {
   zoom = tab.bounding_box(css("#paper")).width / 840.0

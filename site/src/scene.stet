@@ -2,8 +2,8 @@
 import ./blends { Blend }
 import ./dyes { Hue }
 import ./evidence { can_trace_stain }
-import ./layout { Layout, Pose }
-import ./motion { Motion }
+import ./layout { Layout, Point, Pose }
+import ./motion { Motion, between }
 import ./sheets { Sample, Sheet, Spot, runs_on_a_sheet, spots_of }
 import ./wash { Wash }
 
@@ -18,6 +18,7 @@ pub data Scene {
   next_blend: Blend,
   // The stain's spots in those runs, if the player has seen them.
   tracing: List<Spot>,
+  picked: Spot?,
 }
 
 pub fn Scene.is_turned(self) -> Bool { @runs.size == runs_on_a_sheet }
@@ -32,6 +33,41 @@ pub fn Scene.pose(self, lane: Int) -> Pose { @layout.pose(lane, @turned()) }
 // How far one of the sheet's runs has got. Only the last can still be moving.
 pub fn Scene.motion_of(self, run: Int) -> Motion {
   if run == @runs.size - 1 { @motion } else { Motion {} }
+}
+
+// Each hue keeps to its own side of a lane, so that one never quite hides another. The hues that
+// most often meet are the farthest apart.
+table lean(hue: Hue) -> F64 {
+  :pink   => -0.11
+  :blue   => -0.04
+  :green  => 0.04
+  :yellow => 0.11
+}
+
+// How far to the right of its lane's middle a hue is drawn, in centimeters.
+pub fn Scene.sidestep(self, hue: Hue) -> F64 {
+  lean(hue) * between(@layout.lane_width, 1.3, @turned())
+}
+
+// How far above its dab a spot comes to rest, and how far to the left.
+pub fn Scene.place_of(self, spot: Spot) -> (F64, F64) {
+  second = if @is_turned() { F64(spot.distances[1]) } else { 0.0 }
+  (F64(spot.distances[0]), second - @sidestep(spot.hue))
+}
+
+// The nearest spot to a point on the canvas, if one is within a fingertip of it.
+pub fn Scene.spot_near(self, point: Point) -> Spot? {
+  if @runs.is_empty() or not @motion.is_over() { return none }
+  var nearest: Spot? = none, least = if @is_turned() { 20.0 } else { 32.0 }
+  for i, lane in @lanes {
+    for spot in lane.spots {
+      (up, left) = @place_of(spot)
+      gap = @pose(i).point(up, left).distance_to(point)
+      if gap < least { (nearest, least) = (some(spot), gap) }
+    }
+  }
+
+  nearest
 }
 
 pub fn lanes_of(sheet: Sheet, wash: Wash) -> List<Lane> {

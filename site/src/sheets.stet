@@ -70,6 +70,13 @@ pub proof fn lookalikes_share_a_spot(one: Dye, other: Dye, runs: [Blend]) {
   claim look_alike(one, other, runs) == (spot_of(one, runs) == spot_of(other, runs))
 }
 
+// The dyes that would make this spot in these runs.
+pub fn Spot.candidates(self, runs: [Blend]) -> List<Dye> {
+  claim every dye: Dye { result.has(dye) == (spot_of(dye, runs) == self) }
+
+  Dye.all.filter(dye => spot_of(dye, runs) == self)
+}
+
 pub fn Spot.describe(self) -> Text {
   match @distances {
     [first] => "{@hue.name} at {first} cm"

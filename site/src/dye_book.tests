@@ -1,0 +1,38 @@
+import test_tabs { css }
+import ./player { click_bench, dab, open_game, run_in, turn_in }
+
+with test_tabs
+
+test "the book gives each dye's distance in the chosen blend" {
+  tab = open_game()
+  tab.click("pure vinegar")
+  expect tab.texts(css(".dot")).join(" ") == "3 6 8 8 7 8 6 7 10 10 10 10 1 2 4 1"
+  tab.click("2 water + 2 spirit")
+  expect tab.texts(css(".dot")).join(" ") == "3 3 2 3 9 9 9 10 7 6 5 7 4 2 2 2"
+}
+
+test "clicking a spot names the dyes that it could be, and a turn narrows them down" {
+  tab = open_game()
+  dab(tab, ["Ankle sock"])
+  run_in(tab, "pure vinegar")
+  click_bench(tab, 150.0, 168.0)
+  expect tab.texts(css(".lookup")) == ["The pink at 8 cm could be Rhubarbin or Flamingine."]
+  expect tab.count(css(".candidate")) == 2
+
+  turn_in(tab, "pure spirit")
+  expect tab.count(css(".candidate")) == 0
+  click_bench(tab, 201.0, 194.0)
+  expect tab.texts(css(".lookup")) == ["The pink at 8 cm, then 2 cm can only be Rhubarbin."]
+  click_bench(tab, 120.0, 100.0)
+  expect tab.texts(css(".lookup")) == ["Pick a spot to see which dyes it could be."]
+}
+
+test "each of two spots that overlap can be picked, from its own side" {
+  tab = open_game()
+  dab(tab, ["Mitten"])
+  run_in(tab, "pure water")
+  click_bench(tab, 135.0, 236.0)
+  expect tab.texts(css(".lookup")) == ["The blue at 6 cm can only be Duskol."]
+  click_bench(tab, 180.0, 236.0)
+  expect tab.texts(css(".lookup")) == ["The green at 6 cm can only be Gherkinol."]
+}
