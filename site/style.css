@@ -40,7 +40,7 @@ main > header hgroup { margin-right: auto }
 h1 { font-size: 2rem }
 main > header p, .panel p { margin: 0 }
 h2 { font-family: var(--font-heading) }
-.panel h2 { font-size: 1.35rem }
+.panel h2 { margin: 0; font-size: 1.35rem }
 .panel .muted { font-size: 0.85rem }
 h1 em { color: var(--primary) }
 main > header button { color: var(--primary-text); font-size: 0.875rem }

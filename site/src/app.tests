@@ -1,5 +1,5 @@
 import test_tabs { BrowserTab, css, open_tab, wait }
-import ./player { dab, hue_at, open_game, paper, run_in, turn_in }
+import ./player { dab, hue_at, hue_of, open_game, paper, run_in, turn_in }
 
 with test_tabs
 
@@ -126,10 +126,10 @@ test "a sheet is turned once, and not in the blend that it has had" {
   tab = open_game()
   dab(tab, ["Stain"])
   run_in(tab, "pure water")
-  expect tab.is_disabled("Turn it and run again")
+  expect tab.is_disabled("Choose another blend to turn it")
   turn_in(tab, "pure spirit")
   tab.click("pure vinegar")
-  expect tab.is_disabled("Turn it and run again")
+  expect tab.is_disabled("This sheet is finished")
   expect tab.texts(css("[role=tab]"))[0] == "Sheet 1 turned"
 }
 
@@ -159,4 +159,47 @@ test "the help opens, and closes again" {
   expect tab.count(css("dialog li")) == 5
   tab.click("To the bench")
   expect tab.count(css("dialog li")) == 0
+}
+
+test "on a phone the page fits, and a run brings the paper into view" {
+  tab = open_game()
+  tab.resize(360, 640)
+  dab(tab, ["Stain", "Mitten"])
+  run_in(tab, "pure water")
+  turn_in(tab, "pure spirit")
+  expect not tab.overflows_horizontally(css("html"))
+  box = tab.bounding_box(css("#paper"))
+  expect box.height > box.width and box.y > -1.0 and box.y + box.height < 641.0
+}
+
+test "someone who asks for less motion sees a run's result at once" {
+  tab = open_game()
+  tab.set_reduced_motion(true)
+  dab(tab, ["Rugby sock"])
+  tab.click("Run the sheet")
+  expect paper(tab) == "Rugby sock: pink at 3 cm; pink at 4 cm."
+}
+
+test "each garment is painted in the hues of its dyes, in this wash and the next" {
+  tab = open_game()
+  tab.set_reduced_motion(true)
+  expect tab.attribute("Dab T-shirt", "aria-description") == "pink, green"
+  expect cloth_at(tab, 33.0, 68.0) == "pink" and cloth_at(tab, 50.0, 49.0) == "green"
+
+  tab.click("New wash")
+  tab.click("Start")
+  expect tab.attribute("Dab T-shirt", "aria-description") == "green, pink, yellow"
+  expect cloth_at(tab, 33.0, 68.0) == "green" and cloth_at(tab, 50.0, 49.0) == "pink"
+}
+
+// The hue at a place on the T-shirt, in its pattern's units.
+fn cloth_at(tab: BrowserTab, x: F64, y: F64) -> Text {
+  shirt = css(".line li:nth-child(3) canvas")
+  zoom = tab.bounding_box(shirt).width / 100.0
+  hue_of(tab.color_at(shirt, x * zoom, y * zoom))
+}
+
+test "random clicks and reloads break nothing" {
+  set_time_limit(120s)
+  open_game().run_random_steps(80)
 }

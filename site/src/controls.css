@@ -1,7 +1,7 @@
 .panel {
   display: flex;
   flex-direction: column;
-  gap: 0.6rem;
+  gap: 0.7rem;
 }
 
 /* This has room for the longest advice, so that the controls under it keep still. */
@@ -21,9 +21,9 @@ legend { width: 100%; padding: 0; font-size: 0.9rem; font-weight: 400; text-alig
 .tier { display: flex; justify-content: center; gap: 0.45rem }
 
 .corner { position: absolute; color: var(--muted-foreground); font: italic 0.95rem var(--font-heading) }
-.corner-spirit { top: 0.8rem; left: calc(50% + 1.6rem) }
-.corner-water { bottom: 2.8rem; right: calc(50% + 5.7rem) }
-.corner-vinegar { bottom: 2.8rem; left: calc(50% + 5.7rem) }
+.corner-spirit { top: 0.8rem; left: calc(50% + 1.8rem) }
+.corner-water { bottom: 3rem; right: calc(50% + 6.1rem) }
+.corner-vinegar { bottom: 3rem; left: calc(50% + 6.1rem) }
 
 /* A choice is a dish that's filled a measure at a time, with its radio button hidden on top. */
 .choice {
@@ -32,8 +32,8 @@ legend { width: 100%; padding: 0; font-size: 0.9rem; font-weight: 400; text-alig
   grid-template: repeat(4, 1fr) / 1fr;
   place-items: stretch;
   gap: 0;
-  width: 2.25rem;
-  height: 2.25rem;
+  width: 2.45rem;
+  height: 2.45rem;
   overflow: hidden;
   border: 1.5px solid var(--pencil);
   border-radius: 50%;

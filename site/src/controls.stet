@@ -2,6 +2,7 @@
 import icons { Icon }
 import ./blends { Blend, Solvent, measures_in_a_blend }
 import ./play
+import ./sheets { Sheet }
 
 pub view Controls() {
   <section class="panel" aria-label="Controls">
@@ -9,7 +10,7 @@ pub view Controls() {
     <p class="advice" class.hint={play.is_hinting} role="status">{play.advice}</p>
     <BlendPicker/>
     <button class="primary" disabled={not play.can_run} on.click={play.run_sheet()}>
-      if play.sheet.is_dry() { "Run the sheet" } else { "Turn it and run again" }
+      {run_label(play.sheet, play.blend)}
     </button>
     <div class="others">
       <button disabled={play.is_running} on.click={play.ask_for_hint()}>
@@ -23,6 +24,12 @@ pub view Controls() {
       "To accuse, mark {play.game.cycle.how_many()} “Ran” ({play.game.suspects.size()} so far)."
     </p>
   </section>
+}
+
+fn run_label(sheet: Sheet, blend: Blend) -> Str {
+  if sheet.is_dry() { return "Run the sheet" }
+  if sheet.is_turned() { return "This sheet is finished" }
+  if sheet.runs.has(blend) { "Choose another blend to turn it" } else { "Turn it and run again" }
 }
 
 // The blends make a triangle, with a pure solvent at each corner.

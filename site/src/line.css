@@ -4,6 +4,7 @@
   row-gap: 0.9rem;
   margin: 0;
   padding: 0.4rem 0 0;
+  outline: none;
   list-style: none;
 }
 
@@ -121,11 +122,10 @@ button:disabled { opacity: 1 }
 
 @media (max-width: 54rem) {
   .line { grid-template-columns: repeat(5, 1fr) }
-  .stain { grid-row: span 2; align-content: center }
-  .stain::before { top: calc(50% - 3.6rem); display: none }
+  .stain { grid-row: span 2 }
   canvas { width: min(88%, 5rem) }
   .name { padding: 0 0.25rem; font-size: 0.75rem }
-  small { display: none }
+  small { font-size: 0.7rem }
   .marks button { min-height: 2rem; padding: 0 0.3rem; font-size: 0.7rem }
 }
 

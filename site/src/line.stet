@@ -7,7 +7,7 @@ import ./play
 import ./sheets { Sample }
 
 pub view WashingLine() {
-  <ul class="line" aria-label="The washing line">
+  <ul id="line" tabindex="-1" class="line" aria-label="The washing line">
     <li class="stain">
       <DabButton sample={:stain} detail="murky pink">
         <canvas

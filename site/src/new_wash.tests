@@ -10,6 +10,7 @@ test "the next wash has fresh paper and no marks, and the last one's stars are k
   accuse(tab, ["Mitten", "Rugby sock"])
   tab.click("Next wash")
   expect tab.is_visible("Cottons, no. 2") and paper(tab) == "A blank sheet."
+  expect tab.is_focused(css("#line"))
   expect tab.attribute("Mitten: Ran", "aria-pressed") == "false"
   tab.click("New wash")
   expect tab.texts(css(".record"))

@@ -1,4 +1,4 @@
-.notebook { display: grid; grid-template-columns: minmax(0, 1fr); align-content: start; gap: 0.4rem }
+.notebook { display: grid; grid-template-columns: minmax(0, 1fr); align-content: start; gap: 0.4rem; --background: var(--paper) }
 .notebook :global(th) { min-width: 6rem; white-space: normal; vertical-align: bottom }
 .notebook :global(td) { height: auto; padding-block: 0.35rem; white-space: normal }
 .spots { display: flex; flex-wrap: wrap; gap: 0.2rem }

@@ -35,7 +35,9 @@ pub view Notebook() {
 }
 
 fn columns_for(sheets: [Sheet], is_over: Bool) -> List<data_table.Column> {
-  var columns: List<data_table.Column> = [data_table.column("sample", "Sample", sortable: false)]
+  var columns: List<data_table.Column> = [
+    data_table.column("sample", "Sample", sortable: false, width: 104),
+  ]
   for i, sheet in sheets {
     if sheet.is_dry() { continue }
     label = "Sheet {i + 1}: {sheet.runs.map(blend => blend.recipe()).join(" → ")}"

@@ -154,7 +154,10 @@ pub action accuse() {
 
   // Another tab may have changed the game while the question was open.
   @saved.change(it => if it.game == asked { it.accuse(dealt) })
-  if not @game.is_over { return }
+  if not @game.is_over {
+    return toasts.show("The game changed in another tab, so nobody was accused.")
+  }
+
   @picked_index = proof_index
   show_run()
 }
@@ -167,7 +170,12 @@ pub fn start_wash(cycle: Cycle, number: WashNumber) {
   @last_pick = none
 }
 
-pub fn start_next_wash() { start_wash(@game.cycle, @progress.next_number(@game.cycle)) }
+pub fn start_next_wash() {
+  start_wash(@game.cycle, @progress.next_number(@game.cycle))
+
+  // The button that was pressed has gone, and a new game begins at the line.
+  Window.focus("line")
+}
 
 fn stop_showing() {
   show_run.stop()
@@ -178,6 +186,8 @@ fn stop_showing() {
 action show_run() {
   restart if running
 
+  // On a phone, the button that started this is a long way below the paper.
+  Window.scroll_into_view("paper")
   @showing = none
   if Window.matches_media("(prefers-reduced-motion: reduce)") { return }
   (index, is_turn) = (@sheet_index, @sheet.is_turned())

@@ -32,6 +32,7 @@ test "two tabs share one game, and a question that the other has outdated accuse
   second.click("Shorts: Ran")
   first.click("Yes, accuse")
   expect first.is_visible("Accuse") and second.is_visible("Accuse")
+  expect first.has_text(css(".toast"), "nobody was accused")
   expect first.attribute("Shorts: Ran", "aria-pressed") == "true"
 }
 
@@ -42,4 +43,12 @@ test "a saved game that breaks the rules is set aside" {
   tab.store(:local, "which-sock-ran", text.replace(`"sheets":[`, `"sheets":[{},`))
   tab.reload()
   expect tab.texts(css("[role=tab]")) == ["Sheet 1 blank", "Sheet 2 blank", "Sheet 3 blank"]
+}
+
+test "the game can be played when nothing can be saved" {
+  tab = open_game()
+  tab.set_storage_full(true)
+  dab(tab, ["Rugby sock"])
+  run_in(tab, "pure water")
+  expect paper(tab) == "Rugby sock: pink at 2 cm."
 }

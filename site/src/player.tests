@@ -9,7 +9,7 @@
 //     Scarf       custardine, rhubarbin, prawnol
 //     Bed sock    waspol, gherkinol, denimite
 //     Bobble hat  gherkinol, flamingine, mackerelin
-import test_tabs { BrowserTab, css, open_tab, wait }
+import test_tabs { BrowserTab, TestColor, css, open_tab, wait }
 
 // Few frames are drawn, so that a run is quick to wait for.
 pub fn open_game() -> BrowserTab {
@@ -54,7 +54,10 @@ pub fn click_bench(tab: BrowserTab, x: F64, y: F64) {
 // The hue that's painted at a place on the bench, which is given in the wide layout's units.
 pub fn hue_at(tab: BrowserTab, x: F64, y: F64) -> Text {
   zoom = tab.bounding_box(css("#paper")).width / 840.0
-  color = tab.color_at(css("#paper"), x * zoom, y * zoom)
+  hue_of(tab.color_at(css("#paper"), x * zoom, y * zoom))
+}
+
+pub fn hue_of(color: TestColor) -> Text {
   if min(color.r, min(color.g, color.b)) > 185 { return "paper" }
   if color.r > 200 {
     return if color.g > 150 { "yellow" } else { "pink" }
