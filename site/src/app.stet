@@ -28,7 +28,7 @@ view Page() {
     <div class="room">
       <Bench/>if play.game.is_over { <Ending/> } else { <Controls/> }
       <Notebook/>
-      <DyeBook/>
+      if not play.game.is_over { <DyeBook/> }
     </div>
     if @is_helping { <Help on.close={@is_helping = false}/> }
     if @is_choosing { <NewWash on.close={@is_choosing = false}/> }

@@ -10,6 +10,7 @@
 }
 
 .bench :global([role="tablist"]) { margin: 0 1rem }
+.bench :global([role="tab"]) { align-items: baseline; padding-block: 0.6rem }
 .bench :global([role="tabpanel"]) { padding: 0 }
 
 small { color: inherit; font-weight: 400 }

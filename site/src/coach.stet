@@ -9,7 +9,8 @@ import ./wash { Wash }
 
 pub fn advise(sheets: [Sheet], sheet: Sheet, blend: Blend) -> Text {
   if sheet.lanes.is_empty() {
-    return "Pick the stain and up to four garments off the line, to dab them on this sheet."
+    return "The stain holds exactly the dyes of whatever ran. "
+      + "Pick it off the line, with up to four garments, to dab them on this sheet."
   }
 
   if sheet.is_dry() {

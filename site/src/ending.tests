@@ -32,8 +32,10 @@ test "a wrong accusation loses, says why, and can't be taken back" {
   accuse(tab, ["Mitten", "Scarf"])
   expect tab.is_visible("That won't wash.")
   expect tab.texts(css(".culprits")) == ["It was the mitten and the rugby sock."]
-  expect tab.texts(css(".objections li"))
-    == ["The stain has no Rhubarbin from the scarf.", "Nothing you named has its Flamingine."]
+  expect tab.texts(css(".objections li")) == [
+    "The scarf has Rhubarbin, but the stain doesn't.",
+    "Nothing you named has the stain's Flamingine.",
+  ]
   expect tab.texts(css(".caught .name")) == ["Mitten", "Rugby sock"]
   expect tab.is_disabled("Rugby sock: Ran") and tab.is_disabled("Dab Stain")
 }

@@ -29,6 +29,7 @@ li::before {
 .cloth {
   position: relative;
   display: grid;
+  grid-template-columns: 100%;
   justify-items: center;
   width: 100%;
   padding: 0;

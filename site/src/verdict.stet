@@ -22,28 +22,28 @@ pub fn objections(wash: Wash, accused: Group) -> List<Text> {
   for garment in accused.members() {
     strays = wash.load.dyes_in(garment).filter(dye => not wash.stain.has(dye))
     if not strays.is_empty() {
-      found.push("The stain has no {dye_names(strays, "or")} from {name_in_a_sentence(garment)}.")
+      found.push("The {bare_name(garment)} has {dye_names(strays, "and")}, but the stain doesn't.")
     }
   }
 
   missed = wash.stain.filter(dye => not wash.load.group_has(accused, dye))
   if not missed.is_empty() {
-    found.push("Nothing you named has its {dye_names(missed, "or")}.")
+    found.push("Nothing you named has the stain's {dye_names(missed, "or")}.")
   }
 
   found
 }
 
 pub fn garment_names(group: Group) -> Text {
-  in_words(group.members().map(garment => name_in_a_sentence(garment)), "and")
+  in_words(group.members().map(garment => "the {bare_name(garment)}"), "and")
 }
 
 pub fn dye_names(dyes: [Dye], conjunction: Str) -> Text {
   in_words(dyes.map(dye => Text(dye.label)), conjunction)
 }
 
-fn name_in_a_sentence(garment: Garment) -> Text {
-  if garment == :t_shirt { "the T-shirt" } else { "the {garment.label.lower_ascii()}" }
+fn bare_name(garment: Garment) -> Text {
+  if garment == :t_shirt { garment.label } else { garment.label.lower_ascii() }
 }
 
 // Joins names as a sentence would, as in "a, b and c".

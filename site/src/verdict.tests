@@ -3,8 +3,10 @@ import ./helpers { handmade_wash }
 import ./wash { Cycle }
 
 test "a wrong accusation is told of its stray dyes, and of those that it leaves out" {
-  expect objections(handmade_wash(), Group.of([:t_shirt, :scarf]))
-    == ["The stain has no Flamingine from the T-shirt.", "Nothing you named has its Blushine."]
+  expect objections(handmade_wash(), Group.of([:t_shirt, :scarf])) == [
+    "The T-shirt has Flamingine, but the stain doesn't.",
+    "Nothing you named has the stain's Blushine.",
+  ]
 }
 
 test "only the right accusation meets no objection" (cycle: Cycle, number: WashNumber) {
