@@ -111,7 +111,10 @@ pub fn Game.toggle_mark(edit self, garment: Garment, mark: Mark) {
 
 pub fn Game.can_accuse(self) -> Bool { not @is_over and @cycle.allows(@suspects) }
 
+// The suspects are accused as they stand, if they're an allowed group.
 pub fn Game.accuse(edit self) {
+  claim identical(self, Game { ..old self, is_over: @cycle.allows(old @suspects) })
+
   if @can_accuse() { @is_over = true }
 }
 

@@ -44,6 +44,10 @@ pub fn Load.group_has(self, group: Group, dye: Dye) -> Bool {
 
 // Whether the group's dyes, taken together, are the stain's: no more and no fewer.
 pub fn Load.explains(self, group: Group, stain: [Dye]) -> Bool {
+  claim result == every dye: Dye {
+    stain.has(dye) == any garment: Garment { group.has(garment) and @dyes_in(garment).has(dye) }
+  }
+
   Dye.all.all(dye => @group_has(group, dye) == stain.has(dye))
 }
 
