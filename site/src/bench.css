@@ -14,6 +14,6 @@
 .bench :global([role="tabpanel"]) { padding: 0 }
 
 small { color: inherit; font-weight: 400 }
-canvas { display: block; width: 100% }
+canvas { display: block; width: 100%; cursor: default; outline-offset: -4px }
 
 .lookup { min-height: 1.2rem; margin: 0; padding: 0 0.6rem; font-size: 0.85rem; line-height: 1.2rem; text-align: center }

@@ -73,9 +73,12 @@ pub view Bench() {
         id="paper"
         width={@shape.width * sharpness}
         height={@shape.height * sharpness}
-        role="img"
+        role="button"
+        tabindex="0"
         aria-label={describe(@picture)}
         on.click={pick_spot_at(event)}
+        on.keydown.enter={play.pick_spot(@picture.next_spot())}
+        on.keydown.space.prevent={play.pick_spot(@picture.next_spot())}
       ></canvas>
       <p class="lookup" role="status">{@lookup}</p>
     </tabs.Panel>

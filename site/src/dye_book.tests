@@ -36,3 +36,13 @@ test "each of two spots that overlap can be picked, from its own side" {
   click_bench(tab, 180.0, 236.0)
   expect tab.texts(css(".lookup")) == ["The green at 6 cm can only be Gherkinol."]
 }
+
+test "Enter goes through the spots, and takes one that two lanes share just once" {
+  tab = open_game()
+  dab(tab, ["Rugby sock", "Shorts"])
+  run_in(tab, "pure water")
+  for expected in ["The pink at 2 cm could be", "The yellow at 10 cm can only be", "Pick a spot"] {
+    tab.press_in(css("#paper"), "enter")
+    expect tab.texts(css(".lookup"))[0].starts_with(expected)
+  }
+}

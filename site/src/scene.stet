@@ -70,6 +70,16 @@ pub fn Scene.spot_near(self, point: Point) -> Spot? {
   nearest
 }
 
+// The spot after the one that's picked, for going through them with a key. After the last comes
+// none.
+pub fn Scene.next_spot(self) -> Spot? {
+  if @runs.is_empty() or not @motion.is_over() { return none }
+  var spots = List<Spot>()
+  for lane in @lanes { spots.append(lane.spots.filter(spot => not spots.has(spot))) }
+  current = @picked else return spots.first()
+  spots.get((try spots.find(current)) + 1)
+}
+
 pub fn lanes_of(sheet: Sheet, wash: Wash) -> List<Lane> {
   sheet.lanes.map(sample => {
     hues = match sample {
