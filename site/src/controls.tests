@@ -40,3 +40,15 @@ test "hints run out when nothing is confused" {
   tab.click("Hint")
   expect tab.has_text(css(".toast"), "No spots are confused any more.")
 }
+
+test "a hint is dropped once a run on another sheet has done its work" {
+  tab = open_game()
+  dab(tab, ["Stain", "Ankle sock"])
+  run_in(tab, "pure vinegar")
+  tab.click("Hint")
+  dab(tab, ["Stain", "Ankle sock"])
+  tab.click("Run the sheet")
+  wait(5s)
+  tab.click("Sheet 1 run")
+  expect advice(tab).starts_with("The rings trace the stain.")
+}

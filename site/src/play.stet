@@ -19,7 +19,7 @@ import ./wash { Cycle }
 live saved = storage.slot(
   "which-sock-ran",
   Progress { game: Game(:cottons, 1) },
-  on.outside_change: stop_showing(),
+  on.outside_change: tidy_bench(),
 )
 
 pub live progress = @saved.value
@@ -119,7 +119,11 @@ pub fn toggle_mark(garment: Garment, mark: Mark) {
 pub fn run_sheet() {
   index = SheetIndex.of(@sheet_index) else return
   chosen = @blend
-  if @saved.change(it => it.game.run(index, chosen)) { show_run() }
+  if not @saved.change(it => it.game.run(index, chosen)) { return }
+
+  // The new evidence may have made the last hint untrue.
+  @last_hint = none
+  show_run()
 }
 
 pub fn ask_for_hint() {
@@ -164,10 +168,8 @@ pub action accuse() {
 
 pub fn start_wash(cycle: Cycle, number: WashNumber) {
   @saved.change(it => it.game = Game(cycle, number))
-  stop_showing()
+  tidy_bench()
   @picked_index = none
-  @last_hint = none
-  @last_pick = none
 }
 
 pub fn start_next_wash() {
@@ -177,9 +179,12 @@ pub fn start_next_wash() {
   Window.focus("line")
 }
 
-fn stop_showing() {
+// Drops all that was being shown about a game which has now been replaced.
+fn tidy_bench() {
   show_run.stop()
   @showing = none
+  @last_hint = none
+  @last_pick = none
 }
 
 // Plays out the last run of the sheet at hand.
