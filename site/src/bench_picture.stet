@@ -3,8 +3,8 @@ import browser
 import ./blends { Blend }
 import ./cloth_picture { draw_garment, draw_stain }
 import ./colors { Color, black, pencil, tint_of, undyed }
-import ./dyes { farthest_distance }
 import ./layout { Point, Pose }
+import ./lettering { axes, legend, ruler }
 import ./motion { between, fraction }
 import ./paper_picture { paint_piece }
 import ./scene { Lane, Scene }
@@ -35,14 +35,16 @@ fn paint_around_pleats(pen: CanvasRenderingContext2D, scene: Scene) {
   }
 
   paint_trough(pen, scene)
-  paint_ruler(pen, scene.layout.pleat(0))
+  for label in ruler(scene.layout.pleat(0)) { write(pen, label.text, label.center, "13px", undyed) }
   if scene.lanes.is_empty() { paint_invitation(pen, scene.layout.pleat(2)) }
 }
 
 fn paint_around_squares(pen: CanvasRenderingContext2D, scene: Scene) {
   for i, lane in scene.lanes {
     paint_label(pen, scene.layout.square(i), lane)
-    paint_axes(pen, scene.layout.square(i))
+    for label in axes(scene.layout.square(i)) {
+      write(pen, label.text, label.center, "11px", pencil)
+    }
   }
 
   paint_legend(pen, scene.layout.square(lanes_on_a_sheet), scene.runs)
@@ -96,27 +98,11 @@ fn paint_trough(pen: CanvasRenderingContext2D, scene: Scene) {
   write(pen, blend.recipe(), Point { x: left + width / 2.0, y: floor - 11.0 }, "bold 13px", black)
 }
 
-fn paint_ruler(pen: CanvasRenderingContext2D, first_lane: Pose) {
-  for distance in 0..=farthest_distance + 1 {
-    edge = first_lane.point(F64(distance), first_lane.margin)
-    text = if distance > farthest_distance { "cm" } else { "{distance}" }
-    write(pen, text, Point { ..edge, x: edge.x - 15.0 }, "13px", undyed)
-  }
-}
-
-fn paint_axes(pen: CanvasRenderingContext2D, square: Pose) {
-  for distance in 2..=farthest_distance by 2 {
-    write(pen, "{distance}", square.point(F64(distance), -0.75), "11px", pencil)
-    write(pen, "{distance}", square.point(-0.75, F64(distance)), "11px", pencil)
-  }
-}
-
-// Says which blend carried the dyes which way.
 fn paint_legend(pen: CanvasRenderingContext2D, place: Pose, runs: [Blend]) {
-  for run, heading in ["→ First run, across", "↑ Second run, up"] {
-    y = place.center.y - 44.0 + 56.0 * F64(run)
+  for i, (heading, recipe) in legend(runs) {
+    y = place.center.y - 44.0 + 56.0 * F64(i)
     write(pen, heading, Point { ..place.center, y }, "bold 15px", undyed)
-    write(pen, runs[run].recipe(), Point { ..place.center, y: y + 21.0 }, "13px", undyed)
+    write(pen, recipe, Point { ..place.center, y: y + 21.0 }, "13px", undyed)
   }
 }
 

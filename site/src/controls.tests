@@ -52,3 +52,21 @@ test "a hint is dropped once a run on another sheet has done its work" {
   tab.click("Sheet 1 run")
   expect advice(tab).starts_with("The rings trace the stain.")
 }
+
+// Whether the trough holds vinegar, which is the only solvent that's more red than blue.
+fn has_vinegar(tab: BrowserTab) -> Bool {
+  box = tab.bounding_box(css("#paper"))
+  color = tab.color_at(css("#paper"), box.width * 0.2, box.height * 0.97)
+  color.r > color.b
+}
+
+test "the trough follows the picker until the sheet is run, and that blend is then ticked" {
+  tab = open_game()
+  tab.click("pure water")
+  expect not has_vinegar(tab)
+  dab(tab, ["Stain"])
+  run_in(tab, "pure vinegar")
+  tab.click("pure water")
+  expect has_vinegar(tab)
+  expect tab.attribute(css(".used input"), "aria-label") == "pure vinegar"
+}

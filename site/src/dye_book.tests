@@ -46,3 +46,11 @@ test "Enter goes through the spots, and takes one that two lanes share just once
     expect tab.texts(css(".lookup"))[0].starts_with(expected)
   }
 }
+
+test "a dye's dot is as far along its track as it would climb" {
+  tab = open_game()
+  tab.set_reduced_motion(true)
+  tab.click("pure vinegar")
+  (track, dot) = (tab.bounding_boxes(css(".track"))[1], tab.bounding_boxes(css(".dot"))[1])
+  expect (100.0 * (dot.x + dot.width / 2.0 - track.x) / track.width).round() == 60.0
+}

@@ -42,3 +42,15 @@ test "the dyes are named only when the game is over" {
   expect tab.texts(css(".dyes"))[..2]
     == ["Prawnol, Flamingine, Duskol, Custardine and Gherkinol", "Gherkinol and Rhubarbin"]
 }
+
+test "each sheet has its own column, even if an earlier one is still blank" {
+  tab = open_game()
+  tab.click("Sheet 2 blank")
+  dab(tab, ["Rugby sock"])
+  run_in(tab, "pure vinegar")
+  tab.click("Sheet 3 blank")
+  dab(tab, ["Rugby sock"])
+  run_in(tab, "pure spirit")
+  expect tab.texts(css("th")) == ["Sample", "Sheet 2: pure vinegar", "Sheet 3: pure spirit"]
+  expect noted(tab, 5, 1) == ["pink 6", "pink 8"] and noted(tab, 5, 2) == ["pink 4"]
+}
