@@ -99,6 +99,7 @@ pub fn Game.mark_on(self, garment: Garment) -> Mark {
 pub fn Game.toggle_mark(edit self, garment: Garment, mark: Mark) {
   // An accusation is final.
   claim if old @is_over { identical(self, old self) }
+  claim @sheets == old @sheets
 
   if @is_over { return }
   was_marked = @mark_on(garment) == mark
