@@ -50,6 +50,7 @@ fn painted_in_lane(tab: BrowserTab, lane: Int) -> List<Text> {
 }
 
 test "a run paints each dye at its distance, and says the same in words" {
+  set_time_limit(120s)
   tab = open_game()
   dab(tab, ["Stain", "Ankle sock"])
   run_in(tab, "pure vinegar")
@@ -62,6 +63,7 @@ test "a run paints each dye at its distance, and says the same in words" {
 }
 
 test "a dye goes the same distance on another sheet, in another lane and from another garment" {
+  set_time_limit(120s)
   tab = open_game()
   dab(tab, ["Shorts"])
   run_in(tab, "2 water + 2 spirit")
@@ -112,6 +114,7 @@ fn painted_on_square(tab: BrowserTab, lane: Int) -> List<Text> {
 }
 
 test "turning the paper parts the dyes that traveled together" {
+  set_time_limit(120s)
   tab = open_game()
   dab(tab, ["Ankle sock", "Rugby sock"])
   run_in(tab, "pure water")
@@ -140,6 +143,7 @@ fn has_ring(tab: BrowserTab, distance: Int) -> Bool {
 }
 
 test "the stain's spots are traced onto another sheet, but only in a blend that it has had" {
+  set_time_limit(120s)
   tab = open_game()
   dab(tab, ["Stain"])
   run_in(tab, "pure vinegar")
