@@ -1,3 +1,6 @@
+import codec
+import sha256
+
 // The combined list of some garments' dyes, worked out without Group or Load's methods.
 fn combined(wash: Wash, places: [Int]) -> List<Text> {
   var names = List<Text>()
@@ -47,4 +50,39 @@ test "any garment may be guilty, and a boil wash has two of them or three" {
   expect Garment.all.all(garment => washes.any(wash => wash.guilty.has(garment)))
   expect washes.count(wash => wash.guilty.size() == 2) >= 15
   expect washes.count(wash => wash.guilty.size() == 3) >= 15
+}
+
+// Has all that a player can learn of a wash: each garment's dyes, and whether it ran.
+fn listing(wash: Wash) -> List<Text> {
+  Garment.all.map(garment => {
+    dyes = wash.load.dyes_in(garment).map(dye => Text(dye.name)).join(" ")
+    "{garment.name}: {dyes}{if wash.guilty.has(garment) { " (ran)" } else { "" }}"
+  })
+}
+
+test "the first boil wash is the one that it has always been" {
+  expect listing(deal(:boil, 1)) == [
+    "ankle_sock: frogite duskol",
+    "t_shirt: sproutin puddline prawnol (ran)",
+    "mitten: sproutin flamingine prawnol",
+    "rugby_sock: gherkinol puddline rhubarbin",
+    "shorts: denimite rhubarbin puddline",
+    "scarf: gherkinol prawnol",
+    "bed_sock: denimite mackerelin prawnol",
+    "bobble_hat: puddline rhubarbin mackerelin (ran)",
+  ]
+}
+
+// Players share a wash by its number, and a saved game keeps nothing else. So if this fails, mend
+// the dealer and not the digest. New washes belong in a new cycle.
+test "no numbered wash has changed" {
+  set_time_limit(120s)
+  (cycle, digest) = each(
+    (Cycle.delicates, "cdc88a3d06cdfbb1"),
+    (Cycle.cottons, "7ce08da56f816df5"),
+    (Cycle.boil, "66608916bf18a6d0"),
+  )
+
+  lines = List.filled_by(999, i => listing(deal(cycle, i + 1)).join(", "))
+  expect codec.hex(sha256.sha256(lines.join("\n")))[..16] == digest
 }

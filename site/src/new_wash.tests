@@ -1,5 +1,7 @@
 import test_tabs { css, wait }
-import ./player { accuse, dab, open_game, paper, run_in }
+import ./dealer { deal }
+import ./player { accuse, dab, open_game, paper, run_in, start_wash }
+import ./verdict { dye_names, garment_names }
 
 with test_tabs
 
@@ -58,4 +60,16 @@ test "a tab that shows the proof follows another tab to a new wash" {
   accuse(first, ["Mitten", "Scarf"])
   second.click("Next wash")
   expect paper(first) == "A blank sheet."
+}
+
+// The dealer's own tests run as native code, and the page as JavaScript.
+test "the browser deals the same washes as the dealer's tests do" {
+  (cycle, number) = each((Cycle.delicates, 500), (Cycle.boil, 1), (Cycle.boil, 999))
+  wash = deal(cycle, number)
+  tab = open_game()
+  start_wash(tab, cycle.label, number)
+  accuse(tab, wash.guilty.members().map(garment => garment.label))
+  expect tab.is_visible("Caught pink-handed!")
+  expect tab.texts(css(".culprits")) == ["It was {garment_names(wash.guilty)}."]
+  expect tab.texts(css(".dyes"))[1..] == wash.load.dyes.map(dyes => dye_names(dyes, "and"))
 }

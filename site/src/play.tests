@@ -52,3 +52,25 @@ test "the game can be played when nothing can be saved" {
   run_in(tab, "pure water")
   expect paper(tab) == "Rugby sock: pink at 2 cm."
 }
+
+// This is what the first release saved.
+const first_save = `{"game":{"cycle":"boil","number":1,"sheets":[`
+  + `{"lanes":["stain",{"garment":"rugby_sock"}],"runs":["wsss"]},`
+  + `{"lanes":[{"garment":"mitten"}],"runs":[]},{"lanes":[],"runs":[]}],`
+  + `"cleared":{"bits":16},"suspects":{"bits":32},"has_had_hint":true,"is_over":false},`
+  + `"scores":[{"cycle":"cottons","number":1,"stars":3}]}`
+
+test "a game that the first release saved comes back with the same spots, marks and record" {
+  tab = open_game()
+  tab.store(:local, "which-sock-ran", first_save)
+  tab.reload()
+  expect tab.is_visible("Boil wash, no. 1") and paper(tab) == "Dabs of Mitten."
+  expect tab.attribute("Shorts: Clean", "aria-pressed") == "true"
+  expect tab.attribute("Scarf: Ran", "aria-pressed") == "true"
+  tab.click("Sheet 1 run")
+  expect paper(tab)
+    == "Stain: pink at 2 cm; pink at 3 cm; blue at 8 cm; blue at 10 cm; green at 1 cm."
+      + " Rugby sock: pink at 2 cm; blue at 8 cm; green at 3 cm."
+  tab.click("New wash")
+  expect tab.texts(css(".record"))[1] == "Solved 1 of 1, with 3 stars"
+}

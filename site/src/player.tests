@@ -1,4 +1,4 @@
-// What the page tests do as a player. They all play the first wash, which has these dyes.
+// What the page tests do as a player. Nearly all play the first wash, which has these dyes.
 //
 //     Stain       prawnol, flamingine, duskol, custardine, gherkinol
 //     Ankle sock  gherkinol, rhubarbin
@@ -40,6 +40,13 @@ pub fn accuse(tab: BrowserTab, names: [Str]) {
   tab.click("Accuse")
   tab.click("Yes, accuse")
   wait(7s)
+}
+
+pub fn start_wash(tab: BrowserTab, cycle: Str, number: Int) {
+  tab.click("New wash")
+  tab.click(cycle)
+  tab.type("Number", "{number}")
+  tab.click("Start")
 }
 
 pub fn paper(tab: BrowserTab) -> Text { tab.attribute(css("#paper"), "aria-label") else "" }
