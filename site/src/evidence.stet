@@ -16,23 +16,52 @@ pub fn can_trace_stain(sheets: [Sheet], blends: [Blend]) -> Bool {
 
 // Whether the dye's spot, in these blends, can't be taken for a different dye of the stain.
 fn stands_apart(dye: Dye, stain: [Dye], blends: [Blend]) -> Bool {
+  claim result == every other in stain {
+    other == dye
+      or other.hue != dye.hue
+      or any blend in blends { dye.distance(blend) != other.distance(blend) }
+  }
+
   stain.all(other => other == dye or not look_alike(dye, other, blends))
 }
 
+// Whether the dye on one sheet stands apart from the stain on another, in the blends that both have
+// had. Their order doesn't matter.
+pub fn stands_apart_between(dye: Dye, stain: [Dye], sheet: Sheet, reference: Sheet) -> Bool {
+  claim result == every other in stain {
+    other == dye or other.hue != dye.hue or any blend in sheet.runs {
+      reference.runs.has(blend) and dye.distance(blend) != other.distance(blend)
+    }
+  }
+
+  stands_apart(dye, stain, sheet.runs.filter(blend => reference.runs.has(blend)))
+}
+
 // Whether the player has seen this dye of a sample stand apart. Its hue may be enough. Otherwise it
-// takes a sheet with the sample and one with the stain, perhaps the same one, in the blends that
-// both have had.
+// takes a sheet with the sample and one with the stain, perhaps the same one.
 pub fn is_told_apart(wash: Wash, sheets: [Sheet], sample: Sample, dye: Dye) -> Bool {
+  spec has_own_hue = every other in wash.stain { other == dye or other.hue != dye.hue }
+  spec is_seen_apart = any sheet in sheets {
+    sheet.lanes.has(sample) and any reference in sheets {
+      reference.lanes.has(:stain) and stands_apart_between(dye, wash.stain, sheet, reference)
+    }
+  }
+
+  claim result == (has_own_hue or is_seen_apart)
+
   stands_apart(dye, wash.stain, []) or sheets.any(sheet => {
     sheet.lanes.has(sample) and sheets.any(reference => {
-      shared = sheet.runs.filter(blend => reference.runs.has(blend))
-      reference.lanes.has(:stain) and stands_apart(dye, wash.stain, shared)
+      reference.lanes.has(:stain) and stands_apart_between(dye, wash.stain, sheet, reference)
     })
   })
 }
 
 // Whether the garment has shown a spot that the stain doesn't have.
 pub fn is_cleared(wash: Wash, sheets: [Sheet], garment: Garment) -> Bool {
+  claim result == any dye in wash.load.dyes_in(garment) {
+    not wash.stain.has(dye) and is_told_apart(wash, sheets, :garment(garment), dye)
+  }
+
   // No evidence ever clears a garment that ran.
   claim if wash.guilty.has(garment) { not result }
 
@@ -44,12 +73,54 @@ pub fn is_cleared(wash: Wash, sheets: [Sheet], garment: Garment) -> Bool {
 // A dye in a sample, whose spot could still be taken for a different dye of the stain.
 pub data Confusion { sample: Sample, dye: Dye }
 
+pub spec fn is_confused(wash: Wash, sheets: [Sheet], spot: Confusion) -> Bool {
+  is_in_question = match spot.sample {
+    :stain => wash.stain.has(spot.dye)
+    :garment(garment) =>
+      wash.load.dyes_in(garment).has(spot.dye) and not is_cleared(wash, sheets, garment)
+  }
+
+  is_in_question and not is_told_apart(wash, sheets, spot.sample, spot.dye)
+}
+
 // The confused spots of the stain, and of every garment that hasn't been cleared.
 pub fn confusions(wash: Wash, sheets: [Sheet]) -> List<Confusion> {
-  suspects = Garment.all.filter(garment => not is_cleared(wash, sheets, garment))
-  samples = [Sample.stain] + suspects.map(garment => Sample.garment(garment))
-  spots = samples.flat_map(sample => sample.dyes(wash).map(dye => Confusion { sample, dye }))
-  spots.filter(spot => not is_told_apart(wash, sheets, spot.sample, spot.dye))
+  claim every spot: Confusion { result.has(spot) == is_confused(wash, sheets, spot) }
+
+  var confused = confusions_in(wash, sheets, :stain)
+  for at, garment in Garment.all {
+    invariant every spot: Confusion {
+      confused.has(spot)
+        == (is_confused(wash, sheets, spot)
+          and (spot.sample is not :garment(other) or Int(other) < at))
+    }
+
+    if not is_cleared(wash, sheets, garment) {
+      confused.append(confusions_in(wash, sheets, :garment(garment)))
+    }
+  }
+
+  confused
+}
+
+fn confusions_in(wash: Wash, sheets: [Sheet], sample: Sample) -> List<Confusion> {
+  claim every spot: Confusion {
+    result.has(spot)
+      == (spot.sample == sample
+        and sample.dyes(wash).has(spot.dye)
+        and not is_told_apart(wash, sheets, sample, spot.dye))
+  }
+
+  dyes = sample.dyes(wash).filter(dye => not is_told_apart(wash, sheets, sample, dye))
+  dyes.map(dye => Confusion { sample, dye })
+}
+
+// A player who's told that nothing is confused has cleared every garment that has a stray dye.
+pub proof fn no_stray_is_missed(wash: Wash, sheets: [Sheet], garment: Garment, dye: Dye) {
+  require wash.load.dyes_in(garment).has(dye) and not wash.stain.has(dye)
+
+  claim is_cleared(wash, sheets, garment)
+    or confusions(wash, sheets).has(Confusion { sample: :garment(garment), dye })
 }
 
 // Every dye has a blend of its own, so dry paper can always separate a confused spot.

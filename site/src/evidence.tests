@@ -49,3 +49,23 @@ test "two sheets are compared only in a blend that both have had" {
   )
   expect not is_cleared(handmade_wash(), [shorts], :shorts)
 }
+
+test "two turned sheets are compared in both blends at once, whichever came first" {
+  shirt = Sheet { lanes: [:garment(:t_shirt)], runs: [:vvvv, :ssss] }
+  for runs in [[Blend.vvvv, :ssss], [Blend.ssss, :vvvv]] {
+    expect is_cleared(handmade_wash(), [shirt, Sheet { lanes: [:stain], runs }], :t_shirt)
+  }
+
+  // Neither blend is enough by itself.
+  apart = [Blend.vvvv, :ssss].map(blend => Sheet { lanes: [:stain], runs: [blend] })
+  expect not is_cleared(handmade_wash(), apart + [shirt], :t_shirt)
+}
+
+// A hint counts these, so one that was listed twice would sway it.
+test "on blank paper, each dye that has a lookalike in the stain is confused, and listed once" {
+  expect confusions(handmade_wash(), []).map(spot => "{spot.sample.label()} {spot.dye.name}") == [
+    "Stain blushine", "Stain rhubarbin", "Ankle sock rhubarbin", "T-shirt flamingine",
+    "Mitten blushine", "Shorts blushine", "Shorts canarine", "Scarf rhubarbin", "Bed sock prawnol",
+    "Bed sock duskol", "Bobble hat blushine", "Bobble hat mackerelin",
+  ]
+}
