@@ -124,6 +124,14 @@ pub proof fn no_stray_is_missed(wash: Wash, sheets: [Sheet], garment: Garment, d
 }
 
 // Every dye has a blend of its own, so dry paper can always separate a confused spot.
-claim every dye: Dye {
-  any blend: Blend { stands_apart(dye, Dye.all, [blend]) }
+pub spec fn own_blend(dye: Dye) -> Blend {
+  claim every other: Dye {
+    other == dye or other.hue != dye.hue or other.distance(result) != dye.distance(result)
+  }
+
+  match dye.hue {
+    :pink => :vvvs
+    :blue => :wwws
+    :yellow | :green => :wwww
+  }
 }

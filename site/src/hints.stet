@@ -1,7 +1,7 @@
 // A hint is a run that the player can still make, in the blend that separates the most of the spots
 // that are still confused.
 import ./blends { Blend }
-import ./evidence { Confusion, confusions, is_told_apart }
+import ./evidence { Confusion, confusions, is_told_apart, own_blend, stands_apart_between }
 import ./game { SheetIndex, sheet_count }
 import ./garments { Garment }
 import ./sheets { Sample, Sheet, lanes_on_a_sheet }
@@ -12,8 +12,15 @@ pub data Hint { index: SheetIndex, sheet: Sheet, blend: Blend }
 
 // The confused spots that would be told apart, if this sheet were run in this blend.
 pub fn separated_by(wash: Wash, sheets: [Sheet], sheet: Sheet, blend: Blend) -> List<Confusion> {
+  claim every spot: Confusion {
+    result.has(spot)
+      == (sheet.can_run(blend)
+        and confusions(wash, sheets).has(spot)
+        and is_told_apart(wash, sheets + [sheet.after(blend)], spot.sample, spot.dye))
+  }
+
   if not sheet.can_run(blend) { return [] }
-  afterward = sheets + [Sheet { ..sheet, runs: sheet.runs + [blend] }]
+  afterward = sheets + [sheet.after(blend)]
   confusions(wash, sheets).filter(spot => is_told_apart(wash, afterward, spot.sample, spot.dye))
 }
 
@@ -52,6 +59,11 @@ pub fn find_hint(wash: Wash, sheets: [Sheet], at_hand: SheetIndex) -> Hint? {
     }
   }
 
+  // There's also one while any spot is confused and any sheet is dry, whatever is dabbed on it.
+  claim if result is none {
+    confusions(wash, sheets).is_empty() or every sheet in sheets { not sheet.is_dry() }
+  }
+
   // Paper that's in use comes first, starting with the sheet at hand.
   if best_blend(wash, sheets, sheets[at_hand]) is some(blend) {
     return Hint { index: at_hand, sheet: sheets[at_hand], blend }
@@ -68,15 +80,39 @@ pub fn find_hint(wash: Wash, sheets: [Sheet], at_hand: SheetIndex) -> Hint? {
   }
 
   sheet = fresh_sheet(confusions(wash, sheets))
+  prove every spot in confusions(wash, sheets) {
+    if sheet.lanes.has(spot.sample) {
+      separated_by(wash, sheets, sheet, own_blend(spot.dye)).has(spot)
+    }
+  } by {
+    dry_paper_separates(wash, sheets, sheet, spot)
+  }
+
   Hint { index, sheet, blend: try best_blend(wash, sheets, sheet) }
 }
 
 // Dabs the stain, and the garments that have the most confused spots.
 fn fresh_sheet(confused: [Confusion]) -> Sheet {
+  claim result.is_dry() and result.lanes.has(:stain)
+  claim confused.is_empty() or any spot in confused { result.lanes.has(spot.sample) }
+
   samples = Garment.all.map(garment => Sample.garment(garment))
   var lanes = samples.filter(sample => confused.any(spot => spot.sample == sample))
   lanes.sort_by(sample => -confused.count(spot => spot.sample == sample))
   lanes.insert(0, :stain)
   lanes.truncate(lanes_on_a_sheet)
   Sheet { lanes }
+}
+
+// A dry sheet with the stain can separate any confused spot that's dabbed on it.
+proof fn dry_paper_separates(wash: Wash, sheets: [Sheet], sheet: Sheet, spot: Confusion) {
+  require sheets.size == sheet_count
+  require sheet.is_dry() and sheet.lanes.has(:stain) and sheet.lanes.has(spot.sample)
+
+  spec run = sheet.after(own_blend(spot.dye))
+  claim is_told_apart(wash, sheets + [run], spot.sample, spot.dye)
+
+  prove run.runs.has(own_blend(spot.dye))
+  prove stands_apart_between(spot.dye, wash.stain, run, run)
+  prove (sheets + [run]).has(run)
 }

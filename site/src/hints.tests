@@ -1,4 +1,4 @@
-import ./dealer { deal, last_wash_number }
+import ./dealer { WashNumber, deal, last_wash_number }
 import ./dyes { Dye }
 import ./helpers { handmade_wash }
 import ./sheets { spots_of }
@@ -7,7 +7,7 @@ import ./wash { Cycle }
 fn follow_hints(wash: Wash) -> List<Sheet> {
   var sheets = List.filled(sheet_count, Sheet {})
   while find_hint(wash, sheets, 0) is some(hint) {
-    sheets[hint.index] = Sheet { ..hint.sheet, runs: hint.sheet.runs + [hint.blend] }
+    sheets[hint.index] = hint.sheet.after(hint.blend)
   }
 
   sheets
@@ -58,4 +58,34 @@ test "a hint moves on to dry paper once the sheet at hand has nothing more to gi
 test "there's no hint when the paper is used up" {
   spent = Sheet { lanes: [:stain], runs: [:wwww, :wwws] }
   expect find_hint(handmade_wash(), [spent, spent, spent], 0) is none
+}
+
+test "a hint dabs the last dry sheet afresh, if its own dabs would separate nothing" {
+  spent = Sheet { lanes: [:stain], runs: [:wwww, :vvvv] }
+  last = each(Sheet {}, Sheet { lanes: [:garment(:rugby_sock)] })
+  hint = find_hint(handmade_wash(), [spent, last, spent], each(0..3)) else panic("no hint")
+  expect hint.index == 1
+
+  // Three garments have two confused spots each. Of those with one, the first on the line is taken.
+  expect hint.sheet.lanes.map(sample => Text(sample.label()))
+    == ["Stain", "Shorts", "Bed sock", "Bobble hat", "Ankle sock"]
+}
+
+// A player's own sheets, any of which may be blank, dry, run or turned.
+test "hints help from any sheets, until nothing is confused or no sheet is dry" (
+  cycle: Cycle,
+  number: WashNumber,
+  chosen: [Sheet; 3],
+  at_hand: SheetIndex,
+) {
+  wash = deal(cycle, number)
+  var sheets = chosen.list()
+  while find_hint(wash, sheets, at_hand) is some(hint) {
+    before = confusions(wash, sheets)
+    sheets[hint.index] = hint.sheet.after(hint.blend)
+    after = confusions(wash, sheets)
+    expect after.size < before.size and after.all(spot => before.has(spot))
+  }
+
+  expect confusions(wash, sheets).is_empty() or not sheets.any(sheet => sheet.is_dry())
 }

@@ -39,6 +39,14 @@ pub fn Sheet.can_run(self, blend: Blend) -> Bool {
   not @lanes.is_empty() and not @is_turned() and not @runs.has(blend)
 }
 
+// The sheet as it would be after one more run.
+pub fn Sheet.after(self, blend: Blend) -> Sheet {
+  require not @is_turned()
+  claim result.lanes == @lanes and result.runs == @runs + [blend]
+
+  Sheet { ..self, runs: @runs + [blend] }
+}
+
 // What the eye sees of a dye: its hue, and how far it went in each run.
 pub data Spot { hue: Hue, distances: List<Distance> }
 
