@@ -123,6 +123,34 @@ pub proof fn no_stray_is_missed(wash: Wash, sheets: [Sheet], garment: Garment, d
     or confusions(wash, sheets).has(Confusion { sample: :garment(garment), dye })
 }
 
+// No later move undoes what the sheets have shown.
+pub proof fn evidence_lasts(wash: Wash, earlier: [Sheet], later: [Sheet], spot: Confusion) {
+  require every sheet in earlier {
+    any next in later { next.follows(sheet) }
+  }
+
+  require is_told_apart(wash, earlier, spot.sample, spot.dye)
+
+  claim is_told_apart(wash, later, spot.sample, spot.dye)
+
+  prove every sheet in earlier {
+    every reference in earlier {
+      if sheet.lanes.has(spot.sample)
+          and reference.lanes.has(:stain)
+          and stands_apart_between(spot.dye, wash.stain, sheet, reference) {
+        is_told_apart(wash, later, spot.sample, spot.dye)
+      }
+    }
+  } by {
+    if later.first_where(next => next.follows(sheet)) is some(next)
+        and later.first_where(other => other.follows(reference)) is some(other) {
+      prove every blend in sheet.runs { next.runs.has(blend) }
+      prove every blend in reference.runs { other.runs.has(blend) }
+      prove stands_apart_between(spot.dye, wash.stain, next, other)
+    }
+  }
+}
+
 // Every dye has a blend of its own, so dry paper can always separate a confused spot.
 pub spec fn own_blend(dye: Dye) -> Blend {
   claim every other: Dye {

@@ -26,8 +26,19 @@ pub type Game {
   claim not Garment.all.any(garment => @cleared.has(garment) and @suspects.has(garment))
   // Only an allowed group is ever accused.
   claim if @is_over { @cycle.allows(@suspects) }
+  claim every method { @follows(old self) }
 
 pub Game is Json
+
+// Whether play could have led from the earlier game to this one. Nothing takes back a run, a hint
+// or an accusation.
+pub spec fn Game.follows(self, earlier: Game) -> Bool {
+  if earlier.is_over { return self == earlier }
+  @cycle == earlier.cycle
+    and @number == earlier.number
+    and (every i, sheet in earlier.sheets { @sheets[i].follows(sheet) })
+    and (@has_had_hint or not earlier.has_had_hint)
+}
 
 pub fn Game.new(cycle: Cycle, number: WashNumber) -> Game {
   Game { cycle, number, sheets: List.filled(sheet_count, Sheet {}) }
@@ -76,6 +87,7 @@ pub fn Game.run(edit self, index: SheetIndex, blend: Blend) -> Bool {
 
 // Notes that a hint was given, and dabs its samples if the sheet is still dry.
 pub fn Game.take_hint(edit self, index: SheetIndex, hinted: Sheet) {
+  claim old @is_over or @has_had_hint
   claim if old @is_over { identical(self, old self) }
   claim every i, sheet in old @sheets {
     if not sheet.is_dry() { @sheets[i] == sheet }
@@ -87,6 +99,8 @@ pub fn Game.take_hint(edit self, index: SheetIndex, hinted: Sheet) {
 }
 
 pub fn Game.first_dry_sheet(self) -> SheetIndex? {
+  claim (result is none) == every sheet in @sheets { not sheet.is_dry() }
+
   SheetIndex.of(try @sheets.find_where(sheet => sheet.is_dry()))
 }
 

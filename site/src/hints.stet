@@ -1,8 +1,10 @@
 // A hint is a run that the player can still make, in the blend that separates the most of the spots
 // that are still confused.
 import ./blends { Blend }
-import ./evidence { Confusion, confusions, is_told_apart, own_blend, stands_apart_between }
-import ./game { SheetIndex, sheet_count }
+import ./evidence {
+  Confusion, confusions, evidence_lasts, is_told_apart, own_blend, stands_apart_between,
+}
+import ./game { Game, SheetIndex, sheet_count }
 import ./garments { Garment }
 import ./sheets { Sample, Sheet, lanes_on_a_sheet }
 import ./wash { Wash }
@@ -115,4 +117,26 @@ proof fn dry_paper_separates(wash: Wash, sheets: [Sheet], sheet: Sheet, spot: Co
   prove run.runs.has(own_blend(spot.dye))
   prove stands_apart_between(spot.dye, wash.stain, run, run)
   prove (sheets + [run]).has(run)
+}
+
+// A player who takes a hint can make its run, and then sees apart each spot that it promised to
+// separate. Nothing calls this. It ties the hints' claims to the game's own moves.
+pub fn hint_comes_true(take game: Game, wash: Wash, at_hand: SheetIndex) -> Bool {
+  claim result
+
+  if game.is_over { return true }
+  hint = find_hint(wash, game.sheets, at_hand) else return true
+  promised = separated_by(wash, game.sheets, hint.sheet, hint.blend)
+  spec foreseen = game.sheets + [hint.sheet.after(hint.blend)]
+  game.take_hint(hint.index, hint.sheet)
+  if not game.run(hint.index, hint.blend) { return false }
+  prove every i, sheet in foreseen {
+    game.sheets[if i < sheet_count { i } else { hint.index }].follows(sheet)
+  }
+
+  prove every spot in promised { is_told_apart(wash, game.sheets, spot.sample, spot.dye) } by {
+    evidence_lasts(wash, foreseen, game.sheets, spot)
+  }
+
+  promised.all(spot => is_told_apart(wash, game.sheets, spot.sample, spot.dye))
 }

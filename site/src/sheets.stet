@@ -47,6 +47,15 @@ pub fn Sheet.after(self, blend: Blend) -> Sheet {
   Sheet { ..self, runs: @runs + [blend] }
 }
 
+// Whether this sheet still shows all that the earlier one did. If that had been run, this has the
+// same dabs and the same runs, and at most has been turned since.
+pub spec fn Sheet.follows(self, earlier: Sheet) -> Bool {
+  if earlier.is_dry() { return true }
+  @lanes == earlier.lanes
+    and @runs.size >= earlier.runs.size
+    and every run, blend in earlier.runs { @runs[run] == blend }
+}
+
 // What the eye sees of a dye: its hue, and how far it went in each run.
 pub data Spot { hue: Hue, distances: List<Distance> }
 
