@@ -54,3 +54,19 @@ test "each sheet has its own column, even if an earlier one is still blank" {
   expect tab.texts(css("th")) == ["Sample", "Sheet 2: pure vinegar", "Sheet 3: pure spirit"]
   expect noted(tab, 5, 1) == ["pink 6", "pink 8"] and noted(tab, 5, 2) == ["pink 4"]
 }
+
+test "turning a sheet keeps the marks that its first run earned" {
+  tab = open_game()
+  dab(tab, ["Stain"])
+  run_in(tab, "pure vinegar")
+  dab(tab, ["Bed sock", "Bobble hat"])
+  run_in(tab, "pure vinegar")
+  expect noted(tab, 8, 2) == ["✕ blue 6", "yellow 10", "green 1"]
+  expect noted(tab, 9, 2) == ["pink 8", "✕ blue 7", "green 1"]
+
+  // Waspol is a stray too, but only the stain's run in water would show that.
+  turn_in(tab, "pure water")
+  expect noted(tab, 8, 2) == ["✕ blue 6→8", "yellow 10→7", "green 1→6"]
+  expect noted(tab, 9, 2) == ["pink 8→2", "✕ blue 7→10", "green 1→6"]
+  expect noted(tab, 1, 2) == []
+}

@@ -1,10 +1,13 @@
 // The notebook's page: every spot that has been seen, by sample and by sheet.
+import ./blends { Blend }
+import ./dyes { Dye }
+import ./evidence { is_cleared, stands_apart_between }
 import ./garments { Garment }
 import ./scene { tracing_for }
-import ./sheets { Sample, Sheet, Spot, spots_of }
+import ./sheets { Sample, Sheet, Spot, spot_of, spots_of }
 import ./wash { Wash }
 
-// A stray is a spot that the player can see the stain doesn't have.
+// A stray is a spot that the player can see the stain doesn't have. The notebook marks it ✕.
 pub data Reading { spot: Spot, is_stray: Bool }
 
 pub fn all_samples() -> List<Sample> {
@@ -13,13 +16,147 @@ pub fn all_samples() -> List<Sample> {
 
 // The stain's spots are also listed for a sheet that they're only traced on.
 pub fn readings_of(sample: Sample, sheet: Sheet, sheets: [Sheet], wash: Wash) -> List<Reading> {
-  tracing = tracing_for(sheet, sheets, wash)
-  if sample == :stain {
-    return tracing.map(spot => Reading { spot, is_stray: false })
+  // A garment's spots are listed just for the sheets that it was run on.
+  spec listed = if sample == :stain {
+    tracing_for(sheet, sheets, wash)
+  } else if sheet.has_run(sample) {
+    spots_of(sample.dyes(wash), sheet.runs)
+  } else {
+    List<Spot>()
   }
 
-  if sheet.is_dry() or not sheet.lanes.has(sample) { return [] }
+  claim result.size == listed.size
+  claim every i, reading in result {
+    reading.spot == listed[i]
+      and reading.is_stray
+        == (sample != :stain and is_stray(reading.spot, sheet.runs, sheets, wash))
+  }
+
+  if sample == :stain {
+    return tracing_for(sheet, sheets, wash).map(spot => Reading { spot, is_stray: false })
+  }
+
+  if not sheet.has_run(sample) { return [] }
   spots_of(sample.dyes(wash), sheet.runs).map(spot => {
-    Reading { spot, is_stray: not tracing.is_empty() and not tracing.has(spot) }
+    Reading { spot, is_stray: is_stray(spot, sheet.runs, sheets, wash) }
   })
+}
+
+// Whether some sheet has had the stain run, and shows no spot of it that this one could be.
+fn is_stray(spot: Spot, runs: [Blend], sheets: [Sheet], wash: Wash) -> Bool {
+  sheets.any(reference => {
+    reference.has_run(:stain)
+      and not is_among(spot, runs, spots_of(wash.stain, reference.runs), reference.runs)
+  })
+}
+
+// Whether one of the others has this spot's hue, and went as far in each blend that both have had.
+fn is_among(spot: Spot, runs: [Blend], others: [Spot], other_runs: [Blend]) -> Bool {
+  others.any(other => is_match(spot, runs, other, other_runs))
+}
+
+fn is_match(spot: Spot, runs: [Blend], other: Spot, other_runs: [Blend]) -> Bool {
+  claim result
+    == (spot.hue == other.hue and every i, blend in runs {
+      every j, other_blend in other_runs {
+        blend != other_blend or spot.distances.get(i) == other.distances.get(j)
+      }
+    })
+
+  if spot.hue != other.hue { return false }
+  for i, blend in runs {
+    for j, other_blend in other_runs {
+      if blend == other_blend and spot.distances.get(i) != other.distances.get(j) { return false }
+    }
+  }
+
+  true
+}
+
+proof fn matches_agree(dye: Dye, runs: [Blend], other: Dye, other_runs: [Blend]) {
+  claim is_match(spot_of(dye, runs), runs, spot_of(other, other_runs), other_runs)
+    == (dye.hue == other.hue and every blend in runs {
+      not other_runs.has(blend) or dye.distance(blend) == other.distance(blend)
+    })
+}
+
+proof fn missing_spots_stand_apart(dye: Dye, stain: [Dye], sheet: Sheet, reference: Sheet) {
+  claim is_among(
+    spot_of(dye, sheet.runs),
+    sheet.runs,
+    spots_of(stain, reference.runs),
+    reference.runs,
+  ) == (stain.has(dye) or not stands_apart_between(dye, stain, sheet, reference))
+
+  prove every other in stain {
+    is_match(spot_of(dye, sheet.runs), sheet.runs, spot_of(other, reference.runs), reference.runs)
+      == (dye.hue == other.hue and every blend in sheet.runs {
+        not reference.runs.has(blend) or dye.distance(blend) == other.distance(blend)
+      })
+  } by {
+    matches_agree(dye, sheet.runs, other, reference.runs)
+  }
+}
+
+proof fn strays_stand_apart(wash: Wash, sheets: [Sheet], sheet: Sheet, dye: Dye) {
+  claim is_stray(spot_of(dye, sheet.runs), sheet.runs, sheets, wash)
+    == (not wash.stain.has(dye) and any reference in sheets {
+      reference.has_run(:stain) and stands_apart_between(dye, wash.stain, sheet, reference)
+    })
+
+  prove every reference in sheets {
+    is_among(
+      spot_of(dye, sheet.runs),
+      sheet.runs,
+      spots_of(wash.stain, reference.runs),
+      reference.runs,
+    ) == (wash.stain.has(dye) or not stands_apart_between(dye, wash.stain, sheet, reference))
+  } by {
+    missing_spots_stand_apart(dye, wash.stain, sheet, reference)
+  }
+}
+
+spec fn has_cross(wash: Wash, sheets: [Sheet], garment: Garment) -> Bool {
+  any sheet in sheets {
+    any reading in readings_of(:garment(garment), sheet, sheets, wash) { reading.is_stray }
+  }
+}
+
+proof fn crosses_on(wash: Wash, sheets: [Sheet], sheet: Sheet, garment: Garment) {
+  spec readings = readings_of(:garment(garment), sheet, sheets, wash)
+  claim (any reading in readings { reading.is_stray })
+    == (sheet.has_run(:garment(garment)) and any dye in wash.load.dyes_in(garment) {
+      is_stray(spot_of(dye, sheet.runs), sheet.runs, sheets, wash)
+    })
+}
+
+pub proof fn crosses_are_what_clears(wash: Wash, sheets: [Sheet], garment: Garment) {
+  // The hints count a garment as cleared just when it has a ✕, or a hue that the stain lacks.
+  spec has_odd_hue = any dye in wash.load.dyes_in(garment) {
+    every other in wash.stain { other.hue != dye.hue }
+  }
+
+  claim is_cleared(wash, sheets, garment) == (has_cross(wash, sheets, garment) or has_odd_hue)
+
+  // A garment that ran never gets a ✕.
+  claim if wash.guilty.has(garment) { not has_cross(wash, sheets, garment) }
+
+  prove every sheet in sheets {
+    (any reading in readings_of(:garment(garment), sheet, sheets, wash) { reading.is_stray })
+      == (sheet.has_run(:garment(garment)) and any dye in wash.load.dyes_in(garment) {
+        not wash.stain.has(dye) and any reference in sheets {
+          reference.has_run(:stain) and stands_apart_between(dye, wash.stain, sheet, reference)
+        }
+      })
+  } by {
+    crosses_on(wash, sheets, sheet, garment)
+    prove every dye in wash.load.dyes_in(garment) {
+      is_stray(spot_of(dye, sheet.runs), sheet.runs, sheets, wash)
+        == (not wash.stain.has(dye) and any reference in sheets {
+          reference.has_run(:stain) and stands_apart_between(dye, wash.stain, sheet, reference)
+        })
+    } by {
+      strays_stand_apart(wash, sheets, sheet, dye)
+    }
+  }
 }

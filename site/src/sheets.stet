@@ -32,6 +32,12 @@ pub data Sheet is Json { lanes: List<Sample> = [], runs: List<Blend> = [] }
 
 pub fn Sheet.is_dry(self) -> Bool { @runs.is_empty() }
 
+pub fn Sheet.has_run(self, sample: Sample) -> Bool {
+  claim result == (@lanes.has(sample) and @runs.size > 0)
+
+  @lanes.has(sample) and not @is_dry()
+}
+
 pub fn Sheet.is_turned(self) -> Bool { @runs.size == runs_on_a_sheet }
 
 // Turning a sheet in the blend that it's just had would show nothing new, so that's refused.
