@@ -1,10 +1,10 @@
 // The notebook's page: every spot that has been seen, by sample and by sheet.
 import ./blends { Blend }
-import ./dyes { Dye }
+import ./dyes { Dye, look_alike }
 import ./evidence { is_cleared, stands_apart_between }
 import ./garments { Garment }
 import ./scene { tracing_for }
-import ./sheets { Sample, Sheet, Spot, spot_of, spots_of }
+import ./sheets { Sample, Sheet, Spot, lookalikes_share_a_spot, spot_of, spots_of }
 import ./wash { Wash }
 
 // A stray is a spot that the player can see the stain doesn't have. The notebook marks it ✕.
@@ -157,6 +157,72 @@ pub proof fn crosses_are_what_clears(wash: Wash, sheets: [Sheet], garment: Garme
         })
     } by {
       strays_stand_apart(wash, sheets, sheet, dye)
+    }
+  }
+}
+
+// Wherever a sheet has rings, the spots that lack one are just those that the notebook marks.
+pub proof fn rings_agree_with_crosses(wash: Wash, sheets: [Sheet], sheet: Sheet, dye: Dye) {
+  spec rings = tracing_for(sheet, sheets, wash)
+  spec spot = spot_of(dye, sheet.runs)
+  claim if not rings.is_empty() {
+    is_stray(spot, sheet.runs, sheets, wash) == not rings.has(spot)
+  }
+
+  strays_stand_apart(wash, sheets, sheet, dye)
+  prove every other in wash.stain {
+    look_alike(dye, other, sheet.runs) == (spot == spot_of(other, sheet.runs))
+  } by {
+    lookalikes_share_a_spot(dye, other, sheet.runs)
+  }
+}
+
+// Nothing is given away. If two washes have made the same spots of the stain on every sheet that it
+// has been run on, they get the same ✕ marks and the same rings.
+pub proof fn only_runs_are_shown(
+  one: Wash,
+  other: Wash,
+  sheets: [Sheet],
+  sheet: Sheet,
+  spot: Spot,
+) {
+  require every reference in sheets {
+    if reference.has_run(:stain) {
+      spots_of(one.stain, reference.runs) == spots_of(other.stain, reference.runs)
+    }
+  }
+
+  claim is_stray(spot, sheet.runs, sheets, one) == is_stray(spot, sheet.runs, sheets, other)
+  claim tracing_for(sheet, sheets, one).has(spot) == tracing_for(sheet, sheets, other).has(spot)
+
+  prove every reference in sheets {
+    if reference.has_run(:stain) and every blend in sheet.runs { reference.runs.has(blend) } {
+      spots_of(one.stain, sheet.runs).has(spot) == spots_of(other.stain, sheet.runs).has(spot)
+    }
+  } by {
+    fewer_runs_show_less(one.stain, other.stain, reference.runs, sheet.runs, spot)
+    fewer_runs_show_less(other.stain, one.stain, reference.runs, sheet.runs, spot)
+  }
+}
+
+// Dyes that make the same spots in some blends also do in any few of them.
+proof fn fewer_runs_show_less(
+  dyes: [Dye],
+  others: [Dye],
+  runs: [Blend],
+  fewer: [Blend],
+  spot: Spot,
+) {
+  require spots_of(dyes, runs) == spots_of(others, runs)
+  require every blend in fewer { runs.has(blend) }
+
+  claim if spots_of(dyes, fewer).has(spot) { spots_of(others, fewer).has(spot) }
+
+  prove every dye in dyes { spots_of(others, fewer).has(spot_of(dye, fewer)) } by {
+    prove spots_of(others, runs).has(spot_of(dye, runs))
+    if others.first_where(twin => spot_of(twin, runs) == spot_of(dye, runs)) is some(twin) {
+      lookalikes_share_a_spot(dye, twin, runs)
+      lookalikes_share_a_spot(dye, twin, fewer)
     }
   }
 }

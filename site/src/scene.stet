@@ -81,6 +81,12 @@ pub fn Scene.next_spot(self) -> Spot? {
 }
 
 pub fn lanes_of(sheet: Sheet, wash: Wash) -> List<Lane> {
+  // Each lane has the spots of the sample that was dabbed on it.
+  claim result.size == sheet.lanes.size
+  claim every i, lane in result {
+    lane.sample == sheet.lanes[i] and lane.spots == spots_of(lane.sample.dyes(wash), sheet.runs)
+  }
+
   sheet.lanes.map(sample => {
     hues = match sample {
       :stain => List<Hue>()
@@ -91,7 +97,15 @@ pub fn lanes_of(sheet: Sheet, wash: Wash) -> List<Lane> {
   })
 }
 
+// The spots that get a ring on this sheet.
 pub fn tracing_for(sheet: Sheet, sheets: [Sheet], wash: Wash) -> List<Spot> {
+  // They're the stain's, and are shown just when one sheet has had it in all of this one's blends.
+  spec is_known = not sheet.is_dry() and any reference in sheets {
+    reference.has_run(:stain) and every blend in sheet.runs { reference.runs.has(blend) }
+  }
+
+  claim if is_known { result == spots_of(wash.stain, sheet.runs) } else { result.is_empty() }
+
   if sheet.is_dry() or not can_trace_stain(sheets, sheet.runs) { return [] }
   spots_of(wash.stain, sheet.runs)
 }

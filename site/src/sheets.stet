@@ -16,6 +16,9 @@ pub fn Sample.label(self) -> Str {
 }
 
 pub fn Sample.dyes(self, wash: Wash) -> List<Dye> {
+  claim if self == :stain { result == wash.stain }
+  claim if self is :garment(garment) { result == wash.load.dyes[Int(garment)] }
+
   match self {
     :stain => wash.stain
     :garment(garment) => wash.load.dyes_in(garment)
