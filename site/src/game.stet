@@ -44,6 +44,10 @@ pub fn Game.new(cycle: Cycle, number: WashNumber) -> Game {
   Game { cycle, number, sheets: List.filled(sheet_count, Sheet {}) }
 }
 
+pub fn Game.is_of(self, cycle: Cycle, number: WashNumber) -> Bool {
+  @cycle == cycle and @number == number
+}
+
 // Dabs the sample on the sheet's next lane, or takes it off if it's there. Returns false if the
 // sheet has been run or is full.
 pub fn Game.toggle_dab(edit self, index: SheetIndex, sample: Sample) -> Bool {

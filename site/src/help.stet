@@ -30,8 +30,8 @@ pub view Help(on.close) {
       </li>
     </ol>
     <p>
-      "You have three sheets and one accusation. A win earns a star, with another for leaving a sheet "
-      "unused, and another for taking no hints."
+      "Each wash gets three sheets and one accusation. A win earns a star, with another for leaving a "
+      "sheet unused, and another for taking no hints."
     </p>
     <footer><button class="primary" autofocus on.click={on.close()}>"To the bench"</button></footer>
   </dialog.Dialog>

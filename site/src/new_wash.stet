@@ -2,12 +2,13 @@
 import widgets/dialog
 import ./dealer { WashNumber, last_wash_number }
 import ./play
+import ./progress { Progress }
 import ./wash { Cycle }
 
 pub view NewWash(on.close) {
   var cycle = play.game.cycle
   var number: WashNumber? = play.progress.next_number(play.game.cycle)
-  live is_midway = not play.game.is_over and play.game.sheets.any(sheet => not sheet.is_dry())
+  live notice = @number.map(chosen => notice_for(play.progress, @cycle, chosen)) else ""
 
   fn pick_cycle(picked: Cycle) {
     @cycle = picked
@@ -48,13 +49,25 @@ pub view NewWash(on.close) {
           "From 1 to {last_wash_number}. A friend who picks the same one gets the same wash."
         </small>
       </label>
-      if @is_midway {
-        <p class="alert warning">"You'll lose the sheets of the wash that you're on."</p>
-      }
+      if not @notice.is_empty() { <p class="alert">{@notice}</p> }
       <footer>
         <button type="button" on.click={on.close()}>"Cancel"</button>
         <button class="primary" disabled={@number is none}>"Start"</button>
       </footer>
     </form>
   </dialog.Dialog>
+}
+
+fn notice_for(progress: Progress, cycle: Cycle, number: WashNumber) -> Text {
+  if progress.is_midway(cycle, number) {
+    return "You've begun this wash, so you'll carry on with the same sheets."
+  }
+
+  if progress.has_finished(cycle, number) {
+    return "You've finished this wash, so playing it again won't change your record."
+  }
+
+  game = progress.game
+  if not progress.is_midway(game.cycle, game.number) { return "" }
+  "{game.cycle.label}, no. {game.number} will be kept as it is, until you choose it again."
 }

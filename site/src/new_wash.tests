@@ -34,12 +34,12 @@ test "a wash is chosen by its cycle and its number, which has to be in range" {
   expect tab.is_visible("Boil wash, no. 999") and tab.is_visible("2 or 3 garments ran. Which?")
 }
 
-test "leaving a wash midway is warned of, and can be called off" {
+test "leaving a wash midway says that it's kept, and can be called off" {
   tab = open_game()
   dab(tab, ["Rugby sock"])
   run_in(tab, "pure water")
   tab.click("New wash")
-  expect tab.is_visible("You'll lose the sheets of the wash that you're on.")
+  expect tab.is_visible("Cottons, no. 1 will be kept as it is, until you choose it again.")
   tab.click("Cancel")
   expect paper(tab) == "Rugby sock: pink at 2 cm."
 }
@@ -72,4 +72,42 @@ test "the browser deals the same washes as the dealer's tests do" {
   expect tab.is_visible("Caught pink-handed!")
   expect tab.texts(css(".culprits")) == ["It was {garment_names(wash.guilty)}."]
   expect tab.texts(css(".dyes"))[1..] == wash.load.dyes.map(dyes => dye_names(dyes, "and"))
+}
+
+test "starting a wash again doesn't give back its sheets or forget its hint" {
+  tab = open_game()
+  tab.click("Hint")
+  tab.click("Run the sheet")
+  if each(false, true) {
+    start_wash(tab, "Boil wash", 1)
+    expect tab.texts(css("[role=tab]")) == ["Sheet 1 blank", "Sheet 2 blank", "Sheet 3 blank"]
+    tab.reload()
+  }
+
+  tab.click("New wash")
+  tab.click("Cottons")
+  expect tab.value("Number") == "2"
+  tab.type("Number", "1")
+  expect tab.is_visible("You've begun this wash, so you'll carry on with the same sheets.")
+  tab.click("Start")
+  expect tab.texts(css("[role=tab]")) == ["Sheet 1 run", "Sheet 2 blank", "Sheet 3 blank"]
+  accuse(tab, ["Mitten", "Rugby sock"])
+  expect tab.texts(css(".earned")) == ["Named what ran", "Had a sheet to spare"]
+  tab.click("New wash")
+  expect tab.texts(css(".record"))[1] == "Solved 1 of 1, with 2 stars"
+}
+
+test "a finished wash can be played again on fresh paper, but not for the record" {
+  tab = open_game()
+  dab(tab, ["Stain"])
+  run_in(tab, "pure water")
+  accuse(tab, ["Mitten", "Scarf"])
+  tab.click("New wash")
+  tab.type("Number", "1")
+  expect tab.is_visible("You've finished this wash, so playing it again won't change your record.")
+  tab.click("Start")
+  expect paper(tab) == "A blank sheet."
+  accuse(tab, ["Mitten", "Rugby sock"])
+  tab.click("New wash")
+  expect tab.texts(css(".record"))[1] == "Solved 0 of 1, with 0 stars"
 }

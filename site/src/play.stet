@@ -7,7 +7,7 @@ import ./coach { advise, explain_hint }
 import ./dealer { WashNumber, deal }
 import ./dyes { Dye }
 import ./evidence { confusions }
-import ./game { Game, Mark, SheetIndex, sheet_count }
+import ./game { Mark, SheetIndex, sheet_count }
 import ./garments { Garment }
 import ./hints { Hint, find_hint }
 import ./motion { Motion, motion_after }
@@ -16,11 +16,7 @@ import ./sheets { Sample, Sheet, Spot, lanes_on_a_sheet }
 import ./verdict { garment_names, proof_sheet }
 import ./wash { Cycle }
 
-live saved = storage.slot(
-  "which-sock-ran",
-  Progress { game: Game(:cottons, 1) },
-  on.outside_change: tidy_bench(),
-)
+live saved = storage.slot("which-sock-ran", Progress(), on.outside_change: tidy_bench())
 
 pub live progress = @saved.value
 pub live game = @progress.game
@@ -107,19 +103,19 @@ pub fn toggle_dab(sample: Sample) {
 
   index = SheetIndex.of(@sheet_index) else return
   @picked_index = index
-  if not @saved.change(it => it.game.toggle_dab(index, sample)) {
+  if not @saved.change(it => it.toggle_dab(index, sample)) {
     toasts.show("A sheet has just {lanes_on_a_sheet} lanes. Pick a sample again to take it off.")
   }
 }
 
 pub fn toggle_mark(garment: Garment, mark: Mark) {
-  @saved.change(it => it.game.toggle_mark(garment, mark))
+  @saved.change(it => it.toggle_mark(garment, mark))
 }
 
 pub fn run_sheet() {
   index = SheetIndex.of(@sheet_index) else return
   chosen = @blend
-  if not @saved.change(it => it.game.run(index, chosen)) { return }
+  if not @saved.change(it => it.run(index, chosen)) { return }
 
   // The new evidence may have made the last hint untrue.
   @last_hint = none
@@ -129,7 +125,7 @@ pub fn run_sheet() {
 pub fn ask_for_hint() {
   at_hand = SheetIndex.of(@sheet_index) else return
   hint = find_hint(@wash, @game.sheets, at_hand) else return toasts.show(why_no_hint())
-  @saved.change(it => it.game.take_hint(hint.index, hint.sheet))
+  @saved.change(it => it.take_hint(hint.index, hint.sheet))
   @picked_index = hint.index
   @blend = hint.blend
   @last_hint = hint
@@ -167,7 +163,7 @@ pub action accuse() {
 }
 
 pub fn start_wash(cycle: Cycle, number: WashNumber) {
-  @saved.change(it => it.game = Game(cycle, number))
+  @saved.change(it => it.start(cycle, number))
   tidy_bench()
   @picked_index = none
 }

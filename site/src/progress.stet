@@ -1,7 +1,11 @@
-// All that's kept between visits: the game in play, and the stars for each finished wash.
+// All that's kept between visits: the game in play, those that were left midway, and the stars for
+// each finished wash.
 import json { Json }
+import ./blends { Blend }
 import ./dealer { WashNumber, last_wash_number }
-import ./game { Game }
+import ./game { Game, Mark, SheetIndex }
+import ./garments { Garment }
+import ./sheets { Sample, Sheet }
 import ./wash { Cycle, Wash }
 
 pub table Award | label: Str {
@@ -12,6 +16,13 @@ pub table Award | label: Str {
 
 pub fn awards(game: Game, wash: Wash) -> List<Award> {
   claim result.is_empty() == not game.is_won(wash)
+  claim if game.is_won(wash) {
+    result.has(:solved)
+      and result.has(:thrifty) == (any sheet in game.sheets { sheet.runs.is_empty() })
+      and result.has(:unaided) == not game.has_had_hint
+  }
+
+  claim result.size == Award.all.count(award => result.has(award))
 
   if not game.is_won(wash) { return [] }
   var earned: List<Award> = [:solved]
@@ -24,26 +35,101 @@ pub type Stars = Int where 0 <= it <= 3
 
 pub data Score is Json { cycle: Cycle, number: WashNumber, stars: Stars }
 
-pub data Progress is Json { game: Game, scores: List<Score> = [] }
+pub type Progress {
+  pub readonly game: Game,
+  pub readonly scores: List<Score> = [],
+  // The games that were begun, and left before their wash had been scored.
+  set_aside: List<Game> = [],
+}
+  // Until a wash has been scored, it has just one game. So leaving it, or starting it again,
+  // doesn't give back a sheet or forget a hint.
+  claim every method {
+    every cycle: Cycle {
+      every number: WashNumber {
+        (old self).has_finished(cycle, number)
+          or @game_of(cycle, number).follows((old self).game_of(cycle, number))
+      }
+    }
+  }
+  claim every method except [accuse] { @scores == old @scores }
+
+pub Progress is Json
+
+pub fn Progress.new() -> Progress { Progress { game: Game(:cottons, 1) } }
+
+// The wash's game as it stands, which is a new one if it hasn't been begun.
+fn Progress.game_of(self, cycle: Cycle, number: WashNumber) -> Game {
+  if @game.is_of(cycle, number) { return @game }
+  @set_aside.first_where(game => game.is_of(cycle, number)) else Game(cycle, number)
+}
+
+// Takes up a wash where it was left. One that has been scored starts afresh, just for practice.
+pub fn Progress.start(edit self, cycle: Cycle, number: WashNumber) {
+  claim @game.cycle == cycle and @game.number == number
+  claim @game
+    == if (old self).has_finished(cycle, number) {
+      Game(cycle, number)
+    } else {
+      (old self).game_of(cycle, number)
+    }
+
+  next = if @has_finished(cycle, number) { Game(cycle, number) } else { @game_of(cycle, number) }
+  if @is_midway(@game.cycle, @game.number) { @set_aside.insert(0, @game) }
+  @set_aside.retain(game => not game.is_of(cycle, number))
+  @game = next
+}
+
+pub fn Progress.toggle_dab(edit self, index: SheetIndex, sample: Sample) -> Bool {
+  @game.toggle_dab(index, sample)
+}
+
+pub fn Progress.run(edit self, index: SheetIndex, blend: Blend) -> Bool { @game.run(index, blend) }
+
+pub fn Progress.take_hint(edit self, index: SheetIndex, hinted: Sheet) {
+  claim old @game.is_over or @game.has_had_hint
+
+  @game.take_hint(index, hinted)
+}
+
+pub fn Progress.toggle_mark(edit self, garment: Garment, mark: Mark) {
+  @game.toggle_mark(garment, mark)
+}
 
 // Only a wash's first accusation is scored, since its answer is known after that.
 pub fn Progress.accuse(edit self, wash: Wash) {
+  spec before = old @game
+  spec is_first = before.can_accuse() and not (old self).has_finished(before.cycle, before.number)
+  claim @game.is_over == (before.is_over or before.can_accuse())
+  claim if not is_first { @scores == old @scores }
+  claim if is_first {
+    @scores
+      == old @scores
+        + [Score { cycle: @game.cycle, number: @game.number, stars: awards(@game, wash).size }]
+  }
+
   if not @game.can_accuse() { return }
   @game.accuse()
   if @has_finished(@game.cycle, @game.number) { return }
   @scores.push(Score { cycle: @game.cycle, number: @game.number, stars: awards(@game, wash).size })
 }
 
-fn Progress.has_finished(self, cycle: Cycle, number: Int) -> Bool {
+pub fn Progress.has_finished(self, cycle: Cycle, number: WashNumber) -> Bool {
+  claim result == any score in @scores { score.cycle == cycle and score.number == number }
+
   @scores.any(score => score.cycle == cycle and score.number == number)
 }
 
-// The first wash of the cycle that's neither finished nor in play. After the last, they start over.
+// Whether the wash has been begun, and is still to be scored.
+pub fn Progress.is_midway(self, cycle: Cycle, number: WashNumber) -> Bool {
+  not @has_finished(cycle, number) and @game_of(cycle, number) != Game(cycle, number)
+}
+
+// The first wash of the cycle that hasn't been touched. After the last, they start over.
 pub fn Progress.next_number(self, cycle: Cycle) -> WashNumber {
   for number in 1..=last_wash_number {
-    if (cycle, number) != (@game.cycle, @game.number) and not @has_finished(cycle, number) {
-      return number
-    }
+    is_touched =
+      @game.is_of(cycle, number) or @has_finished(cycle, number) or @is_midway(cycle, number)
+    if not is_touched { return number }
   }
 
   @game.number % last_wash_number + 1

@@ -1,6 +1,4 @@
-import ./garments { Garment }
 import ./helpers { handmade_wash }
-import ./sheets { Sheet }
 
 fn suspecting(garments: [Garment], number: WashNumber) -> Game {
   var game = Game(:cottons, number)
@@ -40,4 +38,28 @@ test "playing a lost wash again doesn't improve its score" {
 test "someone who has finished every wash still gets another" {
   scores = List.filled_by(999, i => Score { cycle: :boil, number: i + 1, stars: 3 })
   expect Progress { game: Game(:boil, 999), scores }.next_number(:boil) == 1
+}
+
+test "several washes can be left midway, and each comes back as it was" {
+  var progress = Progress()
+  var left = List<Game>()
+  for (cycle, number) in [(Cycle.cottons, 1), (Cycle.boil, 1), (Cycle.cottons, 2)] {
+    progress.start(cycle, number)
+    expect progress.toggle_dab(left.size, :stain) and progress.run(left.size, :wwww)
+    progress.toggle_mark(:scarf, :cleared)
+    left.push(progress.game)
+  }
+
+  expect progress.next_number(:cottons) == 3 and progress.next_number(:boil) == 2
+  for game in left {
+    progress.start(game.cycle, game.number)
+    expect progress.game == game and progress.set_aside.size == 2
+  }
+}
+
+test "a wash that was only looked at, or has been scored, isn't set aside" {
+  var progress = Progress { game: suspecting([:ankle_sock, :mitten], 1) }
+  progress.accuse(handmade_wash())
+  for number in [2, 3] { progress.start(:cottons, number) }
+  expect progress.set_aside == [] and progress.next_number(:cottons) == 2
 }
