@@ -1,6 +1,6 @@
 import test_tabs { css, wait }
 import ./dealer { deal }
-import ./player { accuse, dab, open_game, paper, run_in, start_wash }
+import ./player { accuse, dab, open_game, paper, run_in, choose_wash }
 import ./verdict { dye_names, garment_names }
 
 with test_tabs
@@ -67,7 +67,7 @@ test "the browser deals the same washes as the dealer's tests do" {
   (cycle, number) = each((Cycle.delicates, 500), (Cycle.boil, 1), (Cycle.boil, 999))
   wash = deal(cycle, number)
   tab = open_game()
-  start_wash(tab, cycle.label, number)
+  choose_wash(tab, cycle.label, number)
   accuse(tab, wash.guilty.members().map(garment => garment.label))
   expect tab.is_visible("Caught pink-handed!")
   expect tab.texts(css(".culprits")) == ["It was {garment_names(wash.guilty)}."]
@@ -79,7 +79,7 @@ test "starting a wash again doesn't give back its sheets or forget its hint" {
   tab.click("Hint")
   tab.click("Run the sheet")
   if each(false, true) {
-    start_wash(tab, "Boil wash", 1)
+    choose_wash(tab, "Boil wash", 1)
     expect tab.texts(css("[role=tab]")) == ["Sheet 1 blank", "Sheet 2 blank", "Sheet 3 blank"]
     tab.reload()
   }

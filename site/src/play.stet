@@ -114,8 +114,10 @@ pub fn toggle_mark(garment: Garment, mark: Mark) {
 
 pub fn run_sheet() {
   index = SheetIndex.of(@sheet_index) else return
-  chosen = @blend
-  if not @saved.change(it => it.run(index, chosen)) { return }
+  (shown, chosen) = (copy @game, @blend)
+  if not @saved.change(it => it.game == shown and it.run(index, chosen)) {
+    return toasts.show("The game changed in another tab, so the sheet wasn't run.")
+  }
 
   // The new evidence may have made the last hint untrue.
   @last_hint = none
@@ -125,7 +127,19 @@ pub fn run_sheet() {
 pub fn ask_for_hint() {
   at_hand = SheetIndex.of(@sheet_index) else return
   hint = find_hint(@wash, @game.sheets, at_hand) else return toasts.show(why_no_hint())
-  @saved.change(it => it.take_hint(hint.index, hint.sheet))
+
+  // A tab that was asleep may show an old game, and a hint has to be charged to the one it's about.
+  shown = copy @game
+  is_charged = @saved.change(it => {
+    if it.game != shown { return false }
+    it.take_hint(hint.index, hint.sheet)
+    true
+  })
+
+  if not is_charged {
+    return toasts.show("The game changed in another tab, so ask again.")
+  }
+
   @picked_index = hint.index
   @blend = hint.blend
   @last_hint = hint

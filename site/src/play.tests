@@ -1,5 +1,5 @@
-import test_tabs { css }
-import ./player { accuse, dab, open_game, paper, run_in }
+import test_tabs { css, open_tab }
+import ./player { accuse, dab, open_game, paper, run_in, choose_wash }
 
 with test_tabs
 
@@ -73,4 +73,32 @@ test "a game that the first release saved comes back with the same spots, marks 
       + " Rugby sock: pink at 2 cm; blue at 8 cm; green at 3 cm."
   tab.click("New wash")
   expect tab.texts(css(".record"))[1] == "Solved 1 of 1, with 3 stars"
+}
+
+// A tab that was frozen hasn't heard what the others saved.
+test "a tab that missed a change of wash doesn't spend the new wash's sheet, or get a free hint" {
+  (tab, other) = (open_game(), open_tab("/", browser: "other"))
+  dab(tab, ["Stain"])
+  choose_wash(other, "Boil wash", 1)
+  dab(other, ["Mitten"])
+  newer = other.stored(:local, "which-sock-ran")
+  tab.store(:local, "which-sock-ran", newer, is_heard: false)
+  expect tab.is_visible("Cottons, no. 1")
+
+  tab.click(each("Hint", "Run the sheet"))
+  expect tab.stored(:local, "which-sock-ran") == newer
+  expect tab.is_visible("Boil wash, no. 1") and paper(tab) == "Dabs of Mitten."
+  expect tab.has_text(css(".toast"), "The game changed in another tab")
+  expect tab.count(css(".hint")) == 0
+}
+
+test "two tabs share a wash's three sheets, and its hint" {
+  (first, second) = (open_game(), open_game())
+  first.click("Hint")
+  second.click("Run the sheet")
+  choose_wash(first, "Boil wash", 1)
+  choose_wash(second, "Cottons", 1)
+  expect first.texts(css("[role=tab]")) == ["Sheet 1 run", "Sheet 2 blank", "Sheet 3 blank"]
+  accuse(second, ["Mitten", "Rugby sock"])
+  expect first.texts(css(".earned")) == ["Named what ran", "Had a sheet to spare"]
 }

@@ -42,7 +42,7 @@ pub fn accuse(tab: BrowserTab, names: [Str]) {
   wait(7s)
 }
 
-pub fn start_wash(tab: BrowserTab, cycle: Str, number: Int) {
+pub fn choose_wash(tab: BrowserTab, cycle: Str, number: Int) {
   tab.click("New wash")
   tab.click(cycle)
   tab.type("Number", "{number}")
