@@ -51,16 +51,21 @@ pub fn choose_wash(tab: BrowserTab, cycle: Str, number: Int) {
 
 pub fn paper(tab: BrowserTab) -> Text { tab.attribute(css("#paper"), "aria-label") else "" }
 
+// A place on the bench is given in its layout's units: 840 across, or 400 on a phone.
+fn bench_zoom(tab: BrowserTab) -> F64 {
+  box = tab.bounding_box(css("#paper"))
+  box.width / if box.height > box.width { 400.0 } else { 840.0 }
+}
+
 pub fn click_bench(tab: BrowserTab, x: F64, y: F64) {
-  zoom = tab.bounding_box(css("#paper")).width / 840.0
+  zoom = bench_zoom(tab)
   tab.point_at(css("#paper"), x * zoom, y * zoom)
   tab.pointer_down()
   tab.pointer_up()
 }
 
-// The hue that's painted at a place on the bench, which is given in the wide layout's units.
 pub fn hue_at(tab: BrowserTab, x: F64, y: F64) -> Text {
-  zoom = tab.bounding_box(css("#paper")).width / 840.0
+  zoom = bench_zoom(tab)
   hue_of(tab.color_at(css("#paper"), x * zoom, y * zoom))
 }
 
