@@ -1,5 +1,4 @@
-// The figures and captions round the paper. They're placed here, since no test can read a canvas's
-// text.
+// The figures and captions round the paper.
 import ./blends { Blend }
 import ./dyes { farthest_distance }
 import ./layout { Point, Pose }

@@ -1,0 +1,77 @@
+// Serves the built site on the loopback address, and opens it in Chromium.
+import { spawn } from "node:child_process"
+import { once } from "node:events"
+import { mkdtemp, readFile, rm } from "node:fs/promises"
+import { createServer } from "node:http"
+import { tmpdir } from "node:os"
+import { extname, join } from "node:path"
+
+const types = { ".html": "text/html", ".js": "text/javascript", ".svg": "image/svg+xml" }
+
+async function serve(folder) {
+  const server = createServer(async (request, response) => {
+    const { pathname } = new URL(request.url, "http://127.0.0.1")
+    const file = join(folder, pathname === "/" ? "index.html" : pathname)
+    const body = await readFile(file).catch(() => null)
+    response.writeHead(body ? 200 : 404, { "content-type": types[extname(file)] ?? "text/plain" })
+    response.end(body)
+  })
+  await once(server.listen(0, "127.0.0.1"), "listening")
+  return server
+}
+
+// Returns a function that sends one command of the DevTools protocol, and waits for its answer.
+function connect(browser) {
+  const waiting = new Map()
+  let lastId = 0
+  let unread = ""
+  browser.stdio[4].setEncoding("utf8").on("data", chunk => {
+    const messages = (unread + chunk).split("\0")
+    unread = messages.pop()
+    for (const { id, result, error } of messages.map(message => JSON.parse(message))) {
+      if (error) waiting.get(id)?.reject(new Error(error.message))
+      else waiting.get(id)?.resolve(result)
+    }
+  })
+  browser.on("exit", () => waiting.forEach(({ reject }) => reject(new Error("Chromium stopped"))))
+  return (method, params, sessionId) => new Promise((resolve, reject) => {
+    waiting.set(++lastId, { resolve, reject })
+    browser.stdio[3].write(JSON.stringify({ id: lastId, method, params, sessionId }) + "\0")
+  })
+}
+
+// Calls `use` with a function that runs a function in the page. `prepare` runs there before the
+// page's own script. The page is asked for less motion, so a run's result is shown at once.
+export async function withPage({ width, height, prepare }, use) {
+  const server = await serve(process.env.SITE)
+  const profile = await mkdtemp(join(tmpdir(), "which-sock-ran-"))
+  const flags = ["--headless", "--remote-debugging-pipe", `--user-data-dir=${profile}`]
+  if (process.env.STET_NO_BROWSER_SANDBOX === "1") flags.push("--no-sandbox")
+  const browser = spawn(process.env.CHROME_PATH || process.env.CHROME || "chromium", flags, {
+    stdio: ["ignore", "ignore", "ignore", "pipe", "pipe"],
+    timeout: 180_000,
+  })
+  const exited = once(browser, "exit")
+  const send = connect(browser)
+  try {
+    const { targetId } = await send("Target.createTarget", { url: "about:blank" })
+    const { sessionId } = await send("Target.attachToTarget", { targetId, flatten: true })
+    const tell = (method, params) => send(method, params, sessionId)
+    await tell("Page.enable")
+    await tell("Page.addScriptToEvaluateOnNewDocument", { source: `(${prepare})()` })
+    await tell("Emulation.setDeviceMetricsOverride", { width, height, deviceScaleFactor: 1, mobile: false })
+    await tell("Emulation.setEmulatedMedia", { features: [{ name: "prefers-reduced-motion", value: "reduce" }] })
+    await tell("Page.navigate", { url: `http://127.0.0.1:${server.address().port}/` })
+    await use(async (code, ...values) => {
+      const expression = `(${code})(...${JSON.stringify(values)})`
+      const answer = await tell("Runtime.evaluate", { expression, awaitPromise: true, returnByValue: true })
+      if (answer.exceptionDetails) throw new Error(answer.exceptionDetails.exception.description)
+      return answer.result.value
+    })
+  } finally {
+    browser.kill()
+    await exited
+    server.close()
+    await rm(profile, { recursive: true, force: true, maxRetries: 10 })
+  }
+}
