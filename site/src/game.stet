@@ -115,6 +115,12 @@ pub fn Game.mark_on(self, garment: Garment) -> Mark {
 
 // Gives the garment this mark, or takes the mark off if it has it already.
 pub fn Game.toggle_mark(edit self, garment: Garment, mark: Mark) {
+  claim old @is_over
+    or @mark_on(garment) == if (old self).mark_on(garment) == mark { :undecided } else { mark }
+  claim every other: Garment {
+    other == garment or @mark_on(other) == (old self).mark_on(other)
+  }
+
   // An accusation is final.
   claim if old @is_over { identical(self, old self) }
   claim @sheets == old @sheets

@@ -41,7 +41,11 @@ pub fn Group.remove(edit self, garment: Garment) {
   @bits &= ~bit(garment)
 }
 
-pub fn Group.members(self) -> List<Garment> { Garment.all.filter(garment => @has(garment)) }
+pub fn Group.members(self) -> List<Garment> {
+  claim result.size == @size() and every garment: Garment { result.has(garment) == @has(garment) }
+
+  Garment.all.filter(garment => @has(garment))
+}
 
 pub fn Group.size(self) -> Int { Garment.all.count(garment => @has(garment)) }
 

@@ -7,6 +7,9 @@ import ./wash { Wash }
 // The sheet that settles the case. It has the stain, the guilty and, as far as there's room, anyone
 // who was wrongly accused, and it's run in the wash's key.
 pub fn proof_sheet(wash: Wash, accused: Group) -> Sheet {
+  claim result.runs == wash.key and result.lanes.has(:stain)
+  claim every garment in wash.guilty.members() { result.lanes.has(:garment(garment)) }
+
   var lanes: List<Sample> = [:stain]
   for garment in wash.guilty.members() + accused.members() {
     sample = Sample.garment(garment)

@@ -53,6 +53,16 @@ pub fn Load.explains(self, group: Group, stain: [Dye]) -> Bool {
 
 // Whether these blends tell each dye of the stain from every other dye in the load.
 fn Load.is_parted_by(self, blends: [Blend], stain: [Dye]) -> Bool {
+  claim result == every dyes in @dyes {
+    every dye in dyes {
+      every other in stain {
+        dye == other
+          or dye.hue != other.hue
+          or any blend in blends { dye.distance(blend) != other.distance(blend) }
+      }
+    }
+  }
+
   @dyes.all(
     dyes => dyes.all(dye => stain.all(other => dye == other or not look_alike(dye, other, blends)))
   )
