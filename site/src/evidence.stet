@@ -144,6 +144,7 @@ pub proof fn evidence_lasts(wash: Wash, earlier: [Sheet], later: [Sheet], spot: 
   } by {
     if later.first_where(next => next.follows(sheet)) is some(next)
         and later.first_where(other => other.follows(reference)) is some(other) {
+      // The two sheets that follow them still share every blend that they shared.
       prove every blend in sheet.runs { next.runs.has(blend) }
       prove every blend in reference.runs { other.runs.has(blend) }
       prove stands_apart_between(spot.dye, wash.stain, next, other)

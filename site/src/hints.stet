@@ -114,9 +114,7 @@ proof fn dry_paper_separates(wash: Wash, sheets: [Sheet], sheet: Sheet, spot: Co
   spec run = sheet.after(own_blend(spot.dye))
   claim is_told_apart(wash, sheets + [run], spot.sample, spot.dye)
 
-  prove run.runs.has(own_blend(spot.dye))
   prove stands_apart_between(spot.dye, wash.stain, run, run)
-  prove (sheets + [run]).has(run)
 }
 
 // A player who takes a hint can make its run, and then sees apart each spot that it promised to
@@ -130,9 +128,6 @@ pub fn hint_comes_true(take game: Game, wash: Wash, at_hand: SheetIndex) -> Bool
   spec foreseen = game.sheets + [hint.sheet.after(hint.blend)]
   game.take_hint(hint.index, hint.sheet)
   if not game.run(hint.index, hint.blend) { return false }
-  prove every i, sheet in foreseen {
-    game.sheets[if i < sheet_count { i } else { hint.index }].follows(sheet)
-  }
 
   prove every spot in promised { is_told_apart(wash, game.sheets, spot.sample, spot.dye) } by {
     evidence_lasts(wash, foreseen, game.sheets, spot)

@@ -7,6 +7,8 @@ import ./scene { tracing_for }
 import ./sheets { Sample, Sheet, Spot, lookalikes_share_a_spot, spot_of, spots_of }
 import ./wash { Wash }
 
+part proofs/readings
+
 // A stray is a spot that the player can see the stain doesn't have. The notebook marks it ✕.
 pub data Reading { spot: Spot, is_stray: Bool }
 
@@ -73,61 +75,11 @@ fn is_match(spot: Spot, runs: [Blend], other: Spot, other_runs: [Blend]) -> Bool
   true
 }
 
-proof fn matches_agree(dye: Dye, runs: [Blend], other: Dye, other_runs: [Blend]) {
-  claim is_match(spot_of(dye, runs), runs, spot_of(other, other_runs), other_runs)
-    == (dye.hue == other.hue and every blend in runs {
-      not other_runs.has(blend) or dye.distance(blend) == other.distance(blend)
-    })
-}
-
-proof fn missing_spots_stand_apart(dye: Dye, stain: [Dye], sheet: Sheet, reference: Sheet) {
-  claim is_among(
-    spot_of(dye, sheet.runs),
-    sheet.runs,
-    spots_of(stain, reference.runs),
-    reference.runs,
-  ) == (stain.has(dye) or not stands_apart_between(dye, stain, sheet, reference))
-
-  prove every other in stain {
-    is_match(spot_of(dye, sheet.runs), sheet.runs, spot_of(other, reference.runs), reference.runs)
-      == (dye.hue == other.hue and every blend in sheet.runs {
-        not reference.runs.has(blend) or dye.distance(blend) == other.distance(blend)
-      })
-  } by {
-    matches_agree(dye, sheet.runs, other, reference.runs)
-  }
-}
-
-proof fn strays_stand_apart(wash: Wash, sheets: [Sheet], sheet: Sheet, dye: Dye) {
-  claim is_stray(spot_of(dye, sheet.runs), sheet.runs, sheets, wash)
-    == (not wash.stain.has(dye) and any reference in sheets {
-      reference.has_run(:stain) and stands_apart_between(dye, wash.stain, sheet, reference)
-    })
-
-  prove every reference in sheets {
-    is_among(
-      spot_of(dye, sheet.runs),
-      sheet.runs,
-      spots_of(wash.stain, reference.runs),
-      reference.runs,
-    ) == (wash.stain.has(dye) or not stands_apart_between(dye, wash.stain, sheet, reference))
-  } by {
-    missing_spots_stand_apart(dye, wash.stain, sheet, reference)
-  }
-}
-
+// Whether the notebook shows a ✕ anywhere in the garment's row.
 spec fn has_cross(wash: Wash, sheets: [Sheet], garment: Garment) -> Bool {
   any sheet in sheets {
     any reading in readings_of(:garment(garment), sheet, sheets, wash) { reading.is_stray }
   }
-}
-
-proof fn crosses_on(wash: Wash, sheets: [Sheet], sheet: Sheet, garment: Garment) {
-  spec readings = readings_of(:garment(garment), sheet, sheets, wash)
-  claim (any reading in readings { reading.is_stray })
-    == (sheet.has_run(:garment(garment)) and any dye in wash.load.dyes_in(garment) {
-      is_stray(spot_of(dye, sheet.runs), sheet.runs, sheets, wash)
-    })
 }
 
 pub proof fn crosses_are_what_clears(wash: Wash, sheets: [Sheet], garment: Garment) {
@@ -172,8 +124,6 @@ pub proof fn rings_agree_with_crosses(wash: Wash, sheets: [Sheet], sheet: Sheet,
   strays_stand_apart(wash, sheets, sheet, dye)
   prove every other in wash.stain {
     look_alike(dye, other, sheet.runs) == (spot == spot_of(other, sheet.runs))
-  } by {
-    lookalikes_share_a_spot(dye, other, sheet.runs)
   }
 }
 
@@ -202,27 +152,5 @@ pub proof fn only_runs_are_shown(
   } by {
     fewer_runs_show_less(one.stain, other.stain, reference.runs, sheet.runs, spot)
     fewer_runs_show_less(other.stain, one.stain, reference.runs, sheet.runs, spot)
-  }
-}
-
-// Dyes that make the same spots in some blends also do in any few of them.
-proof fn fewer_runs_show_less(
-  dyes: [Dye],
-  others: [Dye],
-  runs: [Blend],
-  fewer: [Blend],
-  spot: Spot,
-) {
-  require spots_of(dyes, runs) == spots_of(others, runs)
-  require every blend in fewer { runs.has(blend) }
-
-  claim if spots_of(dyes, fewer).has(spot) { spots_of(others, fewer).has(spot) }
-
-  prove every dye in dyes { spots_of(others, fewer).has(spot_of(dye, fewer)) } by {
-    prove spots_of(others, runs).has(spot_of(dye, runs))
-    if others.first_where(twin => spot_of(twin, runs) == spot_of(dye, runs)) is some(twin) {
-      lookalikes_share_a_spot(dye, twin, runs)
-      lookalikes_share_a_spot(dye, twin, fewer)
-    }
   }
 }
