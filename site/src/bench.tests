@@ -1,6 +1,6 @@
-// The bench in a phone's layout. app.tests reads the paper in the wide one.
+// Mostly the bench in a phone's layout. app.tests reads the paper in the wide one.
 import test_tabs { BrowserTab, css }
-import ./player { click_bench, dab, hue_at, open_game, run_in, turn_in }
+import ./player { accuse, click_bench, dab, hue_at, open_game, run_in, turn_in }
 
 with test_tabs
 
@@ -85,4 +85,13 @@ test "on a phone, the spot that's picked is the one under the finger" {
   place = on_square(3, 10, 7)
   click_bench(tab, place.x, place.y)
   expect tab.texts(css(".lookup")) == ["The yellow at 10 cm, then 7 cm could be Waspol or Yolkite."]
+}
+
+test "the proof has the stain's rings, though the player never ran it" {
+  tab = open_game()
+  accuse(tab, ["Mitten", "Scarf"])
+
+  // On the mitten's square, these are the stain's pink at 2 and 5 cm, and bare paper.
+  expect has_ring(tab, Point { x: 369.0, y: 140.6 }, 10.9)
+  expect not has_ring(tab, Point { x: 420.0, y: 140.6 }, 10.9)
 }

@@ -1,3 +1,5 @@
+import ./helpers { handmade_wash }
+
 const with_stain = Sheet { lanes: [:stain], runs: [:wwww] }
 const turned = Sheet { lanes: [:stain], runs: [:wwww, :ssss] }
 
@@ -15,4 +17,11 @@ test "the coach points to whatever paper is left" {
   expect advise([turned, Sheet {}], turned, :wwww).ends_with("start the next sheet.")
   expect advise([turned, with_stain], turned, :wwww).ends_with("can still be turned.")
   expect advise([turned, turned], turned, :wwww).ends_with("time to accuse.")
+}
+
+// Water parts Duskol from Puddline and Canarine from Waspol, but none of the pinks.
+test "a hint names each hue that it will separate, and no other" {
+  sheet = Sheet { lanes: [:stain, :garment(:shorts), :garment(:bed_sock)] }
+  expect explain_hint(handmade_wash(), [sheet], Hint { index: 0, sheet, blend: :wwww })
+    == "Run this sheet in pure water. That will separate blue and yellow spots that are still confused."
 }

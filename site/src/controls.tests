@@ -1,5 +1,5 @@
 import test_tabs { BrowserTab, css, wait }
-import ./player { dab, open_game, paper, run_in }
+import ./player { accuse, dab, open_game, paper, run_in }
 
 with test_tabs
 
@@ -69,4 +69,34 @@ test "the trough follows the picker until the sheet is run, and that blend is th
   tab.click("pure water")
   expect has_vinegar(tab)
   expect tab.attribute(css(".used input"), "aria-label") == "pure vinegar"
+}
+
+test "a hint stays on the sheet at hand if that can help, and otherwise goes to one that can" {
+  set_time_limit(120s)
+  tab = open_game()
+  for _ in 0..2 {
+    dab(tab, ["Stain", "Ankle sock"])
+    run_in(tab, "pure vinegar")
+  }
+
+  tab.click("Hint")
+  expect tab.texts(css("[role=tab][aria-selected=true]")) == ["Sheet 2 run"]
+  tab.click("Turn it and run again")
+  wait(7s)
+  tab.click("Hint")
+  expect tab.texts(css("[role=tab][aria-selected=true]")) == ["Sheet 3 5 dabs"]
+  expect advice(tab).starts_with("Run this sheet in ")
+}
+
+test "when the paper can't help there's no hint, the reason is given, and it costs no star" {
+  tab = open_game()
+  for _ in 0..3 {
+    dab(tab, ["Scarf"])
+    run_in(tab, "pure water")
+  }
+
+  tab.click("Hint")
+  expect tab.has_text(css(".toast"), "No run that's left would separate")
+  accuse(tab, ["Mitten", "Rugby sock"])
+  expect tab.texts(css(".earned")) == ["Named what ran", "Took no hints"]
 }
