@@ -1,6 +1,7 @@
 // What the sheets have shown so far, as a careful player would read them.
 import ./blends { Blend }
 import ./dyes { Dye, look_alike }
+import ./game { Game }
 import ./garments { Garment }
 import ./sheets { Sample, Sheet }
 import ./wash { Wash }
@@ -149,6 +150,21 @@ pub proof fn evidence_lasts(wash: Wash, earlier: [Sheet], later: [Sheet], spot: 
       prove every blend in reference.runs { other.runs.has(blend) }
       prove stands_apart_between(spot.dye, wash.stain, next, other)
     }
+  }
+}
+
+// So a garment that has been cleared stays cleared.
+pub proof fn clearing_lasts(wash: Wash, earlier: Game, later: Game, garment: Garment) {
+  require later.follows(earlier) and is_cleared(wash, earlier.sheets, garment)
+
+  claim is_cleared(wash, later.sheets, garment)
+
+  prove every dye in wash.load.dyes_in(garment) {
+    if is_told_apart(wash, earlier.sheets, :garment(garment), dye) {
+      is_told_apart(wash, later.sheets, :garment(garment), dye)
+    }
+  } by {
+    evidence_lasts(wash, earlier.sheets, later.sheets, Confusion { sample: :garment(garment), dye })
   }
 }
 
