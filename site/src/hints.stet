@@ -129,6 +129,11 @@ pub fn hint_comes_true(take game: Game, wash: Wash, at_hand: SheetIndex) -> Bool
   game.take_hint(hint.index, hint.sheet)
   if not game.run(hint.index, hint.blend) { return false }
 
+  // The hint was worked out with its sheet added to the others. In the game it takes one's place.
+  prove every i, sheet in foreseen {
+    game.sheets[if i < sheet_count { i } else { hint.index }].follows(sheet)
+  }
+
   prove every spot in promised { is_told_apart(wash, game.sheets, spot.sample, spot.dye) } by {
     evidence_lasts(wash, foreseen, game.sheets, spot)
   }
