@@ -100,3 +100,10 @@ test "when the paper can't help there's no hint, the reason is given, and it cos
   accuse(tab, ["Mitten", "Rugby sock"])
   expect tab.texts(css(".earned")) == ["Named what ran", "Took no hints"]
 }
+
+test "a hint fills the lanes that the player has left empty, so it costs just its own star" {
+  tab = open_game()
+  dab(tab, ["Stain", "Shorts"])
+  tab.click("Hint")
+  expect paper(tab) == "Dabs of Stain, Shorts, Rugby sock, Scarf, Bed sock."
+}

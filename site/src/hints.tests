@@ -4,8 +4,8 @@ import ./helpers { handmade_wash }
 import ./sheets { spots_of }
 import ./wash { Cycle }
 
-fn follow_hints(wash: Wash) -> List<Sheet> {
-  var sheets = List.filled(sheet_count, Sheet {})
+fn follow_hints(wash: Wash, start: [Sheet]) -> List<Sheet> {
+  var sheets = start.list()
   while find_hint(wash, sheets, 0) is some(hint) {
     sheets[hint.index] = hint.sheet.after(hint.blend)
   }
@@ -32,7 +32,7 @@ test "in every wash, following the hints shows up each stray dye, with a sheet t
   cycle = each(Cycle.all)
   for number in 1..=last_wash_number {
     wash = deal(cycle, number)
-    sheets = follow_hints(wash)
+    sheets = follow_hints(wash, [Sheet {}, Sheet {}, Sheet {}])
     expect confusions(wash, sheets).is_empty() and sheets[2].is_dry()
     for garment in Garment.all {
       has_stray = wash.load.dyes_in(garment).any(dye => not wash.stain.has(dye))
@@ -88,4 +88,11 @@ test "hints help from any sheets, until nothing is confused or no sheet is dry" 
   }
 
   expect confusions(wash, sheets).is_empty() or not sheets.any(sheet => sheet.is_dry())
+}
+
+test "one dab on the next sheet doesn't make the hints run out of paper" {
+  wash = deal(:cottons, 9)
+  first = Sheet { lanes: [:stain, :garment(:ankle_sock), :garment(:t_shirt)], runs: [:wwvs] }
+  second = each(Sheet {}, Sheet { lanes: [:garment(:mitten)] })
+  expect confusions(wash, follow_hints(wash, [first, second, Sheet {}])).is_empty()
 }
