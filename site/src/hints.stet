@@ -39,6 +39,14 @@ fn best_blend(wash: Wash, sheets: [Sheet], sheet: Sheet) -> Blend? {
   if separated_by(wash, sheets, sheet, best).is_empty() { none } else { best }
 }
 
+// Whether the sheet has all of the confused spots, or else is full of samples that it needs.
+spec fn is_well_used(sheet: Sheet, confused: [Confusion]) -> Bool {
+  (every spot in confused { sheet.lanes.has(spot.sample) })
+    or sheet.lanes.size == lanes_on_a_sheet and every sample in sheet.lanes {
+      sample == :stain or any spot in confused { spot.sample == sample }
+    }
+}
+
 pub fn find_hint(wash: Wash, sheets: [Sheet], at_hand: SheetIndex) -> Hint? {
   require sheets.size == sheet_count
 
@@ -52,6 +60,18 @@ pub fn find_hint(wash: Wash, sheets: [Sheet], at_hand: SheetIndex) -> Hint? {
   claim if result is some(hint) {
     count = separated_by(wash, sheets, hint.sheet, hint.blend).size
     count > 0 and every blend: Blend { separated_by(wash, sheets, hint.sheet, blend).size <= count }
+  }
+
+  // It wastes no paper. It spends a dry sheet only if no turn would help, and then leaves off a
+  // confused spot only if the sheet has no lane to spare.
+  claim if result is some(hint) and hint.sheet.is_dry() {
+    every sheet in sheets {
+      sheet.is_dry() or every blend: Blend { separated_by(wash, sheets, sheet, blend).is_empty() }
+    }
+  }
+
+  claim if result is some(hint) and hint.sheet.is_dry() {
+    is_well_used(hint.sheet, confusions(wash, sheets))
   }
 
   // There's a hint whenever one of the sheets, as it stands, could separate something.

@@ -41,6 +41,18 @@ test "in every wash, following the hints shows up each stray dye, with a sheet t
   }
 }
 
+test "whatever has been dabbed, hints that start before any run leave a sheet to spare" (
+  cycle: Cycle,
+  number: WashNumber,
+  dabs: List<(SheetIndex, Sample)>,
+) {
+  var game = Game(cycle, number)
+  for (index, sample) in dabs { _ = game.toggle_dab(index, sample) }
+  wash = deal(cycle, number)
+  sheets = follow_hints(wash, game.sheets)
+  expect confusions(wash, sheets).is_empty() and sheets.any(sheet => sheet.is_dry())
+}
+
 test "a hint turns the sheet at hand if that would help" {
   sheet = Sheet { lanes: [:stain, :garment(:t_shirt)], runs: [:vvvv] }
   hint = find_hint(handmade_wash(), [Sheet {}, sheet, Sheet {}], 1) else panic("no hint")
