@@ -86,14 +86,7 @@ pub fn find_hint(wash: Wash, sheets: [Sheet], at_hand: SheetIndex) -> Hint? {
     confusions(wash, sheets).is_empty() or every sheet in sheets { not sheet.is_dry() }
   }
 
-  // Paper that's in use comes first, starting with the sheet at hand.
-  if best_blend(wash, sheets, sheets[at_hand]) is some(blend) {
-    return Hint { index: at_hand, sheet: sheets[at_hand], blend }
-  }
-
-  for index, sheet in sheets {
-    if best_blend(wash, sheets, sheet) is some(blend) { return Hint { index, sheet, blend } }
-  }
+  if find_turn(wash, sheets, at_hand) is some(hint) { return hint }
 
   index = if sheets[at_hand].is_dry() {
     at_hand
@@ -101,8 +94,16 @@ pub fn find_hint(wash: Wash, sheets: [Sheet], at_hand: SheetIndex) -> Hint? {
     try sheets.find_where(sheet => sheet.is_dry())
   }
 
-  sheet = fresh_sheet(confusions(wash, sheets))
-  prove every spot in confusions(wash, sheets) {
+  // The stain needn't push a garment off a full sheet, if it can be compared from another.
+  (own, confused) = (sheets[index], confusions(wash, sheets))
+  is_full =
+    own.lanes.size == lanes_on_a_sheet and own.lanes.all(sample => is_in_doubt(sample, confused))
+  if is_full and best_blend(wash, sheets, own) is some(blend) {
+    return Hint { index, sheet: own, blend }
+  }
+
+  sheet = filled_sheet(own.lanes, confused)
+  prove every spot in confused {
     if sheet.lanes.has(spot.sample) {
       separated_by(wash, sheets, sheet, own_blend(spot.dye)).has(spot)
     }
@@ -113,17 +114,45 @@ pub fn find_hint(wash: Wash, sheets: [Sheet], at_hand: SheetIndex) -> Hint? {
   Hint { index, sheet, blend: try best_blend(wash, sheets, sheet) }
 }
 
-// Dabs the stain, and the garments that have the most confused spots.
-fn fresh_sheet(confused: [Confusion]) -> Sheet {
-  claim result.is_dry() and result.lanes.has(:stain)
+// A turn that would separate something, on the sheet at hand if possible.
+fn find_turn(wash: Wash, sheets: [Sheet], at_hand: SheetIndex) -> Hint? {
+  require sheets.size == sheet_count
+
+  if not sheets[at_hand].is_dry() and best_blend(wash, sheets, sheets[at_hand]) is some(blend) {
+    return Hint { index: at_hand, sheet: sheets[at_hand], blend }
+  }
+
+  for index, sheet in sheets {
+    if not sheet.is_dry() and best_blend(wash, sheets, sheet) is some(blend) {
+      return Hint { index, sheet, blend }
+    }
+  }
+
+  none
+}
+
+// Whether the sample is a garment that has a confused spot.
+fn is_in_doubt(sample: Sample, confused: [Confusion]) -> Bool {
+  sample != :stain and confused.any(spot => spot.sample == sample)
+}
+
+// Dabs the stain, and then the garments that are in doubt: first the player's own, and then those
+// that have the most confused spots. The player's other dabs stay if there's room.
+fn filled_sheet(own: [Sample], confused: [Confusion]) -> Sheet {
+  claim result.is_dry() and result.lanes.has(:stain) and is_well_used(result, confused)
   claim confused.is_empty() or any spot in confused { result.lanes.has(spot.sample) }
 
   samples = Garment.all.map(garment => Sample.garment(garment))
-  var lanes = samples.filter(sample => confused.any(spot => spot.sample == sample))
-  lanes.sort_by(sample => -confused.count(spot => spot.sample == sample))
-  lanes.insert(0, :stain)
-  lanes.truncate(lanes_on_a_sheet)
-  Sheet { lanes }
+  kept = own.filter(sample => is_in_doubt(sample, confused))
+  var added = samples.filter(sample => is_in_doubt(sample, confused) and not own.has(sample))
+  added.sort_by(sample => -confused.count(spot => spot.sample == sample))
+  needed = [Sample.stain] + kept + added
+  prove every spot in confused { needed.has(spot.sample) }
+  prove every sample in needed { sample == :stain or is_in_doubt(sample, confused) }
+  if needed.size >= lanes_on_a_sheet { return Sheet { lanes: needed[..lanes_on_a_sheet] } }
+  var others = own.filter(sample => not needed.has(sample))
+  others.truncate(lanes_on_a_sheet - needed.size)
+  Sheet { lanes: needed + others }
 }
 
 // A dry sheet with the stain can separate any confused spot that's dabbed on it.

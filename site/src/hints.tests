@@ -67,6 +67,33 @@ test "a hint moves on to dry paper once the sheet at hand has nothing more to gi
   expect not hint.sheet.lanes.has(:garment(:scarf))
 }
 
+test "a hint turns another sheet, if that would help, before it spends the one at hand" {
+  turnable = Sheet { lanes: [:stain, :garment(:t_shirt)], runs: [:vvvv] }
+  dabbed = Sheet { lanes: [:stain, :garment(:shorts)] }
+  expect find_hint(handmade_wash(), [turnable, dabbed, Sheet {}], 1)?.index == 0
+}
+
+test "a hint keeps the player's dabs, except to make room for one that's needed" {
+  sheet = Sheet { lanes: [:garment(:rugby_sock), :garment(:scarf)] }
+  hinted = find_hint(handmade_wash(), [sheet, Sheet {}, Sheet {}], 0)?.sheet else panic("no hint")
+  expect hinted.lanes.map(sample => Text(sample.label()))
+    == ["Stain", "Scarf", "Shorts", "Bed sock", "Bobble hat"]
+
+  just_mitten = [Confusion { sample: :garment(:mitten), dye: :blushine }]
+  expect filled_sheet(sheet.lanes, just_mitten).lanes == [:stain, :garment(:mitten)] + sheet.lanes
+}
+
+test "five garments that are in doubt keep their sheet, if the stain can be traced onto it" {
+  spent = Sheet { lanes: [:stain], runs: [:wwww, :vvvv] }
+  five = Sheet {
+    lanes: [Garment.ankle_sock, :t_shirt, :mitten, :shorts, :scarf].map(Sample.garment),
+  }
+
+  expect find_hint(handmade_wash(), [spent, spent, five], 2)?.sheet == five
+  expect find_hint(handmade_wash(), [Sheet {}, Sheet {}, five], 2)?.sheet.lanes
+    == [Sample.stain] + five.lanes[..4]
+}
+
 test "there's no hint when the paper is used up" {
   spent = Sheet { lanes: [:stain], runs: [:wwww, :wwws] }
   expect find_hint(handmade_wash(), [spent, spent, spent], 0) is none
