@@ -92,6 +92,28 @@ test "a tab that missed a change of wash doesn't spend the new wash's sheet, or 
   expect tab.count(css(".hint")) == 0
 }
 
+test "a tab that missed a change of wash doesn't overwrite the new wash's marks" {
+  (tab, other) = (open_game(), open_tab("/", browser: "other"))
+  choose_wash(other, "Boil wash", 1)
+  other.click("Scarf: Ran")
+  tab.store(:local, "which-sock-ran", other.stored(:local, "which-sock-ran"), is_heard: false)
+  tab.click("Scarf: Clean")
+  expect tab.is_visible("Boil wash, no. 1")
+    and tab.attribute("Scarf: Ran", "aria-pressed") == "true"
+}
+
+test "another tab's accusation isn't passed off as the one that was asked about" {
+  (first, second) = (open_game(), open_game())
+  first.click("Mitten: Ran")
+  first.click("Rugby sock: Ran")
+  first.click("Accuse")
+  second.click("Rugby sock: Ran")
+  accuse(second, ["Scarf"])
+  first.click("Yes, accuse")
+  expect first.is_visible("That won't wash.")
+  expect first.texts(css(".toast")).any(toast => toast.contains("The game changed in another tab"))
+}
+
 test "two tabs share a wash's three sheets, and its hint" {
   (first, second) = (open_game(), open_game())
   first.click("Hint")
