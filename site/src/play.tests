@@ -1,3 +1,4 @@
+import json
 import test_tabs { css, open_tab }
 import ./player { accuse, dab, open_game, paper, run_in, choose_wash }
 
@@ -90,6 +91,37 @@ test "a tab that missed a change of wash doesn't spend the new wash's sheet, or 
   expect tab.is_visible("Boil wash, no. 1") and paper(tab) == "Dabs of Mitten."
   expect tab.has_text(css(".toast"), "The game changed in another tab")
   expect tab.count(css(".hint")) == 0
+}
+
+test "no control in a tab that shows an old game changes the new one, and each says why" {
+  set_time_limit(120s)
+  presses: List<Text> = each(
+    ["Dab Mitten"],
+    ["Scarf: Clean"],
+    ["Shorts: Ran"],
+    ["Hint"],
+    ["Run the sheet"],
+    ["Accuse", "Yes, accuse"],
+    ["New wash", "Start"],
+    ["Next wash"],
+  )
+
+  tab = open_game()
+  dab(tab, ["Stain"])
+  for name in ["Mitten", "Scarf"] { tab.click("{name}: Ran") }
+  if presses == ["Next wash"] { accuse(tab, []) }
+
+  var newer = Progress()
+  newer.start(:boil, 1)
+  expect newer.toggle_dab(0, :stain)
+  for garment in [Garment.mitten, :scarf] { newer.toggle_mark(garment, :suspected) }
+  if each(false, true) { newer.accuse(deal(:boil, 1)) }
+  tab.store(:local, "which-sock-ran", json.encode(newer), is_heard: false)
+
+  for label in presses { tab.click(label) }
+  expect tab.stored(:local, "which-sock-ran") == json.encode(newer)
+  expect tab.is_visible("Boil wash, no. 1")
+  expect tab.has_text(css(".toast"), "The game changed in another tab")
 }
 
 test "a tab that missed a change of wash doesn't overwrite the new wash's marks" {
