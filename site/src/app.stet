@@ -10,6 +10,9 @@ import ./new_wash { NewWash }
 import ./notebook { Notebook }
 import ./play
 
+// Every control saves through the one function that checks for an old game.
+claim never uses Storage.set except [play.save_move]
+
 view Page() {
   var is_helping = false
   var is_choosing = false

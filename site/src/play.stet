@@ -7,7 +7,7 @@ import ./coach { advise, explain_hint }
 import ./dealer { WashNumber, deal }
 import ./dyes { Dye }
 import ./evidence { confusions }
-import ./game { Mark, SheetIndex, sheet_count }
+import ./game { Game, Mark, SheetIndex, sheet_count }
 import ./garments { Garment }
 import ./hints { Hint, find_hint }
 import ./motion { Motion, motion_after }
@@ -94,6 +94,18 @@ pub fn pick_spot(spot: Spot?) { @last_pick = spot.map(picked => (copy @sheet, pi
 
 pub fn pick_sheet(index: Int) { @picked_index = index }
 
+// A tab that was asleep may show an old game, and another tab can play while a question is open. So
+// a move is made only if the saved game is the one that the player saw. Otherwise this says what
+// came of it, and returns none.
+fn save_move<R: Owned>(seen: Game, outcome: Str, move: pure fn(edit Progress) -> R) -> R? {
+  made = @saved.change(it => if it.game == seen { some(move(edit it)) } else { none })
+  if made is none {
+    toasts.show("The game changed in another tab, so {outcome}.")
+  }
+
+  made
+}
+
 // If the sheet at hand has been run, the dab goes on one that hasn't.
 pub fn toggle_dab(sample: Sample) {
   if not @sheet.is_dry() {
@@ -103,21 +115,19 @@ pub fn toggle_dab(sample: Sample) {
 
   index = SheetIndex.of(@sheet_index) else return
   @picked_index = index
-  if not @saved.change(it => it.toggle_dab(index, sample)) {
+  if save_move(@game, "nothing was dabbed", it => it.toggle_dab(index, sample)) == false {
     toasts.show("A sheet has just {lanes_on_a_sheet} lanes. Pick a sample again to take it off.")
   }
 }
 
 pub fn toggle_mark(garment: Garment, mark: Mark) {
-  @saved.change(it => it.toggle_mark(garment, mark))
+  _ = save_move(@game, "nothing was marked", it => it.toggle_mark(garment, mark))
 }
 
 pub fn run_sheet() {
   index = SheetIndex.of(@sheet_index) else return
-  (shown, chosen) = (copy @game, @blend)
-  if not @saved.change(it => it.game == shown and it.run(index, chosen)) {
-    return toasts.show("The game changed in another tab, so the sheet wasn't run.")
-  }
+  chosen = @blend
+  if save_move(@game, "the sheet wasn't run", it => it.run(index, chosen)) != true { return }
 
   // The new evidence may have made the last hint untrue.
   @last_hint = none
@@ -127,19 +137,7 @@ pub fn run_sheet() {
 pub fn ask_for_hint() {
   at_hand = SheetIndex.of(@sheet_index) else return
   hint = find_hint(@wash, @game.sheets, at_hand) else return toasts.show(why_no_hint())
-
-  // A tab that was asleep may show an old game, and a hint has to be charged to the one it's about.
-  shown = copy @game
-  is_charged = @saved.change(it => {
-    if it.game != shown { return false }
-    it.take_hint(hint.index, hint.sheet)
-    true
-  })
-
-  if not is_charged {
-    return toasts.show("The game changed in another tab, so ask again.")
-  }
-
+  if save_move(@game, "ask again", it => it.take_hint(hint.index, hint.sheet)) is none { return }
   @picked_index = hint.index
   @blend = hint.blend
   @last_hint = hint
@@ -166,18 +164,13 @@ pub action accuse() {
     return
   }
 
-  // Another tab may have changed the game while the question was open.
-  @saved.change(it => if it.game == asked { it.accuse(dealt) })
-  if not @game.is_over {
-    return toasts.show("The game changed in another tab, so nobody was accused.")
-  }
-
+  if save_move(asked, "nobody was accused here", it => it.accuse(dealt)) is none { return }
   @picked_index = proof_index
   show_run()
 }
 
 pub fn start_wash(cycle: Cycle, number: WashNumber) {
-  @saved.change(it => it.start(cycle, number))
+  if save_move(@game, "no wash was started here", it => it.start(cycle, number)) is none { return }
   tidy_bench()
   @picked_index = none
 }
