@@ -1,5 +1,5 @@
 import test_tabs { BrowserTab, css, open_tab, wait }
-import ./player { dab, hue_at, hue_of, open_game, paper, run_in, turn_in }
+import ./player { accuse, dab, hue_at, hue_of, open_game, paper, run_in, turn_in }
 
 with test_tabs
 
@@ -155,6 +155,16 @@ test "the stain's spots are traced onto another sheet, but only in a blend that 
   dab(tab, ["Mitten"])
   run_in(tab, "pure spirit")
   expect not has_ring(tab, 4) and not has_ring(tab, 6)
+}
+
+// The first wash's proof is run in pure water too.
+test "after an accusation, a sheet has no rings that the notebook knows nothing of" {
+  tab = open_game()
+  dab(tab, ["Bed sock"])
+  run_in(tab, "pure water")
+  accuse(tab, ["Mitten", "Scarf"])
+  tab.click("Sheet 1 run")
+  expect has_ring(tab, 2) == (tab.count(css(".stray")) > 0)
 }
 
 test "the help opens, and closes again" {
