@@ -157,14 +157,29 @@ test "the stain's spots are traced onto another sheet, but only in a blend that 
   expect not has_ring(tab, 4) and not has_ring(tab, 6)
 }
 
-// The first wash's proof is run in pure water too.
-test "after an accusation, a sheet has no rings that the notebook knows nothing of" {
+// The stain can turn up on a sheet that's still wet, on one that has dried, or on the proof, which
+// in the first wash is run in pure water too.
+test "the rings, the notebook and the advice learn of the stain at the same moment" {
+  set_time_limit(120s)
+  (is_stain_run, pause, is_accused) =
+    each((false, 0s, true), (true, 1s, false), (true, 5s, false), (true, 5s, true))
+
   tab = open_game()
   dab(tab, ["Bed sock"])
   run_in(tab, "pure water")
-  accuse(tab, ["Mitten", "Scarf"])
+  if is_stain_run {
+    dab(tab, ["Stain"])
+    tab.click("Run the sheet")
+    wait(pause)
+  }
+
+  if is_accused { accuse(tab, ["Mitten", "Scarf"]) }
   tab.click("Sheet 1 run")
-  expect has_ring(tab, 2) == (tab.count(css(".stray")) > 0)
+  is_known = pause == 5s
+  expect has_ring(tab, 2) == is_known
+  expect tab.texts(css(".stray"))
+    == if is_known { ["✕ blue 8", "✕ yellow 7"] } else { List<Text>() }
+  expect is_accused or tab.has_text(css(".advice"), "The rings trace the stain.") == is_known
 }
 
 test "the help opens, and closes again" {
