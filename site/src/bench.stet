@@ -26,7 +26,8 @@ live picture = Scene {
   runs: play.sheet.runs,
   motion: play.sheet_motion,
   next_blend: play.blend,
-  tracing: tracing_for(play.sheet, play.papers, play.wash),
+  // These are the notebook's sheets, and this one too, so that its own rings appear as it dries.
+  tracing: tracing_for(play.sheet, play.dried_sheets + [play.sheet], play.wash),
   picked: play.picked_spot,
 }
 

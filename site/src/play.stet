@@ -85,7 +85,7 @@ pub live is_hinting = @last_hint is some(hint)
 pub live advice = match @last_hint {
   some(hint) if @is_hinting => explain_hint(@wash, @game.sheets, hint)
   _ if not @sheet_motion.is_over() => "Watch the dyes climb…"
-  else => advise(@game.sheets, @sheet, @blend)
+  else => advise(@dried_sheets, @sheet, @blend)
 }
 
 pub fn pick_blend(picked: Blend) { @blend = picked }
