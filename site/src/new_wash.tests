@@ -111,3 +111,14 @@ test "a finished wash can be played again on fresh paper, but not for the record
   tab.click("New wash")
   expect tab.texts(css(".record"))[1] == "Solved 0 of 1, with 0 stars"
 }
+
+test "winning a lost wash for practice doesn't pass for three stars" {
+  tab = open_game()
+  accuse(tab, ["Mitten", "Scarf"])
+  choose_wash(tab, "Cottons", 1)
+  accuse(tab, ["Mitten", "Rugby sock"])
+  expect tab.has_text(
+    css(".ending"),
+    "This was practice, so your record for this wash stays at 0 stars.",
+  )
+}
