@@ -1,4 +1,4 @@
-import test_tabs { css, wait }
+import test_tabs { BrowserTab, css, wait }
 import ./dealer { deal }
 import ./player { accuse, dab, open_game, paper, run_in, choose_wash }
 import ./verdict { dye_names, garment_names }
@@ -112,13 +112,24 @@ test "a finished wash can be played again on fresh paper, but not for the record
   expect tab.texts(css(".record"))[1] == "Solved 0 of 1, with 0 stars"
 }
 
-test "winning a lost wash for practice doesn't pass for three stars" {
+fn play_for_stars(tab: BrowserTab, stars: Int) {
+  if stars == 2 { tab.click("Hint") }
+  accuse(tab, ["Mitten", if stars == 0 { "Scarf" } else { "Rugby sock" }])
+  expect tab.count(css(".earned")) == stars
+}
+
+test "a verdict whose stars aren't the record's says so" {
+  set_time_limit(120s)
+  (first, second) = (each(0, 2, 3), each(0, 3))
   tab = open_game()
-  accuse(tab, ["Mitten", "Scarf"])
+  play_for_stars(tab, first)
+  expect tab.count(css(".practice")) == 0
   choose_wash(tab, "Cottons", 1)
-  accuse(tab, ["Mitten", "Rugby sock"])
-  expect tab.has_text(
-    css(".ending"),
-    "This was practice, so your record for this wash stays at 0 stars.",
-  )
+  play_for_stars(tab, second)
+  expect tab.texts(css(".practice")).join("")
+    == if first == second {
+      ""
+    } else {
+      "This was practice, so your record for this wash stays at {first} stars."
+    }
 }
