@@ -7,6 +7,7 @@ import ./verdict { garment_names, objections }
 pub view Ending() {
   live is_won = play.game.is_won(play.wash)
   live earned = awards(play.game, play.wash)
+  live recorded = play.progress.stars_for(play.game.cycle, play.game.number)
 
   <section class="panel ending" aria-label="The verdict">
     <h2 tabindex="-1" autofocus>
@@ -22,6 +23,11 @@ pub view Ending() {
           </li>
         }
       </ul>
+    }
+    if @recorded is some(stars) and stars != @earned.size {
+      <p class="practice">
+        "This was practice, so your record for this wash stays at {stars.with_noun("star", "stars")}."
+      </p>
     }
     <ul class="objections">
       for objection in objections(play.wash, play.game.suspects) { <li>{objection}</li> }

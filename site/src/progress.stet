@@ -119,6 +119,11 @@ pub fn Progress.has_finished(self, cycle: Cycle, number: WashNumber) -> Bool {
   @scores.any(score => score.cycle == cycle and score.number == number)
 }
 
+// The stars that the record has for the wash, if it has been scored.
+pub fn Progress.stars_for(self, cycle: Cycle, number: WashNumber) -> Stars? {
+  @scores.first_where(score => score.cycle == cycle and score.number == number)?.stars
+}
+
 // Whether the wash has been begun, and is still to be scored.
 pub fn Progress.is_midway(self, cycle: Cycle, number: WashNumber) -> Bool {
   not @has_finished(cycle, number) and @game_of(cycle, number) != Game(cycle, number)

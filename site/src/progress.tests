@@ -31,6 +31,8 @@ test "playing a lost wash again doesn't improve its score" {
   }
 
   expect progress.record_in(:cottons) == "Solved 1 of 2, with 3 stars"
+  expect [1, 2, 3].map(number => progress.stars_for(:cottons, number)) == [some(0), none, some(3)]
+  expect progress.stars_for(:boil, 1) is none
   expect progress.record_in(:boil) == "Not played yet"
   expect progress.next_number(:cottons) == 2 and progress.next_number(:boil) == 1
 }
