@@ -133,3 +133,16 @@ test "a verdict whose stars aren't the record's says so" {
       "This was practice, so your record for this wash stays at {first} stars."
     }
 }
+
+test "leaving a practice game warns that its sheets will go" {
+  tab = open_game()
+  accuse(tab, ["Mitten", "Scarf"])
+  choose_wash(tab, "Cottons", 1)
+  dab(tab, ["Stain"])
+  run_in(tab, "pure water")
+  tab.click("New wash")
+  expect tab.has_text(
+    css("dialog"),
+    "Cottons, no. 1 is only practice, so you'll lose its sheets and marks.",
+  )
+}
