@@ -1,5 +1,7 @@
+import json
 import test_tabs { BrowserTab, css, wait }
 import ./dealer { deal }
+import ./garments { Garment }
 import ./player { accuse, dab, open_game, paper, run_in, choose_wash }
 import ./verdict { dye_names, garment_names }
 
@@ -134,15 +136,31 @@ test "a verdict whose stars aren't the record's says so" {
     }
 }
 
-test "leaving a practice game warns that its sheets will go" {
+test "whichever wash is chosen, the game in play is kept unless the dialog says that it won't be" {
+  set_time_limit(120s)
+
+  // Wash 1 is in play, 2 is new, 3 has been begun and 4 has been finished.
+  finished: List<WashNumber> = each([4], [4, 1])
+  chosen = each(1..=4)
+  var progress = Progress()
+  for number in finished {
+    progress.start(:cottons, number)
+    for garment in Garment.all[..2] { progress.toggle_mark(garment, :suspected) }
+    progress.accuse(deal(:cottons, number))
+  }
+
+  for number in [3, 1] {
+    progress.start(:cottons, number)
+    expect progress.toggle_dab(0, :stain)
+  }
+
   tab = open_game()
-  accuse(tab, ["Mitten", "Scarf"])
-  choose_wash(tab, "Cottons", 1)
-  dab(tab, ["Stain"])
-  run_in(tab, "pure water")
+  tab.store(:local, "which-sock-ran", json.encode(progress))
   tab.click("New wash")
-  expect tab.has_text(
-    css("dialog"),
-    "Cottons, no. 1 is only practice, so you'll lose its sheets and marks.",
-  )
+  tab.type("Number", "{chosen}")
+  warning = "Cottons, no. 1 is only practice, so you'll lose its sheets and marks."
+  is_warned = tab.has_text(css("dialog"), warning)
+  tab.click("Start")
+  choose_wash(tab, "Cottons", 1)
+  expect paper(tab) == if is_warned { "A blank sheet." } else { "Dabs of Stain." }
 }
