@@ -50,6 +50,11 @@ pub view NewWash(on.close) {
         </small>
       </label>
       if not @notice.is_empty() { <p class="alert">{@notice}</p> }
+      if play.progress.is_practicing() {
+        <p class="alert">
+          "{play.game.cycle.label}, no. {play.game.number} is only practice, so you'll lose its sheets and marks."
+        </p>
+      }
       <footer>
         <button type="button" on.click={on.close()}>"Cancel"</button>
         <button class="primary" disabled={@number is none}>"Start"</button>

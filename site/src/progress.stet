@@ -129,6 +129,13 @@ pub fn Progress.is_midway(self, cycle: Cycle, number: WashNumber) -> Bool {
   not @has_finished(cycle, number) and @game_of(cycle, number) != Game(cycle, number)
 }
 
+// Whether the game in play is a replay that has been begun. `start` doesn't keep those.
+pub fn Progress.is_practicing(self) -> Bool {
+  @has_finished(@game.cycle, @game.number)
+    and not @game.is_over
+    and @game != Game(@game.cycle, @game.number)
+}
+
 // The first wash of the cycle that hasn't been touched. After the last, they start over.
 pub fn Progress.next_number(self, cycle: Cycle) -> WashNumber {
   for number in 1..=last_wash_number {

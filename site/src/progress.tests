@@ -65,3 +65,14 @@ test "a wash that was only looked at, or has been scored, isn't set aside" {
   for number in [2, 3] { progress.start(:cottons, number) }
   expect progress.set_aside == [] and progress.next_number(:cottons) == 2
 }
+
+test "a replay counts as practice from its first move until its accusation" {
+  var progress = Progress { game: suspecting([:ankle_sock, :mitten], 1) }
+  expect not progress.is_practicing()
+  progress.accuse(handmade_wash())
+  expect not progress.is_practicing()
+  progress.start(:cottons, 1)
+  expect not progress.is_practicing()
+  progress.toggle_mark(:scarf, :cleared)
+  expect progress.is_practicing()
+}
