@@ -201,6 +201,12 @@ test "on a phone the page fits, and a run brings the paper into view" {
   expect box.height > box.width and box.y > -1.0 and box.y + box.height < 641.0
 }
 
+test "on a small phone, one garment's Clean doesn't cover the Ran of the one before" {
+  tab = open_game()
+  tab.resize(320, 640)
+  expect not tab.bounding_box("Ankle sock: Ran").overlaps(tab.bounding_box("T-shirt: Clean"))
+}
+
 test "someone who asks for less motion sees a run's result at once" {
   tab = open_game()
   tab.set_reduced_motion(true)
