@@ -201,10 +201,16 @@ test "on a phone the page fits, and a run brings the paper into view" {
   expect box.height > box.width and box.y > -1.0 and box.y + box.height < 641.0
 }
 
-test "on a small phone, one garment's Clean doesn't cover the Ran of the one before" {
+// The line changes from five columns to nine after 864 pixels.
+test "at any width the page fits, and nothing on the line covers anything else" {
+  set_time_limit(120s)
   tab = open_game()
-  tab.resize(320, 640)
-  expect not tab.bounding_box("Ankle sock: Ran").overlaps(tab.bounding_box("T-shirt: Clean"))
+  for width in [320, 340, 360, 390, 600, 864, 865, 900, 1280] {
+    tab.resize(width, 800)
+    boxes = tab.bounding_boxes(css(".line .name, .marks"))
+    for i, box in boxes { expect not boxes[..i].any(other => other.overlaps(box)) }
+    expect not tab.overflows_horizontally(css("html, .marks, .marks button"))
+  }
 }
 
 test "someone who asks for less motion sees a run's result at once" {
