@@ -11,6 +11,7 @@
 li {
   position: relative;
   display: grid;
+  grid-template-columns: 100%;
   align-content: start;
   justify-items: center;
   gap: 0.3rem;
@@ -66,7 +67,7 @@ li:nth-child(3n + 1) canvas { animation-duration: 5s; animation-delay: -3.5s }
 }
 
 .name {
-  padding: 0 0.5rem;
+  padding: 0 0.35rem;
   border-radius: 1rem;
   font-size: 0.875rem;
   font-weight: 600;
@@ -102,19 +103,23 @@ button:disabled { opacity: 1 }
   to { translate: 0 2.4rem; opacity: 0.2 }
 }
 
+/* These shrink with their column, so that one never covers the next. */
 .marks {
   display: flex;
+  width: min(100% - 2px, 6rem);
   border: 1px solid var(--edge);
   border-radius: 1rem;
   background: var(--paper);
 }
 
 .marks button {
+  flex: auto;
   min-height: 1.65rem;
-  padding: 0 0.6rem;
+  padding: 0;
   border-radius: 1rem;
   color: var(--muted-foreground);
   font-size: 0.78rem;
+  text-align: center;
 }
 
 .marks button[aria-pressed="true"] { color: white }
@@ -125,9 +130,9 @@ button:disabled { opacity: 1 }
   .line { grid-template-columns: repeat(5, 1fr) }
   .stain { grid-row: span 2 }
   canvas { width: min(88%, 5rem) }
-  .name { padding: 0 0.25rem; font-size: 0.75rem }
+  .name { padding: 0 0.15rem; font-size: min(0.75rem, 3.1vw) }
   small { font-size: 0.7rem }
-  .marks button { min-height: 2rem; padding: 0 0.3rem; font-size: 0.7rem }
+  .marks button { min-height: 2rem; font-size: 0.7rem }
 }
 
 @media (prefers-reduced-motion: reduce) {
