@@ -41,6 +41,19 @@ test "hints run out when nothing is confused" {
   expect tab.has_text(css(".toast"), "No spots are confused any more.")
 }
 
+test "the last hint allows for a garment that ran, but that no hint has dabbed" {
+  tab = open_game()
+  for _ in 0..2 {
+    tab.click("Hint")
+    tab.click("Run the sheet")
+    wait(5s)
+  }
+
+  tab.click("Hint")
+  expect tab.texts(css("tbody tr"))[3] == "Mitten"
+  expect tab.has_text(css(".toast"), "If one hasn't been run, go by its colors.")
+}
+
 test "a hint is dropped once a run on another sheet has done its work" {
   tab = open_game()
   dab(tab, ["Stain", "Ankle sock"])
