@@ -145,7 +145,7 @@ pub fn ask_for_hint() {
 
 fn why_no_hint() -> Str {
   if confusions(@wash, @game.sheets).is_empty() {
-    "No spots are confused any more. Find the garments whose spots add up to the stain's."
+    "No spots are confused any more. Find the garments whose dyes add up to the stain's. If one hasn't been run, go by its colors."
   } else {
     "No run that's left would separate the spots that are still confused."
   }
