@@ -124,8 +124,8 @@ pub proof fn no_stray_is_missed(wash: Wash, sheets: [Sheet], garment: Garment, d
     or confusions(wash, sheets).has(Confusion { sample: :garment(garment), dye })
 }
 
-// Such a player can also judge by its colors a garment that they haven't run. Either the stain lacks
-// one of those, or each of its dyes is the stain's only dye of that color.
+// Such a player can also judge by its colors a garment that they haven't run. Either the stain
+// lacks one of those, or each of its dyes is the stain's only dye of that color.
 pub proof fn colors_settle_the_rest(wash: Wash, sheets: [Sheet], garment: Garment, dye: Dye) {
   require confusions(wash, sheets).is_empty() and wash.load.dyes_in(garment).has(dye)
   require every sheet in sheets { not sheet.has_run(:garment(garment)) }

@@ -27,6 +27,12 @@ pub type Game {
   // Only an allowed group is ever accused.
   claim if @is_over { @cycle.allows(@suspects) }
   claim every method { @follows(old self) }
+  // No other move costs the hint's star, ends the game or loses a mark.
+  claim every method except [take_hint] { @has_had_hint == old @has_had_hint }
+  claim every method except [accuse] { @is_over == old @is_over }
+  claim every method except [toggle_mark] {
+    @cleared == old @cleared and @suspects == old @suspects
+  }
 
 pub Game is Json
 
@@ -41,6 +47,8 @@ pub spec fn Game.follows(self, earlier: Game) -> Bool {
 }
 
 pub fn Game.new(cycle: Cycle, number: WashNumber) -> Game {
+  claim not result.has_had_hint and every sheet in result.sheets { sheet == Sheet {} }
+
   Game { cycle, number, sheets: List.filled(sheet_count, Sheet {}) }
 }
 
@@ -58,6 +66,11 @@ pub fn Game.toggle_dab(edit self, index: SheetIndex, sample: Sample) -> Bool {
       and (before.lanes.has(sample) or before.lanes.size < lanes_on_a_sheet))
   claim if result { @sheets[index].lanes.has(sample) != before.lanes.has(sample) }
   claim if not result { identical(self, old self) }
+  claim every other: Sample {
+    other == sample or @sheets[index].lanes.has(other) == before.lanes.has(other)
+  }
+
+  claim every i, sheet in old @sheets { i == index or @sheets[i] == sheet }
 
   // Evidence can't be tampered with.
   claim every i, sheet in old @sheets {
@@ -94,7 +107,7 @@ pub fn Game.take_hint(edit self, index: SheetIndex, hinted: Sheet) {
   claim old @is_over or @has_had_hint
   claim if old @is_over { identical(self, old self) }
   claim every i, sheet in old @sheets {
-    if not sheet.is_dry() { @sheets[i] == sheet }
+    if i != index or not sheet.is_dry() { @sheets[i] == sheet }
   }
 
   if @is_over { return }

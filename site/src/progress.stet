@@ -52,6 +52,7 @@ pub type Progress {
     }
   }
   claim every method except [accuse] { @scores == old @scores }
+  claim every method except [start, take_hint] { @game.has_had_hint == old @game.has_had_hint }
 
 pub Progress is Json
 
@@ -73,9 +74,20 @@ pub fn Progress.start(edit self, cycle: Cycle, number: WashNumber) {
       (old self).game_of(cycle, number)
     }
 
+  // Every wash that's still to be scored is kept just as it was, with its marks and its dabs.
+  claim every kept_cycle: Cycle {
+    every kept: WashNumber {
+      @has_finished(kept_cycle, kept)
+        or @game_of(kept_cycle, kept) == (old self).game_of(kept_cycle, kept)
+    }
+  }
+
   next = if @has_finished(cycle, number) { Game(cycle, number) } else { @game_of(cycle, number) }
-  if @is_midway(@game.cycle, @game.number) { @set_aside.insert(0, @game) }
-  @set_aside.retain(game => not game.is_of(cycle, number))
+  is_kept = @is_midway(@game.cycle, @game.number) and not @game.is_of(cycle, number)
+  @set_aside.retain(
+    game => not game.is_of(cycle, number) and not game.is_of(@game.cycle, @game.number)
+  )
+  if is_kept { @set_aside.insert(0, @game) }
   @game = next
 }
 
