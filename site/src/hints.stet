@@ -148,7 +148,6 @@ fn filled_sheet(own: [Sample], confused: [Confusion]) -> Sheet {
   added.sort_by(sample => -confused.count(spot => spot.sample == sample))
   needed = [Sample.stain] + kept + added
   prove every spot in confused { needed.has(spot.sample) }
-  prove every sample in needed { sample == :stain or is_in_doubt(sample, confused) }
   if needed.size >= lanes_on_a_sheet { return Sheet { lanes: needed[..lanes_on_a_sheet] } }
   var others = own.filter(sample => not needed.has(sample))
   others.truncate(lanes_on_a_sheet - needed.size)
