@@ -53,6 +53,9 @@ pub type Progress {
   }
   claim every method except [accuse] { @scores == old @scores }
   claim every method except [start, take_hint] { @game.has_had_hint == old @game.has_had_hint }
+  claim every method except [start, toggle_mark] {
+    @game.cleared == old @game.cleared and @game.suspects == old @game.suspects
+  }
 
 pub Progress is Json
 
