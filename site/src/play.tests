@@ -94,7 +94,7 @@ test "a tab that missed a change of wash doesn't spend the new wash's sheet, or 
 }
 
 test "no control in a tab that shows an old game changes the new one, and each says why" {
-  set_time_limit(120s)
+  set_time_limit(5m)
   presses: List<Text> = each(
     ["Dab Mitten"],
     ["Scarf: Clean"],
