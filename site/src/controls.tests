@@ -1,5 +1,5 @@
 import test_tabs { BrowserTab, css, wait }
-import ./player { accuse, dab, open_game, paper, run_in }
+import ./player { accuse, choose_wash, dab, open_game, paper, run_every_garment, run_in }
 
 with test_tabs
 
@@ -101,17 +101,38 @@ test "a hint stays on the sheet at hand if that can help, and otherwise goes to 
   expect advice(tab).starts_with("Run this sheet in ")
 }
 
-test "when the paper can't help there's no hint, the reason is given, and it costs no star" {
+test "being told that nothing is confused costs the star, even after a reload" {
+  set_time_limit(120s)
+  is_asked = each(true, false)
+  tab = open_game()
+  run_every_garment(tab)
+  if is_asked {
+    tab.click("Hint")
+    expect tab.has_text(css(".toast"), "No spots are confused any more.")
+  }
+
+  expect tab.texts(css("[role=tab]")) == ["Sheet 1 turned", "Sheet 2 turned", "Sheet 3 blank"]
+  tab.reload()
+  accuse(tab, ["Mitten", "Rugby sock"])
+  expect tab.texts(css(".earned"))[..2] == ["Named what ran", "Had a sheet to spare"]
+  expect tab.texts(css(".earned")).has("Took no hints") == not is_asked
+  tab.click("New wash")
+  expect tab.texts(css(".record"))[1] == "Solved 1 of 1, with {if is_asked { 2 } else { 3 }} stars"
+}
+
+test "being told that the paper can't help costs the star, even after a change of wash" {
+  set_time_limit(120s)
   tab = open_game()
   for _ in 0..3 {
     dab(tab, ["Scarf"])
     run_in(tab, "pure water")
   }
 
-  tab.click("Hint")
+  for _ in 0..2 { tab.click("Hint") }
   expect tab.has_text(css(".toast"), "No run that's left would separate")
+  for number in [2, 1] { choose_wash(tab, "Cottons", number) }
   accuse(tab, ["Mitten", "Rugby sock"])
-  expect tab.texts(css(".earned")) == ["Named what ran", "Took no hints"]
+  expect tab.texts(css(".earned")) == ["Named what ran"]
 }
 
 test "a hint fills the lanes that the player has left empty, so it costs just its own star" {

@@ -1,6 +1,6 @@
 import json
 import test_tabs { css, open_tab }
-import ./player { accuse, dab, open_game, paper, run_in, choose_wash }
+import ./player { accuse, dab, open_game, paper, run_every_garment, run_in, choose_wash }
 
 with test_tabs
 
@@ -91,6 +91,24 @@ test "a tab that missed a change of wash doesn't spend the new wash's sheet, or 
   expect tab.is_visible("Boil wash, no. 1") and paper(tab) == "Dabs of Mitten."
   expect tab.has_text(css(".toast"), "The game changed in another tab")
   expect tab.count(css(".hint")) == 0
+}
+
+test "a tab that missed a change of wash isn't told what's confused, and neither wash is charged" {
+  set_time_limit(120s)
+  (tab, other) = (open_game(), open_tab("/", browser: "other"))
+  run_every_garment(tab)
+  other.store(:local, "which-sock-ran", tab.stored(:local, "which-sock-ran"))
+  choose_wash(other, "Cottons", 2)
+  newer = other.stored(:local, "which-sock-ran") else panic("nothing was saved")
+  tab.store(:local, "which-sock-ran", newer, is_heard: false)
+
+  tab.click("Hint")
+  expect tab.has_text(css(".toast"), "The game changed in another tab")
+  expect not tab.screen().contains("confused")
+  expect tab.stored(:local, "which-sock-ran") == newer
+  choose_wash(tab, "Cottons", 1)
+  accuse(tab, ["Mitten", "Rugby sock"])
+  expect tab.texts(css(".earned")) == ["Named what ran", "Had a sheet to spare", "Took no hints"]
 }
 
 test "no control in a tab that shows an old game changes the new one, and each says why" {

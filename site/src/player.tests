@@ -35,6 +35,16 @@ pub fn turn_in(tab: BrowserTab, recipe: Str) {
   wait(7s)
 }
 
+// Leaves nothing confused in the first wash, and the third sheet blank.
+pub fn run_every_garment(tab: BrowserTab) {
+  dab(tab, ["Stain", "Ankle sock", "T-shirt", "Mitten", "Rugby sock"])
+  run_in(tab, "pure water")
+  turn_in(tab, "3 vinegar + 1 spirit")
+  dab(tab, ["Stain", "Shorts", "Scarf", "Bed sock", "Bobble hat"])
+  run_in(tab, "pure water")
+  turn_in(tab, "3 vinegar + 1 spirit")
+}
+
 pub fn accuse(tab: BrowserTab, names: [Str]) {
   for name in names { tab.click("{name}: Ran") }
   tab.click("Accuse")
