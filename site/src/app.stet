@@ -1,17 +1,24 @@
 import widgets/dialog
 import widgets/toasts
 import ./bench { Bench }
+import ./coach { explain_hint }
 import ./controls { Controls }
 import ./dye_book { DyeBook }
 import ./ending { Ending }
+import ./evidence { confusions }
 import ./help { Help }
 import ./line { WashingLine }
 import ./new_wash { NewWash }
 import ./notebook { Notebook }
 import ./play
+import ./progress { Progress }
 
 // Every control saves through the one function that checks for an old game.
 claim never uses Storage.set except [play.save_move]
+
+// The page learns what's confused only from the move that charges for it. The coach then puts that
+// move's hint in words.
+claim never uses confusions except [Progress.take_hint, explain_hint]
 
 view Page() {
   var is_helping = false

@@ -174,3 +174,44 @@ test "two tabs share a wash's three sheets, and its hint" {
   accuse(second, ["Mitten", "Rugby sock"])
   expect first.texts(css(".earned")) == ["Named what ran", "Had a sheet to spare"]
 }
+
+// Each of these leaves Hint with a different answer. None has a dry sheet that it would dab.
+test "whatever Hint has to say, it's charged for and changes nothing else, or else isn't said" {
+  set_time_limit(5m)
+  (lanes, runs, answer): (List<List<Sample>>, List<Blend>, Text) = each(
+    ([[:stain, :garment(:ankle_sock)]], [:vvvv], "Turn this sheet in"),
+    (all_on_two_sheets(), [:wwww, :vvvs], "No spots are confused any more."),
+    (List.filled(3, [:garment(:scarf)]), [:wwww], "No run that's left would separate"),
+  )
+
+  var before = Progress()
+  before.toggle_mark(:scarf, :cleared)
+  before.toggle_mark(:mitten, :suspected)
+  for index, samples in lanes {
+    for sample in samples { expect before.toggle_dab(index, sample) }
+    for blend in runs { expect before.run(index, blend) }
+  }
+
+  tab = open_game()
+  tab.store(:local, "which-sock-ran", json.encode(before))
+  tab.click("Sheet 1 {if runs.size == 1 { "run" } else { "turned" }}")
+  tab.click("pure spirit")
+
+  // Another tab may have made a mark that this one hasn't heard of.
+  is_old = each(false, true)
+  if is_old { before.toggle_mark(:shorts, :cleared) }
+  text = json.encode(before)
+  if is_old { tab.store(:local, "which-sock-ran", text, is_heard: false) }
+
+  tab.click("Hint")
+  charged = text.replace(`"has_had_hint":false`, `"has_had_hint":true`)
+  expect tab.stored(:local, "which-sock-ran") == if is_old { text } else { charged }
+  expect tab.screen().contains(answer) == not is_old
+  expect tab.screen().contains("The game changed in another tab") == is_old
+  expect tab.is_checked("pure spirit") == (is_old or not answer.starts_with("Turn"))
+  expect tab.texts(css("[role=tab][aria-selected=true]"))[0].starts_with("Sheet 1")
+}
+
+fn all_on_two_sheets() -> List<List<Sample>> {
+  Garment.all.chunks(4).map(four => [Sample.stain] + four.map(Sample.garment))
+}
