@@ -186,6 +186,7 @@ test "the help opens, and closes again" {
   tab = open_game()
   tab.click("How to play")
   expect tab.count(css("dialog li")) == 5
+  expect tab.has_text(css("dialog"), "Any press of Hint costs that star")
   tab.click("To the bench")
   expect tab.count(css("dialog li")) == 0
 }

@@ -3,6 +3,7 @@ import json { Json }
 import ./blends { Blend }
 import ./dealer { WashNumber }
 import ./garments { Garment, Group }
+import ./hints { Hint }
 import ./sheets { Sample, Sheet, lanes_on_a_sheet }
 import ./wash { Cycle, Wash }
 
@@ -102,17 +103,19 @@ pub fn Game.run(edit self, index: SheetIndex, blend: Blend) -> Bool {
   true
 }
 
-// Notes that a hint was given, and dabs its samples if the sheet is still dry.
-pub fn Game.take_hint(edit self, index: SheetIndex, hinted: Sheet) {
+// Notes that Hint has answered. If it has a run to suggest on a dry sheet, this dabs its samples.
+pub fn Game.take_hint(edit self, hint: read Hint?) {
   claim old @is_over or @has_had_hint
   claim if old @is_over { identical(self, old self) }
   claim every i, sheet in old @sheets {
-    if i != index or not sheet.is_dry() { @sheets[i] == sheet }
+    if hint?.index != i or not sheet.is_dry() { @sheets[i] == sheet }
   }
 
   if @is_over { return }
   @has_had_hint = true
-  if @sheets[index].is_dry() { @sheets[index] = Sheet { lanes: hinted.lanes } }
+  if hint is some(run) and @sheets[run.index].is_dry() {
+    @sheets[run.index] = Sheet { lanes: run.sheet.lanes }
+  }
 }
 
 pub fn Game.first_dry_sheet(self) -> SheetIndex? {

@@ -31,7 +31,8 @@ pub view Help(on.close) {
     </ol>
     <p>
       "Each wash gets three sheets and one accusation. A win earns a star, with another for leaving a "
-      "sheet unused, and another for taking no hints."
+      "sheet unused, and another for taking no hints. Any press of Hint costs that star, even if "
+      "it has no run to suggest."
     </p>
     <footer><button class="primary" autofocus on.click={on.close()}>"To the bench"</button></footer>
   </dialog.Dialog>

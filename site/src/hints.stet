@@ -12,6 +12,9 @@ import ./wash { Wash }
 // `sheet` is what the player's sheet should be before the run. A dry one may have new dabs.
 pub data Hint { index: SheetIndex, sheet: Sheet, blend: Blend }
 
+// What a press of Hint is told: a run to make, or why there's none.
+pub type Answer = run(Hint) | nothing_confused | no_useful_run
+
 // The confused spots that would be told apart, if this sheet were run in this blend.
 pub fn separated_by(wash: Wash, sheets: [Sheet], sheet: Sheet, blend: Blend) -> List<Confusion> {
   claim every spot: Confusion {
@@ -174,7 +177,7 @@ pub fn hint_comes_true(take game: Game, wash: Wash, at_hand: SheetIndex) -> Bool
   hint = find_hint(wash, game.sheets, at_hand) else return true
   promised = separated_by(wash, game.sheets, hint.sheet, hint.blend)
   spec foreseen = game.sheets + [hint.sheet.after(hint.blend)]
-  game.take_hint(hint.index, hint.sheet)
+  game.take_hint(hint)
   if not game.run(hint.index, hint.blend) { return false }
 
   // The hint was worked out with its sheet added to the others. In the game it takes one's place.

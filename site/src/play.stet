@@ -6,10 +6,9 @@ import ./blends { Blend }
 import ./coach { advise, explain_hint }
 import ./dealer { WashNumber, deal }
 import ./dyes { Dye }
-import ./evidence { confusions }
 import ./game { Game, Mark, SheetIndex, sheet_count }
 import ./garments { Garment }
-import ./hints { Hint, find_hint }
+import ./hints { Hint }
 import ./motion { Motion, motion_after }
 import ./progress { Progress }
 import ./sheets { Sample, Sheet, Spot, lanes_on_a_sheet }
@@ -136,18 +135,19 @@ pub fn run_sheet() {
 
 pub fn ask_for_hint() {
   at_hand = SheetIndex.of(@sheet_index) else return
-  hint = find_hint(@wash, @game.sheets, at_hand) else return toasts.show(why_no_hint())
-  if save_move(@game, "ask again", it => it.take_hint(hint.index, hint.sheet)) is none { return }
-  @picked_index = hint.index
-  @blend = hint.blend
-  @last_hint = hint
-}
-
-fn why_no_hint() -> Str {
-  if confusions(@wash, @game.sheets).is_empty() {
-    "No spots are confused any more. Find the garments whose dyes add up to the stain's. If one hasn't been run, go by its colors."
-  } else {
-    "No run that's left would separate the spots that are still confused."
+  dealt = copy @wash
+  answer = save_move(@game, "ask again", it => it.take_hint(dealt, at_hand)) else return
+  match answer {
+    :run(hint) => {
+      @picked_index = hint.index
+      @blend = hint.blend
+      @last_hint = hint
+    }
+    :nothing_confused => toasts.show(
+      "No spots are confused any more. Find the garments whose dyes add up to the stain's. If one hasn't been run, go by its colors."
+    )
+    :no_useful_run =>
+      toasts.show("No run that's left would separate the spots that are still confused.")
   }
 }
 

@@ -3,9 +3,11 @@
 import json { Json }
 import ./blends { Blend }
 import ./dealer { WashNumber, last_wash_number }
+import ./evidence { confusions }
 import ./game { Game, Mark, SheetIndex }
 import ./garments { Garment }
-import ./sheets { Sample, Sheet }
+import ./hints { Answer, find_hint }
+import ./sheets { Sample }
 import ./wash { Cycle, Wash }
 
 pub table Award | label: Str {
@@ -100,10 +102,20 @@ pub fn Progress.toggle_dab(edit self, index: SheetIndex, sample: Sample) -> Bool
 
 pub fn Progress.run(edit self, index: SheetIndex, blend: Blend) -> Bool { @game.run(index, blend) }
 
-pub fn Progress.take_hint(edit self, index: SheetIndex, hinted: Sheet) {
+// Answers a press of Hint. Every answer costs the star, even one that has no run to suggest.
+pub fn Progress.take_hint(edit self, wash: Wash, at_hand: SheetIndex) -> Answer {
   claim old @game.is_over or @game.has_had_hint
+  claim result is :run(_) or @game.sheets == old @game.sheets
+  claim (result == :nothing_confused) == confusions(wash, old @game.sheets).is_empty()
+  claim match find_hint(wash, old @game.sheets, at_hand) {
+    some(hint) => result == :run(hint)
+    none => result is not :run(_)
+  }
 
-  @game.take_hint(index, hinted)
+  hint = find_hint(wash, @game.sheets, at_hand)
+  @game.take_hint(hint)
+  if hint is some(found) { return :run(found) }
+  if confusions(wash, @game.sheets).is_empty() { :nothing_confused } else { :no_useful_run }
 }
 
 pub fn Progress.toggle_mark(edit self, garment: Garment, mark: Mark) {

@@ -15,7 +15,7 @@ test "a win earns a star, and a spare sheet and no hints earn one each" {
   )
 
   var game = suspecting([:ankle_sock, :mitten], 1)
-  if is_hinted { game.take_hint(0, Sheet {}) }
+  if is_hinted { game.take_hint(none) }
   for index in 0..3 { expect game.toggle_dab(index, :stain) }
   for index in 0..sheets_run { expect game.run(index, :wwww) }
   game.accuse()
