@@ -1,5 +1,5 @@
 import test_tabs { css }
-import ./player { accuse, dab, open_game, paper }
+import ./player { accuse, choose_wash, dab, open_game, paper }
 
 with test_tabs
 
@@ -55,4 +55,25 @@ test "a hint costs a star, even after a reload" {
   tab.reload()
   accuse(tab, ["Mitten", "Rugby sock"])
   expect tab.texts(css(".earned")) == ["Named what ran", "Had a sheet to spare"]
+}
+
+// These differ in their cycle, and none is a first wash, so a slip in either part of the name
+// shows.
+test "a first accusation is scored against the wash that was played" {
+  set_time_limit(120s)
+  tab = open_game()
+  washes: List<(Str, List<Str>)> = [
+    ("Boil wash", ["Ankle sock", "Scarf", "Bed sock"]),
+    ("Delicates", ["Ankle sock"]),
+    ("Cottons", ["T-shirt", "Mitten"]),
+  ]
+
+  for (cycle, culprits) in washes {
+    choose_wash(tab, cycle, 2)
+    accuse(tab, culprits)
+    expect tab.is_visible("Caught pink-handed!") and not tab.screen().contains("practice")
+  }
+
+  tab.click("New wash")
+  expect tab.texts(css(".record")) == List.filled(3, "Solved 1 of 1, with 3 stars")
 }
