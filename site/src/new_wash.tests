@@ -146,7 +146,7 @@ test "whichever wash is chosen, the game in play is kept unless the dialog says 
   for number in finished {
     progress.start(:cottons, number)
     for garment in Garment.all[..2] { progress.toggle_mark(garment, :suspected) }
-    progress.accuse(deal(:cottons, number))
+    progress.accuse()
   }
 
   for number in [3, 1] {

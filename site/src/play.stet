@@ -135,8 +135,7 @@ pub fn run_sheet() {
 
 pub fn ask_for_hint() {
   at_hand = SheetIndex.of(@sheet_index) else return
-  dealt = copy @wash
-  answer = save_move(@game, "ask again", it => it.take_hint(dealt, at_hand)) else return
+  answer = save_move(@game, "ask again", it => it.take_hint(at_hand)) else return
   match answer {
     :run(hint) => {
       @picked_index = hint.index
@@ -154,7 +153,7 @@ pub fn ask_for_hint() {
 pub action accuse() {
   skip if running
 
-  (asked, dealt) = (copy @game, copy @wash)
+  asked = copy @game
   question = "Accuse {garment_names(asked.suspects)}?"
   if not await dialog.confirm(
     question,
@@ -164,7 +163,7 @@ pub action accuse() {
     return
   }
 
-  if save_move(asked, "nobody was accused here", it => it.accuse(dealt)) is none { return }
+  if save_move(asked, "nobody was accused here", it => it.accuse()) is none { return }
   @picked_index = proof_index
   show_run()
 }

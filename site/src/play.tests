@@ -133,7 +133,7 @@ test "no control in a tab that shows an old game changes the new one, and each s
   newer.start(:boil, 1)
   expect newer.toggle_dab(0, :stain)
   for garment in [Garment.mitten, :scarf] { newer.toggle_mark(garment, :suspected) }
-  if each(false, true) { newer.accuse(deal(:boil, 1)) }
+  if each(false, true) { newer.accuse() }
   tab.store(:local, "which-sock-ran", json.encode(newer), is_heard: false)
 
   for label in presses { tab.click(label) }

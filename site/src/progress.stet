@@ -2,7 +2,7 @@
 // each finished wash.
 import json { Json }
 import ./blends { Blend }
-import ./dealer { WashNumber, last_wash_number }
+import ./dealer { WashNumber, deal, last_wash_number }
 import ./evidence { confusions }
 import ./game { Game, Mark, SheetIndex }
 import ./garments { Garment }
@@ -103,15 +103,17 @@ pub fn Progress.toggle_dab(edit self, index: SheetIndex, sample: Sample) -> Bool
 pub fn Progress.run(edit self, index: SheetIndex, blend: Blend) -> Bool { @game.run(index, blend) }
 
 // Answers a press of Hint. Every answer costs the star, even one that has no run to suggest.
-pub fn Progress.take_hint(edit self, wash: Wash, at_hand: SheetIndex) -> Answer {
+pub fn Progress.take_hint(edit self, at_hand: SheetIndex) -> Answer {
+  spec played = deal(old @game.cycle, old @game.number)
   claim old @game.is_over or @game.has_had_hint
   claim result is :run(_) or @game.sheets == old @game.sheets
-  claim (result == :nothing_confused) == confusions(wash, old @game.sheets).is_empty()
-  claim match find_hint(wash, old @game.sheets, at_hand) {
+  claim (result == :nothing_confused) == confusions(played, old @game.sheets).is_empty()
+  claim match find_hint(played, old @game.sheets, at_hand) {
     some(hint) => result == :run(hint)
     none => result is not :run(_)
   }
 
+  wash = deal(@game.cycle, @game.number)
   hint = find_hint(wash, @game.sheets, at_hand)
   @game.take_hint(hint)
   if hint is some(found) { return :run(found) }
@@ -123,21 +125,38 @@ pub fn Progress.toggle_mark(edit self, garment: Garment, mark: Mark) {
 }
 
 // Only a wash's first accusation is scored, since its answer is known after that.
-pub fn Progress.accuse(edit self, wash: Wash) {
+pub fn Progress.accuse(edit self) {
   spec before = old @game
+  spec played = deal(before.cycle, before.number)
   spec is_first = before.can_accuse() and not (old self).has_finished(before.cycle, before.number)
   claim @game.is_over == (before.is_over or before.can_accuse())
   claim if not is_first { @scores == old @scores }
   claim if is_first {
     @scores
       == old @scores
-        + [Score { cycle: @game.cycle, number: @game.number, stars: awards(@game, wash).size }]
+        + [Score { cycle: @game.cycle, number: @game.number, stars: awards(@game, played).size }]
+  }
+
+  // As the player sees it, naming what ran is never recorded as a loss, nor anything else as a win.
+  claim if is_first {
+    @stars_for(before.cycle, before.number) is some(stars)
+      and (stars > 0) == (before.suspects == played.guilty)
+  }
+
+  // No stars that are in the record are ever changed.
+  claim every cycle: Cycle {
+    every number: WashNumber {
+      if (old self).has_finished(cycle, number) {
+        @stars_for(cycle, number) == (old self).stars_for(cycle, number)
+      }
+    }
   }
 
   if not @game.can_accuse() { return }
   @game.accuse()
   if @has_finished(@game.cycle, @game.number) { return }
-  @scores.push(Score { cycle: @game.cycle, number: @game.number, stars: awards(@game, wash).size })
+  stars = awards(@game, deal(@game.cycle, @game.number)).size
+  @scores.push(Score { cycle: @game.cycle, number: @game.number, stars })
 }
 
 pub fn Progress.has_finished(self, cycle: Cycle, number: WashNumber) -> Bool {

@@ -24,10 +24,10 @@ test "a win earns a star, and a spare sheet and no hints earn one each" {
 
 test "playing a lost wash again doesn't improve its score" {
   var progress = Progress { game: suspecting([:ankle_sock, :scarf], 1) }
-  progress.accuse(handmade_wash())
+  progress.accuse()
   for number in [1, 3] {
-    progress.game = suspecting([:ankle_sock, :mitten], number)
-    progress.accuse(handmade_wash())
+    progress.game = suspecting(deal(:cottons, number).guilty.members(), number)
+    progress.accuse()
   }
 
   expect progress.record_in(:cottons) == "Solved 1 of 2, with 3 stars"
@@ -60,16 +60,16 @@ test "several washes can be left midway, and each comes back as it was" {
 }
 
 test "a wash that was only looked at, or has been scored, isn't set aside" {
-  var progress = Progress { game: suspecting([:ankle_sock, :mitten], 1) }
-  progress.accuse(handmade_wash())
+  var progress = Progress { game: suspecting([:mitten, :rugby_sock], 1) }
+  progress.accuse()
   for number in [2, 3] { progress.start(:cottons, number) }
   expect progress.set_aside == [] and progress.next_number(:cottons) == 2
 }
 
 test "a replay counts as practice from its first move until its accusation" {
-  var progress = Progress { game: suspecting([:ankle_sock, :mitten], 1) }
+  var progress = Progress { game: suspecting([:mitten, :rugby_sock], 1) }
   expect not progress.is_practicing()
-  progress.accuse(handmade_wash())
+  progress.accuse()
   expect not progress.is_practicing()
   progress.start(:cottons, 1)
   expect not progress.is_practicing()
