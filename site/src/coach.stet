@@ -2,10 +2,15 @@
 import ./blends { Blend }
 import ./dyes { Hue }
 import ./evidence { can_trace_stain }
+import ./game { Game, SheetIndex }
 import ./hints { Hint, separated_by }
+import ./scene { tracing_for }
 import ./sheets { Sheet }
 import ./verdict { in_words }
 import ./wash { Wash }
+
+pub const rings_warning =
+  "Turning it in this blend will take its rings away. The notebook keeps its ✕ marks."
 
 pub fn advise(sheets: [Sheet], sheet: Sheet, blend: Blend) -> Text {
   if sheet.lanes.is_empty() {
@@ -28,6 +33,35 @@ pub fn advise(sheets: [Sheet], sheet: Sheet, blend: Blend) -> Text {
   }
 
   "{reading} {next_step(sheets, sheet)}"
+}
+
+// Whether the sheet has rings, and turning it in this blend would leave it none. The rings that it
+// has come from the `dried` sheets. But a turn has to wait for a run that's still climbing, so
+// those that it would keep come from all of the game's.
+pub fn would_lose_rings(dried: [Sheet], sheets: [Sheet], sheet: Sheet, blend: Blend) -> Bool {
+  if sheet.is_dry() or not sheet.can_run(blend) { return false }
+  turned_sheet = sheet.after(blend)
+  can_trace_stain(dried, sheet.runs)
+    and not can_trace_stain(sheets + [turned_sheet], turned_sheet.runs)
+}
+
+// The warning is given just when the player sees rings, can make the turn, and then sees none.
+// Nothing calls this. It ties the warning to the game's own move, and to the rings that are drawn.
+pub fn warning_comes_true(
+  take game: Game,
+  dried: [Sheet],
+  wash: Wash,
+  index: SheetIndex,
+  blend: Blend,
+) -> Bool {
+  claim result
+
+  if game.is_over or wash.stain.is_empty() { return true }
+  is_warned = would_lose_rings(dried, game.sheets, game.sheets[index], blend)
+  had_rings = not tracing_for(game.sheets[index], dried, wash).is_empty()
+  is_turned = game.run(index, blend)
+  has_rings = not tracing_for(game.sheets[index], game.sheets, wash).is_empty()
+  is_warned == (had_rings and is_turned and not has_rings)
 }
 
 fn next_step(sheets: [Sheet], sheet: Sheet) -> Str {

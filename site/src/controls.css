@@ -5,7 +5,7 @@
 }
 
 /* This has room for the longest advice, so that the controls under it keep still. */
-.advice { min-height: 5.2rem; font-size: 0.9rem; line-height: 1.4 }
+.advice { min-height: 7.6rem; font-size: 0.9rem; line-height: 1.4 }
 .hint { margin: 0 -0.5rem; padding: 0.4rem 0.5rem; border-radius: 0.5rem; background: #fff0b8 }
 
 .triangle {

@@ -1,5 +1,5 @@
 import test_tabs { BrowserTab, css, wait }
-import ./player { accuse, choose_wash, dab, open_game, paper, run_every_garment, run_in }
+import ./player { accuse, choose_wash, dab, open_game, paper, run_every_garment, run_in, turn_in }
 
 with test_tabs
 
@@ -140,4 +140,116 @@ test "a hint fills the lanes that the player has left empty, so it costs just it
   dab(tab, ["Stain", "Shorts"])
   tab.click("Hint")
   expect paper(tab) == "Dabs of Stain, Shorts, Rugby sock, Scarf, Bed sock."
+}
+
+fn is_warned(tab: BrowserTab) -> Bool {
+  warning = " Turning it in this blend will take its rings away. The notebook keeps its ✕ marks."
+  expect advice(tab).ends_with(warning) or not advice(tab).contains("rings away")
+  advice(tab).ends_with(warning)
+}
+
+fn is_warned_in(tab: BrowserTab, recipe: Str) -> Bool {
+  tab.click(recipe)
+  is_warned(tab)
+}
+
+// Runs the stain on the first sheet, and traces it onto the second.
+fn trace_in_water(tab: BrowserTab) {
+  dab(tab, ["Stain", "Ankle sock"])
+  run_in(tab, "pure water")
+  expect not is_warned_in(tab, "pure vinegar")
+  dab(tab, ["Scarf", "Bed sock"])
+  expect not is_warned(tab)
+  run_in(tab, "pure water")
+}
+
+test "the advice warns of a turn that would take the rings away, and still allows it" {
+  set_time_limit(120s)
+  tab = open_game()
+  trace_in_water(tab)
+  expect not is_warned(tab)
+  expect is_warned_in(tab, "pure vinegar") and advice(tab).starts_with("The rings trace the stain.")
+  expect not is_warned_in(tab, "pure water")
+  expect tab.texts(css(".stray")) == ["✕ blue 8", "✕ yellow 7"]
+
+  turn_in(tab, "pure vinegar")
+  expect advice(tab).starts_with("There are no rings") and not is_warned(tab)
+  expect tab.texts(css(".stray")) == ["✕ blue 8→6", "✕ yellow 7→10"]
+}
+
+test "there's no warning if the stain has had both blends, or if there are no rings to lose" {
+  set_time_limit(120s)
+  tab = open_game()
+  dab(tab, ["Stain", "Ankle sock"])
+  run_in(tab, "pure water")
+  turn_in(tab, "pure vinegar")
+  expect not is_warned_in(tab, "pure spirit")
+  dab(tab, ["Scarf", "Bed sock"])
+  run_in(tab, "pure vinegar")
+  expect not is_warned_in(tab, "pure water")
+  expect is_warned_in(tab, "pure spirit")
+  dab(tab, ["Shorts"])
+  run_in(tab, "pure spirit")
+  expect not is_warned_in(tab, "pure water")
+}
+
+test "a hint's advice warns too, if its turn would take the rings away" {
+  set_time_limit(120s)
+  tab = open_game()
+  for (name, recipe) in [
+    ("Stain", "pure water"),
+    ("Stain", "3 vinegar + 1 spirit"),
+    ("Ankle sock", "pure water"),
+  ] {
+    dab(tab, [name])
+    run_in(tab, recipe)
+  }
+
+  tab.click("Hint")
+  expect advice(tab).starts_with("Turn this sheet in 3 vinegar + 1 spirit.") and is_warned(tab)
+}
+
+test "the warning waits for the rings, whichever sheet's run brings them" {
+  set_time_limit(120s)
+  (first, second, ringed) =
+    each(("Stain", "Scarf", "Sheet 2 run"), ("Scarf", "Stain", "Sheet 1 run"))
+  tab = open_game()
+  dab(tab, [first])
+  run_in(tab, "pure water")
+  dab(tab, [second])
+  tab.click("Run the sheet")
+  tab.click(ringed)
+  expect not is_warned_in(tab, "pure vinegar")
+  wait(5s)
+  expect is_warned(tab)
+}
+
+// No sheet can be turned until that run is over.
+test "there's no warning if a run that's still climbing will save the rings" {
+  set_time_limit(120s)
+  tab = open_game()
+  trace_in_water(tab)
+  tab.click("Sheet 1 run")
+  tab.click("pure vinegar")
+  tab.click("Turn it and run again")
+  tab.click("Sheet 2 run")
+  expect tab.is_disabled("Turn it and run again") and not is_warned(tab)
+  expect is_warned_in(tab, "pure spirit")
+  wait(7s)
+  turn_in(tab, "pure vinegar")
+  expect advice(tab).starts_with("The rings trace the stain.")
+}
+
+test "at any width, the blends keep still as the warning comes and goes" {
+  set_time_limit(120s)
+  tab = open_game()
+  trace_in_water(tab)
+  for width in [320, 360, 390, 600, 864, 865, 1280] {
+    tab.resize(width, 800)
+    expect not is_warned_in(tab, "pure water")
+    gap = tab.bounding_box(css(".triangle")).y - tab.bounding_box(css("#bench")).y
+    expect is_warned_in(tab, "pure vinegar")
+    expect (width, tab.bounding_box(css(".triangle")).y - tab.bounding_box(css("#bench")).y)
+      == (width, gap)
+  }
 }
