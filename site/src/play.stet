@@ -20,6 +20,19 @@ live saved = storage.slot("which-sock-ran", Progress(), on.outside_change: tidy_
 pub live progress = @saved.value
 pub live game = @progress.game
 
+// Whether the player has made a move, or dismissed the news that their save couldn't be read.
+var has_moved_on = false
+
+// A tab that's open when the save is spoiled keeps its own copy, so it isn't starting afresh.
+task report_unreadable_save {
+  run while @saved.is_unreadable and @progress == Progress() and not @has_moved_on
+
+  // Unlike a plain toast, this one goes when the task is stopped.
+  news = "Your saved game couldn't be read, so you're starting afresh."
+  _ = await toasts.show_with_button(news, "OK", kind: :warning, duration: 0s)
+  @has_moved_on = true
+}
+
 // Until a sheet is picked, the one at hand is the last that has anything on it.
 var picked_index: Int? = none
 pub var blend = Blend.wwvs
@@ -106,6 +119,8 @@ fn save_move<R: Owned>(seen: Game, outcome: Str, move: pure fn(edit Progress) ->
   made = @saved.change(it => if it.game == seen { some(move(edit it)) } else { none })
   if made is none {
     toasts.show("The game changed in another tab, so {outcome}.")
+  } else {
+    @has_moved_on = true
   }
 
   made

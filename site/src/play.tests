@@ -1,5 +1,5 @@
 import json
-import test_tabs { css, open_tab }
+import test_tabs { BrowserTab, css, open_tab, wait }
 import ./player { accuse, dab, open_game, paper, run_every_garment, run_in, choose_wash }
 
 with test_tabs
@@ -37,13 +37,90 @@ test "two tabs share one game, and a question that the other has outdated accuse
   expect first.attribute("Shorts: Ran", "aria-pressed") == "true"
 }
 
-test "a saved game that breaks the rules is set aside" {
+const unreadable_news = "Your saved game couldn't be read, so you're starting afresh."
+
+fn says_unreadable(tab: BrowserTab) -> Bool { tab.screen().contains(unreadable_news) }
+
+fn open_unreadable() -> BrowserTab {
+  tab = open_game()
+  expect not says_unreadable(tab)
+  tab.store(:local, "which-sock-ran", "not a save")
+  tab.reload()
+  expect says_unreadable(tab)
+  tab
+}
+
+test "a save that can't be read is reported until the first move, and its text is kept" {
+  tab = open_unreadable()
+  expect tab.is_visible("Cottons, no. 1") and paper(tab) == "A blank sheet."
+  wait(1m)
+  tab.click("pure water")
+  expect says_unreadable(tab)
+  dab(tab, ["Stain"])
+  expect not says_unreadable(tab)
+  tab.reload()
+  expect paper(tab) == "Dabs of Stain." and not says_unreadable(tab)
+  expect tab.stored(:local, "which-sock-ran.unread") == "not a save"
+}
+
+test "dismissing the report saves nothing, so the next visit makes it again" {
+  tab = open_unreadable()
+  tab.click(each("OK", "Dismiss"))
+  wait(1m)
+  expect not says_unreadable(tab) and tab.stored(:local, "which-sock-ran") == "not a save"
+  tab.reload()
+  expect says_unreadable(tab)
+}
+
+test "any move ends the report, even one that can't be saved or that changes nothing" {
+  set_time_limit(120s)
+  tab = open_unreadable()
+  tab.set_storage_full(true)
+  move = each("Dab Stain", "Scarf: Clean", "Hint", "New wash")
+  if move == "New wash" { choose_wash(tab, "Cottons", 1) } else { tab.click(move) }
+  expect not says_unreadable(tab)
+}
+
+test "a move in another tab ends the report too" {
+  (first, second) = (open_unreadable(), open_game())
+  expect says_unreadable(second)
+  dab(second, ["Stain"])
+  expect paper(first) == "Dabs of Stain." and not says_unreadable(first)
+}
+
+test "a tab that still has its game when the save is spoiled carries on, and saves it again" {
+  tab = open_game()
+  dab(tab, ["Stain"])
+  tab.reload()
+  tab.store(:local, "which-sock-ran", "not a save")
+  expect paper(tab) == "Dabs of Stain." and not says_unreadable(tab)
+  dab(tab, ["Mitten"])
+  tab.reload()
+  expect paper(tab) == "Dabs of Stain, Mitten." and not says_unreadable(tab)
+}
+
+test "the report is in view on any screen, wherever the page is scrolled to" {
+  set_time_limit(120s)
+  tab = open_unreadable()
+  for (width, height) in [(320, 568), (390, 800), (800, 360), (1280, 900)] {
+    tab.resize(width, height)
+    for place in ["How to play", "Hint"] {
+      tab.focus(place)
+      box = tab.bounding_box(css(".toast"))
+      expect box.x >= 0.0 and box.x + box.width <= F64(width)
+      expect box.y >= 0.0 and box.y + box.height <= F64(height)
+    }
+  }
+}
+
+test "a saved game that breaks the rules is set aside, and reported" {
   tab = open_game()
   dab(tab, ["Stain"])
   text = tab.stored(:local, "which-sock-ran") else panic("nothing was saved")
   tab.store(:local, "which-sock-ran", text.replace(`"sheets":[`, `"sheets":[{},`))
   tab.reload()
   expect tab.texts(css("[role=tab]")) == ["Sheet 1 blank", "Sheet 2 blank", "Sheet 3 blank"]
+  expect says_unreadable(tab)
 }
 
 test "the game can be played when nothing can be saved" {
@@ -66,6 +143,7 @@ test "a game that the first release saved comes back with the same spots, marks 
   tab.store(:local, "which-sock-ran", first_save)
   tab.reload()
   expect tab.is_visible("Boil wash, no. 1") and paper(tab) == "Dabs of Mitten."
+  expect not says_unreadable(tab)
   expect tab.attribute("Shorts: Clean", "aria-pressed") == "true"
   expect tab.attribute("Scarf: Ran", "aria-pressed") == "true"
   tab.click("Sheet 1 run")
