@@ -45,6 +45,7 @@ h2 { font-family: var(--font-heading) }
 h1 em { color: var(--primary) }
 main > header button { color: var(--primary-text); font-size: 0.875rem }
 .wash-name { font-weight: 600 }
+.menu { display: flex }
 
 .room {
   display: grid;

@@ -31,8 +31,10 @@ view Page() {
         <p>"The whole wash has turned a murky pink."</p>
       </hgroup>
       <p class="wash-name">"{play.game.cycle.label}, no. {play.game.number}"</p>
-      <button class="ghost small" on.click={@is_helping = true}>"How to play"</button>
-      <button class="ghost small" on.click={@is_choosing = true}>"New wash"</button>
+      <div class="menu">
+        <button class="ghost small" on.click={@is_helping = true}>"How to play"</button>
+        <button class="ghost small" on.click={@is_choosing = true}>"New wash"</button>
+      </div>
     </header>
     <WashingLine/>
     <div class="room">

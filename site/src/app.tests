@@ -214,6 +214,15 @@ test "at any width the page fits, and nothing on the line covers anything else" 
   }
 }
 
+test "at any width, New wash is on the same line as How to play" {
+  set_time_limit(120s)
+  tab = open_game()
+  for width in [320, 360, 390, 600, 760, 800, 864, 1280] {
+    tab.resize(width, 800)
+    expect (width, tab.bounding_box("New wash").y) == (width, tab.bounding_box("How to play").y)
+  }
+}
+
 test "someone who asks for less motion sees a run's result at once" {
   tab = open_game()
   tab.set_reduced_motion(true)
