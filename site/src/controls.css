@@ -5,8 +5,29 @@
 }
 
 /* This has room for the longest advice, so that the controls under it keep still. */
-.advice { min-height: 7.6rem; font-size: 0.9rem; line-height: 1.4 }
+.advice { min-height: 7.6rem; font-size: 0.875rem; line-height: 1.3 }
+
+@media (max-width: 24rem) {
+  .advice { min-height: 9rem }
+}
+
 .hint { margin: 0 -0.5rem; padding: 0.4rem 0.5rem; border-radius: 0.5rem; background: #fff0b8 }
+
+.rings-warning {
+  display: flex;
+  align-items: center;
+  gap: 0.4rem;
+  margin-top: 0.25rem;
+  padding: 0.2rem 0.4rem;
+  border: 1.5px solid #b4500c;
+  border-radius: 0.5rem;
+  background: #ffe2c4;
+  color: #6b2c00;
+  font-size: 0.78rem;
+  font-weight: 600;
+}
+
+.rings-warning :global(svg) { flex: none; width: 1.1rem; height: 1.1rem }
 
 .triangle {
   position: relative;

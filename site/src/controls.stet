@@ -1,13 +1,20 @@
 // The panel beside the bench, where a blend is picked and a sheet is run.
 import icons { Icon }
 import ./blends { Blend, Solvent, measures_in_a_blend }
+import ./coach { rings_warning }
 import ./play
 import ./sheets { Sheet }
 
 pub view Controls() {
   <section class="panel" aria-label="Controls">
     <h2>"{play.game.cycle.how_many()} ran. Which?"</h2>
-    <p class="advice" class.hint={play.is_hinting} role="status">{play.advice}</p>
+    <p class="advice" class.hint={play.is_hinting} role="status">
+      {play.advice}
+      if play.are_rings_at_risk {
+        " "
+        <strong class="rings-warning"><Icon name={icons.triangle_alert}/>{rings_warning}</strong>
+      }
+    </p>
     <BlendPicker/>
     <button class="primary" disabled={not play.can_run} on.click={play.run_sheet()}>
       {run_label(play.sheet, play.blend)}

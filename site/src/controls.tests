@@ -177,6 +177,17 @@ test "the advice warns of a turn that would take the rings away, and still allow
   expect tab.texts(css(".stray")) == ["✕ blue 8→6", "✕ yellow 7→10"]
 }
 
+test "the warning has a box of its own, with a sign, under the rest of the advice" {
+  tab = open_game()
+  trace_in_water(tab)
+  expect tab.count(css(".rings-warning")) == 0
+  expect is_warned_in(tab, "pure vinegar")
+  expect tab.texts(css(".rings-warning")) == [rings_warning]
+  expect tab.count(css(".rings-warning svg")) == 1
+  (box, whole) = (tab.bounding_box(css(".rings-warning")), tab.bounding_box(css(".advice")))
+  expect box.width == whole.width and box.y > whole.y + 30.0
+}
+
 test "there's no warning if the stain has had both blends, or if there are no rings to lose" {
   set_time_limit(120s)
   tab = open_game()

@@ -3,7 +3,7 @@ import storage
 import widgets/dialog
 import widgets/toasts
 import ./blends { Blend }
-import ./coach { advise, explain_hint, rings_warning, would_lose_rings }
+import ./coach { advise, explain_hint, would_lose_rings }
 import ./dealer { WashNumber, deal }
 import ./dyes { Dye }
 import ./game { Game, Mark, SheetIndex, sheet_count }
@@ -94,17 +94,15 @@ pub live candidates = @picked_spot?.candidates(@sheet.runs) else List<Dye>()
 pub live is_hinting = @last_hint is some(hint)
   and (hint.index, hint.sheet, hint.blend) == (@sheet_index, @sheet, @blend)
 
-live guidance = match @last_hint {
+pub live advice = match @last_hint {
   some(hint) if @is_hinting => explain_hint(@wash, @game.sheets, hint)
   _ if not @sheet_motion.is_over() => "Watch the dyes climb…"
   else => advise(@dried_sheets, @sheet, @blend)
 }
 
 // A sheet gets its rings as it dries, so it has none to lose while its own run is being shown.
-live are_rings_at_risk =
+pub live are_rings_at_risk =
   @sheet_motion.is_over() and would_lose_rings(@dried_sheets, @game.sheets, @sheet, @blend)
-
-pub live advice = if @are_rings_at_risk { "{@guidance} {rings_warning}" } else { @guidance }
 
 pub fn pick_blend(picked: Blend) { @blend = picked }
 
