@@ -1,7 +1,7 @@
 .panel {
   display: flex;
   flex-direction: column;
-  gap: 0.7rem;
+  gap: 0.5rem;
 }
 
 /* This has room for the longest advice, so that the controls under it keep still. */
@@ -29,11 +29,13 @@
 
 .rings-warning :global(svg) { flex: none; width: 1.1rem; height: 1.1rem }
 
+.mixing { margin: auto 0 }
+
 .triangle {
   position: relative;
   display: grid;
   gap: 0;
-  margin: auto 0;
+  margin: 0;
   padding: 0.3rem 0 0.4rem;
   border: 0;
 }
@@ -49,19 +51,23 @@ legend { width: 100%; padding: 0; font-size: 0.9rem; font-weight: 400; text-alig
 /* A choice is a dish that's filled a measure at a time, with its radio button hidden on top. */
 .choice {
   position: relative;
-  display: grid;
-  grid-template: repeat(4, 1fr) / 1fr;
-  place-items: stretch;
-  gap: 0;
+  display: block;
   width: 2.45rem;
   height: 2.45rem;
-  overflow: hidden;
-  border: 1.5px solid var(--pencil);
   border-radius: 50%;
   transition: scale 0.15s;
 }
 
-.choice input { position: absolute; inset: 0; width: 100%; height: 100%; margin: 0; opacity: 0; cursor: pointer }
+.dish {
+  display: grid;
+  grid-template: repeat(4, 1fr) / 1fr;
+  height: 100%;
+  overflow: hidden;
+  border: 1.5px solid var(--pencil);
+  border-radius: 50%;
+}
+
+.choice input { position: absolute; inset: 0; z-index: 1; width: 100%; height: 100%; margin: 0; border-radius: 50%; opacity: 0; cursor: pointer }
 .choice:hover { scale: 1.1 }
 .choice:has(:checked) { z-index: 1; outline: 3px solid var(--primary); outline-offset: 2px }
 .choice:has(:focus-visible) { outline-style: double; outline-width: 6px }
@@ -75,6 +81,23 @@ legend { width: 100%; padding: 0; font-size: 0.9rem; font-weight: 400; text-alig
   font-weight: 700;
   pointer-events: none;
 }
+
+/* This has the yellow of the dye book's rows for the picked spot. */
+.diamond {
+  display: inline-block;
+  width: 1.05rem;
+  border: 1px solid var(--pencil);
+  border-radius: 50%;
+  background: #fff0b8;
+  color: var(--pencil);
+  font-size: 0.7rem;
+  line-height: calc(1.05rem - 2px);
+  text-align: center;
+}
+
+.choice .diamond { position: absolute; top: 0.2rem; left: calc(50% - 0.525rem) }
+.marked.used::after { top: 1.1rem }
+.key { min-height: 1.2rem; color: var(--muted-foreground); font-size: 0.75rem; line-height: 1.2rem; text-align: center }
 
 .measure-water { background: rgb(140 210 232) }
 .measure-vinegar { background: rgb(222 164 96) }

@@ -15,7 +15,16 @@ pub view Controls() {
         <strong class="rings-warning"><Icon name={icons.triangle_alert}/>{rings_warning}</strong>
       }
     </p>
-    <BlendPicker/>
+    <div class="mixing">
+      <BlendPicker/>
+      <p class="key">
+        if play.marked_blends.is_empty() {
+          "Pick a spot to mark the blends that part its dyes."
+        } else {
+          <span class="diamond">"◆"</span> " parts all the dyes that this spot could be."
+        }
+      </p>
+    </div>
     <button class="primary" disabled={not play.can_run} on.click={play.run_sheet()}>
       {run_label(play.sheet, play.blend)}
     </button>
@@ -56,17 +65,31 @@ view BlendPicker() {
   </fieldset>
 }
 
+const marked_note = "Parts all the dyes that the picked spot could be."
+
 view BlendChoice(blend: Blend) {
-  <label class="choice" class.used={play.game.sheets.any(sheet => sheet.runs.has(blend))}>
+  live is_marked = play.marked_blends.has(blend)
+
+  <label
+    class="choice"
+    class.used={play.game.sheets.any(sheet => sheet.runs.has(blend))}
+    class.marked={@is_marked}
+  >
     <input
       type="radio"
       name="blend"
       aria-label={blend.recipe()}
+      aria-description={if @is_marked { some(marked_note) } else { none }}
       checked={play.blend == blend}
       on.change={play.pick_blend(blend)}
     />
-    for solvent in Solvent.all {
-      for measure in 0..blend.measures_of(solvent) { <span class="measure-{solvent.name}"></span> }
-    }
+    <span class="dish">
+      for solvent in Solvent.all {
+        for measure in 0..blend.measures_of(solvent) {
+          <span class="measure-{solvent.name}"></span>
+        }
+      }
+    </span>
+    if @is_marked { <span class="diamond" aria-hidden="true">"◆"</span> }
   </label>
 }

@@ -1,5 +1,8 @@
 import test_tabs { BrowserTab, css, wait }
-import ./player { accuse, choose_wash, dab, open_game, paper, run_every_garment, run_in, turn_in }
+import ./player {
+  accuse, blends_described, choose_wash, dab, open_game, paper, pick_spot, run_every_garment,
+  run_in, turn_in,
+}
 
 with test_tabs
 
@@ -263,4 +266,37 @@ test "at any width, the blends keep still as the warning comes and goes" {
     expect (width, tab.bounding_box(css(".triangle")).y - tab.bounding_box(css("#bench")).y)
       == (width, gap)
   }
+}
+
+// The blends that a screen reader is told are marked, which have to be those that show a diamond.
+fn marked(tab: BrowserTab) -> List<Text> {
+  recipes = blends_described(tab, "Parts all the dyes that the picked spot could be.")
+  expect tab.texts(css(".choice .diamond")) == List.filled(recipes.size, "◆")
+  expect tab.count(css(".choice:has([aria-description*=Parts]) .diamond")) == recipes.size
+  expect tab.has_text(css(".key"), "◆ parts all the dyes") == not recipes.is_empty()
+  recipes
+}
+
+test "the picker marks the blends that would part all that the picked spot could be, for free" {
+  set_time_limit(120s)
+  tab = open_game()
+  dab(tab, ["Stain", "Bobble hat"])
+  run_in(tab, "pure water")
+  expect marked(tab) == []
+  pick_spot(tab, "pink at 2 cm")
+  expect marked(tab) == ["3 vinegar + 1 spirit"]
+  tab.click("pure spirit")
+  expect marked(tab) == ["3 vinegar + 1 spirit"]
+
+  pick_spot(tab, "blue at 10 cm")
+  expect marked(tab) == [
+    "3 water + 1 spirit", "2 water + 1 vinegar + 1 spirit", "2 water + 2 spirit",
+    "1 water + 1 vinegar + 2 spirit", "2 vinegar + 2 spirit", "1 water + 3 spirit",
+    "1 vinegar + 3 spirit", "pure spirit",
+  ]
+
+  pick_spot(tab, "blue at 6 cm")
+  expect marked(tab) == []
+  accuse(tab, ["Mitten", "Rugby sock"])
+  expect tab.count(css(".earned")) == 3
 }

@@ -40,6 +40,22 @@ pub fn look_alike(one: Dye, other: Dye, blends: [Blend]) -> Bool {
   one.hue == other.hue and blends.all(blend => one.distance(blend) == other.distance(blend))
 }
 
+// The blends in which all of these dyes would climb different distances. There are none unless
+// there are several dyes to tell apart.
+pub fn parting_blends(dyes: [Dye]) -> List<Blend> {
+  claim every blend: Blend {
+    result.has(blend)
+      == (dyes.size > 1 and every one in dyes {
+        every other in dyes { one == other or one.distance(blend) != other.distance(blend) }
+      })
+  }
+
+  if dyes.size < 2 { return [] }
+  Blend.all.filter(blend => {
+    dyes.all(one => dyes.all(other => one == other or one.distance(blend) != other.distance(blend)))
+  })
+}
+
 // No two dyes are inseparable.
 claim every one: Dye {
   every other: Dye {

@@ -21,6 +21,13 @@ test "dyes of different hues never look alike, even side by side" {
   expect not look_alike(:blushine, :sproutin, [:wwws])
 }
 
+test "a blend parts some dyes only if no two of them climb together" {
+  expect parting_blends([:blushine, :prawnol, :rhubarbin, :flamingine]) == [:vvvs]
+  expect parting_blends([:puddline, :mackerelin])
+    == [:wwws, :wwvs, :wwss, :wvss, :vvss, :wsss, :vsss, :ssss]
+  expect parting_blends([:duskol]) == [] and parting_blends([]) == []
+}
+
 // If two blends did part everything, every wash could be played in the same way.
 test "no two blends part all of the dyes" {
   blends = [each(Blend.all), each(Blend.all)]

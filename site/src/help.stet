@@ -22,7 +22,8 @@ pub view Help(on.close) {
       </li>
       <li>
         <strong>"Turn"</strong>
-        " the sheet and run it in another blend. Dyes that climbed together may part."
+        " the sheet and run it in another blend. Dyes that climbed together may part. Pick a spot, "
+        "and ◆ marks each blend that would part all the dyes that it could be. That costs no star."
       </li>
       <li>
         <strong>"Accuse"</strong>

@@ -5,7 +5,7 @@ import widgets/toasts
 import ./blends { Blend }
 import ./coach { advise, explain_hint, would_lose_rings }
 import ./dealer { WashNumber, deal }
-import ./dyes { Dye }
+import ./dyes { Dye, parting_blends }
 import ./game { Game, Mark, SheetIndex, sheet_count }
 import ./garments { Garment }
 import ./hints { Hint }
@@ -89,6 +89,7 @@ pub live picked_spot: Spot? = match @last_pick {
 }
 
 pub live candidates = @picked_spot?.candidates(@sheet.runs) else List<Dye>()
+pub live marked_blends = parting_blends(@candidates)
 
 // A hint is shown only while the bench is set as it says.
 pub live is_hinting = @last_hint is some(hint)

@@ -10,6 +10,7 @@
 //     Bed sock    waspol, gherkinol, denimite
 //     Bobble hat  gherkinol, flamingine, mackerelin
 import test_tabs { BrowserTab, TestColor, css, open_tab, wait }
+import ./blends { Blend }
 
 // Few frames are drawn, so that a run is quick to wait for.
 pub fn open_game() -> BrowserTab {
@@ -57,6 +58,22 @@ pub fn choose_wash(tab: BrowserTab, cycle: Str, number: Int) {
   tab.click(cycle)
   tab.type("Number", "{number}")
   tab.click("Start")
+}
+
+// Goes through the sheet's spots with Enter, until it comes to this one.
+pub fn pick_spot(tab: BrowserTab, name: Str) {
+  for _ in 0..20 {
+    tab.press_in(css("#paper"), "enter")
+    if tab.texts(css(".lookup"))[0].starts_with("The {name} ") { return }
+  }
+
+  panic("there's no {name}")
+}
+
+// The recipes of the blends that a screen reader is told this about, in the order of their table.
+pub fn blends_described(tab: BrowserTab, words: Str) -> List<Text> {
+  recipes = Blend.all.map(blend => blend.recipe())
+  recipes.filter(recipe => (tab.attribute(recipe, "aria-description") else "").contains(words))
 }
 
 pub fn paper(tab: BrowserTab) -> Text { tab.attribute(css("#paper"), "aria-label") else "" }
