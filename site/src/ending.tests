@@ -75,5 +75,6 @@ test "a first accusation is scored against the wash that was played" {
   }
 
   tab.click("New wash")
-  expect tab.texts(css(".record")) == List.filled(3, "Solved 1 of 1, with 3 stars")
+  expect tab.texts(css(".record"))
+    == List<Text>.filled(3, "Solved 1 of 1, with 3 stars") + ["Not played yet"]
 }

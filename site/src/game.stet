@@ -1,6 +1,7 @@
 // One player's attempt at one wash, and the moves that they can make.
 import json { Json }
-import ./blends { Blend }
+import ./blends { Blend, Solvent }
+import ./bottles { Bottles, bottles_left, can_pour, full_bottles, is_within, poured_on }
 import ./dealer { WashNumber }
 import ./garments { Garment, Group }
 import ./hints { Hint }
@@ -27,6 +28,13 @@ pub type Game {
   claim not Garment.all.any(garment => @cleared.has(garment) and @suspects.has(garment))
   // Only an allowed group is ever accused.
   claim if @is_over { @cycle.allows(@suspects) }
+  // No Eco wash ever uses more of a solvent than it started with, and only a run pours any.
+  claim is_within(full_bottles(@cycle, @number), @sheets)
+  claim every method except [run] {
+    every solvent: Solvent {
+      poured_on(@sheets, solvent) == poured_on(old @sheets, solvent)
+    }
+  }
   claim every method { @follows(old self) }
   // No other move costs the hint's star, ends the game or loses a mark.
   claim every method except [take_hint] { @has_had_hint == old @has_had_hint }
@@ -56,6 +64,9 @@ pub fn Game.new(cycle: Cycle, number: WashNumber) -> Game {
 pub fn Game.is_of(self, cycle: Cycle, number: WashNumber) -> Bool {
   @cycle == cycle and @number == number
 }
+
+// What's left in the bottles, if this wash has any.
+pub fn Game.bottles(self) -> Bottles? { bottles_left(full_bottles(@cycle, @number), @sheets) }
 
 // Dabs the sample on the sheet's next lane, or takes it off if it's there. Returns false if the
 // sheet has been run or is full.
@@ -92,13 +103,23 @@ pub fn Game.toggle_dab(edit self, index: SheetIndex, sample: Sample) -> Bool {
 // Runs a dry sheet, or turns one that has had its first run.
 pub fn Game.run(edit self, index: SheetIndex, blend: Blend) -> Bool {
   spec before = old @sheets[index]
-  claim result == (not old @is_over and before.can_run(blend))
+  claim result
+    == (not old @is_over and before.can_run(blend) and can_pour((old self).bottles(), blend))
+  claim if result {
+    every solvent: Solvent {
+      poured_on(@sheets, solvent) == poured_on(old @sheets, solvent) + blend.measures_of(solvent)
+    }
+  }
+
   claim if result { @sheets[index].lanes == before.lanes }
   claim if result { @sheets[index].runs == before.runs + [blend] }
   claim if not result { identical(self, old self) }
   claim every i, sheet in old @sheets { i == index or @sheets[i] == sheet }
 
-  if @is_over or not @sheets[index].can_run(blend) { return false }
+  if @is_over or not @sheets[index].can_run(blend) or not can_pour(@bottles(), blend) {
+    return false
+  }
+
   @sheets[index].runs.push(blend)
   true
 }

@@ -42,3 +42,30 @@ test "an accusation needs the right number of suspects, and ends the game" {
   expect game.is_over and game.is_won(handmade_wash()) == is_right
   expect not game.toggle_dab(0, :stain)
 }
+
+test "a run that the bottles can't pour is refused, though another cycle would allow it" {
+  (cycle, is_allowed) = each((Cycle.eco, false), (Cycle.cottons, true))
+  var game = Game(cycle, 1)
+  expect game.toggle_dab(0, :stain)
+  expect game.run(0, :ssss) == is_allowed
+  expect game.sheets[0].is_dry() == not is_allowed
+}
+
+// This keeps its own count, by the letters in the blends' names.
+test "whatever is tried, the bottles go down by just what's run, and last for three runs" (
+  number: WashNumber,
+  tries: List<(SheetIndex, Blend)>,
+) {
+  var game = Game(:eco, number), runs = 0
+  full = game.bottles() else panic("no bottles")
+  var left = [full.water, full.vinegar, full.spirit]
+  for index in 0..3 { expect game.toggle_dab(index, :stain) }
+  for (index, blend) in tries {
+    after = List.filled_by(3, i => left[i] - blend.name.bytes.count(letter => letter == "wvs"[i]))
+    is_due = game.sheets[index].can_run(blend) and after.all(measures => measures >= 0)
+    expect game.run(index, blend) == is_due
+    if is_due { (left, runs) = ([after[0], after[1], after[2]], runs + 1) }
+    expect game.bottles() == Bottles { water: left[0], vinegar: left[1], spirit: left[2] }
+    expect Blend.all.any(other => can_pour(game.bottles(), other)) == (runs < 3)
+  }
+}

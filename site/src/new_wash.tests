@@ -18,7 +18,7 @@ test "the next wash has fresh paper and no marks, and the last one's stars are k
   expect tab.attribute("Mitten: Ran", "aria-pressed") == "false"
   tab.click("New wash")
   expect tab.texts(css(".record"))
-    == ["Not played yet", "Solved 1 of 1, with 3 stars", "Not played yet"]
+    == ["Not played yet", "Solved 1 of 1, with 3 stars", "Not played yet", "Not played yet"]
   expect tab.value("Number") == "3"
 }
 

@@ -123,6 +123,31 @@ test "a saved game that breaks the rules is set aside, and reported" {
   expect says_unreadable(tab)
 }
 
+// This is a save in which the wash has one sheet run in pure spirit, in play or left midway.
+fn save_with_spirit(number: Int, is_midway: Bool) -> Text {
+  blank = `{"lanes":[],"runs":[]}`
+  sheets = `[{"lanes":["stain"],"runs":["ssss"]},` + "{blank},{blank}]"
+  eco = `{"cycle":"eco","number":` + "{number}" + `,"sheets":` + sheets + "}"
+  other = json.encode(Game(:boil, 1))
+  `{"game":` + (if is_midway { other + `,"set_aside":[` + eco + "]}" } else { eco + "}" })
+}
+
+test "a save that has poured more than it had is unreadable, even in a wash that was left" {
+  set_time_limit(120s)
+  (number, is_midway) = (each(1, 2), each(false, true))
+  tab = open_game()
+  tab.store(:local, "which-sock-ran", save_with_spirit(number, is_midway))
+  tab.reload()
+  expect says_unreadable(tab) == (number == 1)
+  if number == 1 {
+    expect tab.is_visible("Cottons, no. 1")
+    return
+  }
+
+  if is_midway { choose_wash(tab, "Eco wash", 2) }
+  expect tab.is_visible("Eco wash, no. 2") and tab.is_visible("Sheet 1 run")
+}
+
 test "the game can be played when nothing can be saved" {
   tab = open_game()
   tab.set_storage_full(true)

@@ -9,6 +9,7 @@ pub table Cycle | label: Str  | fewest: Int | most: Int {
   delicates     | "Delicates" | 1           | 1
   cottons       | "Cottons"   | 2           | 2
   boil          | "Boil wash" | 2           | 3
+  eco           | "Eco wash"  | 2           | 2
 }
 
 pub Cycle is Json

@@ -1,0 +1,59 @@
+// The bottles of solvent that an Eco wash is run from. The other cycles have none, and never run
+// short, so there they're `none`.
+import ./blends { Blend, Solvent }
+import ./dealer { WashNumber }
+import ./sheets { Sheet }
+import ./wash { Cycle }
+
+// The measures of each solvent.
+pub data Bottles { water: Int, vinegar: Int, spirit: Int }
+
+pub fn Bottles.measures_of(self, solvent: Solvent) -> Int {
+  match solvent {
+    :water => @water
+    :vinegar => @vinegar
+    :spirit => @spirit
+  }
+}
+
+pub fn full_bottles(cycle: Cycle, number: WashNumber) -> Bottles? {
+  claim (result is not none) == (cycle == :eco)
+
+  if cycle != :eco { return none }
+  match number % 6 {
+    1 => Bottles { water: 7, vinegar: 5, spirit: 3 }
+    2 => Bottles { water: 7, vinegar: 3, spirit: 5 }
+    3 => Bottles { water: 5, vinegar: 7, spirit: 3 }
+    4 => Bottles { water: 5, vinegar: 3, spirit: 7 }
+    5 => Bottles { water: 3, vinegar: 7, spirit: 5 }
+    else => Bottles { water: 3, vinegar: 5, spirit: 7 }
+  }
+}
+
+// The measures of a solvent that have gone into these sheets' runs and turns.
+pub fn poured_on(sheets: [Sheet], solvent: Solvent) -> Int {
+  sheets.sum(sheet => sheet.runs.sum(blend => blend.measures_of(solvent)))
+}
+
+// What's left is worked out from the sheets and never kept, so nothing can give any of it back.
+pub fn bottles_left(full: Bottles?, sheets: [Sheet]) -> Bottles? {
+  bottles = try full
+  Bottles {
+    water: bottles.water - poured_on(sheets, :water),
+    vinegar: bottles.vinegar - poured_on(sheets, :vinegar),
+    spirit: bottles.spirit - poured_on(sheets, :spirit),
+  }
+}
+
+// Whether no solvent has been used for more than the full bottles had.
+pub fn is_within(full: Bottles?, sheets: [Sheet]) -> Bool {
+  bottles = full else return true
+  Solvent.all.all(solvent => poured_on(sheets, solvent) <= bottles.measures_of(solvent))
+}
+
+pub fn can_pour(left: Bottles?, blend: Blend) -> Bool {
+  bottles = left else return true
+  blend.water <= bottles.water
+    and blend.vinegar <= bottles.vinegar
+    and blend.spirit <= bottles.spirit
+}
