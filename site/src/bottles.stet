@@ -57,3 +57,9 @@ pub fn can_pour(left: Bottles?, blend: Blend) -> Bool {
     and blend.vinegar <= bottles.vinegar
     and blend.spirit <= bottles.spirit
 }
+
+// Whether there's enough for these blends, one after another.
+pub fn can_pour_all(left: Bottles?, blends: [Blend]) -> Bool {
+  bottles = left else return true
+  Solvent.all.all(solvent => blends.sum(blend => blend.measures_of(solvent)) <= bottles.measures_of(solvent))
+}

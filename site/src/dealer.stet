@@ -1,5 +1,6 @@
 // Makes up washes. The code here only proposes them, and `Wash.of` decides whether they're fair.
 import random { Rng }
+import ./bottles { Bottles, full_bottles }
 import ./dyes { Dye, Hue }
 import ./garments { Garment, Group, garment_count }
 import ./wash { Cycle, Load, Wash }
@@ -15,16 +16,16 @@ const first_seed = 15
 
 // The same cycle and number always give the same wash, so a saved game needs nothing more.
 pub fn deal(cycle: Cycle, number: WashNumber) -> Wash {
-  claim result.cycle == cycle
+  claim result.cycle == cycle and result.bottles == full_bottles(cycle, number)
 
   var rng = random.stream(first_seed + number, Int(cycle))
   loop {
-    if propose(edit rng, cycle) is some(wash) { return wash }
+    if propose(edit rng, cycle, full_bottles(cycle, number)) is some(wash) { return wash }
   }
 }
 
-fn propose(edit rng: Rng, cycle: Cycle) -> Wash? {
-  claim if result is some(wash) { wash.cycle == cycle }
+fn propose(edit rng: Rng, cycle: Cycle, bottles: Bottles?) -> Wash? {
+  claim if result is some(wash) { wash.cycle == cycle and wash.bottles == bottles }
 
   var line = Garment.all.list()
   rng.shuffle(edit line)
@@ -47,7 +48,7 @@ fn propose(edit rng: Rng, cycle: Cycle) -> Wash? {
     }
   }
 
-  Wash.of(cycle, load, Group.of(guilty))
+  Wash.of(cycle, load, Group.of(guilty), bottles)
 }
 
 fn pick_dyes(edit rng: Rng, choices: [Dye]) -> List<Dye> {

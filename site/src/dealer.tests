@@ -1,5 +1,8 @@
 import codec
 import sha256
+import ./blends { Blend }
+import ./game { Game }
+import ./verdict { proof_sheet }
 
 // The combined list of some garments' dyes, worked out without Group or Load's methods.
 fn combined(wash: Wash, places: [Int]) -> List<Text> {
@@ -37,12 +40,48 @@ test "every wash that can be asked for gets dealt, with two or three dyes in eac
 }
 
 test "a plain search finds one explanation, which is the guilty garments" (number: WashNumber) {
-  (cycle, fewest, most) = each((Cycle.delicates, 1, 1), (Cycle.cottons, 2, 2), (Cycle.boil, 2, 3))
+  (cycle, fewest, most) =
+    each((Cycle.delicates, 1, 1), (Cycle.cottons, 2, 2), (Cycle.boil, 2, 3), (Cycle.eco, 2, 2))
   wash = deal(cycle, number)
   stain = wash.stain.map(dye => Text(dye.name)).sorted()
   allowed = groups_of_up_to_three().filter(group => fewest <= group.size <= most)
   found = allowed.filter(group => combined(wash, group) == stain)
   expect found == [wash.guilty.members().map(garment => Int(garment))]
+}
+
+// The spots that some dyes make in one blend, worked out from their distances.
+fn spots_in(dyes: [Dye], blend: Blend) -> List<(Int, Int)> {
+  var spots = List<(Int, Int)>()
+  for dye in dyes {
+    spot: (Int, Int) = (Int(dye.hue), dye.distance(blend))
+    if not spots.has(spot) { spots.push(spot) }
+  }
+
+  spots.sorted()
+}
+
+test "in every Eco wash and every blend, some wrong pair makes just the stain's spots" {
+  set_time_limit(120s)
+  pairs = groups_of_up_to_three().filter(group => group.size == 2)
+  for number in 1..=last_wash_number {
+    wash = deal(:eco, number)
+    wrong = pairs.filter(pair => pair != wash.guilty.members().map(garment => Int(garment)))
+    for blend in Blend.all {
+      stain = spots_in(wash.stain, blend)
+      expect wrong.any(
+        pair => spots_in(wash.load.dyes[pair[0]] + wash.load.dyes[pair[1]], blend) == stain
+      )
+    }
+  }
+}
+
+test "in every Eco wash, a player could make the proof's two runs" {
+  set_time_limit(120s)
+  for number in 1..=last_wash_number {
+    var game = Game(:eco, number)
+    expect game.toggle_dab(0, :stain)
+    for blend in proof_sheet(deal(:eco, number), Group {}).runs { expect game.run(0, blend) }
+  }
 }
 
 test "any garment may be guilty, and a boil wash has two of them or three" {

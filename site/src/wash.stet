@@ -1,8 +1,10 @@
 // A wash is one puzzle: the dyes in each garment, the garments that ran, and the stain they made.
 import json { Json }
 import ./blends { Blend }
+import ./bottles { Bottles, can_pour_all }
 import ./dyes { Dye, Hue, look_alike }
 import ./garments { Garment, Group, garment_count }
+import ./sheets { Spot, spot_of }
 
 // The cycle sets the difficulty, by saying how many garments may have run.
 pub table Cycle | label: Str  | fewest: Int | most: Int {
@@ -69,8 +71,22 @@ fn Load.is_parted_by(self, blends: [Blend], stain: [Dye]) -> Bool {
   )
 }
 
+// Whether the group's spots in this one blend, put together, are just the stain's.
+fn Load.passes_for(self, group: Group, stain: [Dye], blend: Blend) -> Bool {
+  claim result == every spot: Spot {
+    (any dye in stain { spot_of(dye, [blend]) == spot })
+      == any dye: Dye { @group_has(group, dye) and spot_of(dye, [blend]) == spot }
+  }
+
+  dyes = Dye.all.filter(dye => @group_has(group, dye))
+  dyes.all(dye => stain.any(other => look_alike(dye, other, [blend])))
+    and stain.all(other => dyes.any(dye => look_alike(dye, other, [blend])))
+}
+
 pub type Wash {
   pub readonly cycle: Cycle,
+  // The bottles as they are before any run.
+  pub readonly bottles: Bottles?,
   pub readonly load: Load,
   pub readonly guilty: Group,
   pub readonly stain: List<Dye>,
@@ -89,18 +105,31 @@ pub type Wash {
   }
   // Nobody has to guess: in the key's blends, no dye passes for a different one in the stain.
   claim @key.size == 2 and @load.is_parted_by(@key, @stain)
+  // An Eco wash has bottles, from which both of those blends could be poured.
+  claim (@bottles is not none) == (@cycle == :eco) and can_pour_all(@bottles, @key)
+  // No one blend settles an Eco wash: in each, some wrong pair passes for the stain.
+  claim @cycle != :eco or every blend: Blend {
+    any group: Group {
+      @cycle.allows(group) and group != @guilty and @load.passes_for(group, @stain, blend)
+    }
+  }
 
 // Returns none if that wouldn't be a fair puzzle.
-pub fn Wash.of(cycle: Cycle, load: Load, guilty: Group) -> Wash? {
+pub fn Wash.of(cycle: Cycle, load: Load, guilty: Group, bottles: Bottles? = none) -> Wash? {
+  require (bottles is not none) == (cycle == :eco)
   claim if result is some(wash) {
-    wash.cycle == cycle and wash.load == load and wash.guilty == guilty
+    wash.cycle == cycle and wash.bottles == bottles and wash.load == load and wash.guilty == guilty
   }
 
   if not cycle.allows(guilty) { return none }
   stain = Dye.all.filter(dye => load.group_has(guilty, dye))
   if has_rival(cycle, load, guilty, stain) { return none }
-  key = try find_key(load, stain)
-  Wash { cycle, load, guilty, stain, key }
+  if cycle == :eco and not Blend.all.all(blend => has_double(cycle, load, guilty, stain, blend)) {
+    return none
+  }
+
+  key = try find_key(load, stain, bottles)
+  Wash { cycle, bottles, load, guilty, stain, key }
 }
 
 // Whether some other allowed group would have made the same stain.
@@ -123,9 +152,22 @@ fn has_rival(cycle: Cycle, load: Load, guilty: Group, stain: [Dye]) -> Bool {
   false
 }
 
-fn find_key(load: Load, stain: [Dye]) -> List<Blend>? {
+// Whether some other allowed group can't be told from the guilty one in this blend.
+fn has_double(cycle: Cycle, load: Load, guilty: Group, stain: [Dye], blend: Blend) -> Bool {
+  for bits in 0..256 {
+    group = Group { bits: u8(bits) }
+    if group != guilty and cycle.allows(group) and load.passes_for(group, stain, blend) {
+      return true
+    }
+  }
+
+  false
+}
+
+fn find_key(load: Load, stain: [Dye], bottles: Bottles?) -> List<Blend>? {
   for first in Blend.all {
     for second in Blend.all {
+      if not can_pour_all(bottles, [first, second]) { continue }
       if first != second and load.is_parted_by([first, second], stain) { return [first, second] }
     }
   }

@@ -24,3 +24,13 @@ test "a wash is refused if no two blends can crack it" {
   load.dyes[0] = Dye.all.list()
   expect Wash.of(:delicates, load, Group.of([:ankle_sock])) is none
 }
+
+// In 3 vinegar + 1 spirit, no other pair has the stain's pinks, its blue and its yellow.
+test "an Eco wash is refused if one blend would settle it" {
+  var load = handmade_load()
+  load.dyes[4] = [:blushine, :mossine]
+  load.dyes[7] = [:blushine, :duskol]
+  guilty = Group.of([:ankle_sock, :mitten])
+  expect Wash.of(:cottons, load, guilty) is not none
+  expect Wash.of(:eco, load, guilty, Bottles { water: 7, vinegar: 5, spirit: 3 }) is none
+}
