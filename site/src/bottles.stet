@@ -61,5 +61,7 @@ pub fn can_pour(left: Bottles?, blend: Blend) -> Bool {
 // Whether there's enough for these blends, one after another.
 pub fn can_pour_all(left: Bottles?, blends: [Blend]) -> Bool {
   bottles = left else return true
-  Solvent.all.all(solvent => blends.sum(blend => blend.measures_of(solvent)) <= bottles.measures_of(solvent))
+  Solvent.all.all(
+    solvent => blends.sum(blend => blend.measures_of(solvent)) <= bottles.measures_of(solvent)
+  )
 }

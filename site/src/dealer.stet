@@ -2,6 +2,7 @@
 import random { Rng }
 import ./bottles { Bottles, full_bottles }
 import ./dyes { Dye, Hue }
+import ./eco_draws { eco_draws }
 import ./garments { Garment, Group, garment_count }
 import ./wash { Cycle, Load, Wash }
 
@@ -18,10 +19,15 @@ const first_seed = 15
 pub fn deal(cycle: Cycle, number: WashNumber) -> Wash {
   claim result.cycle == cycle and result.bottles == full_bottles(cycle, number)
 
-  var rng = random.stream(first_seed + number, Int(cycle))
+  var rng = numbers_for(cycle, number, if cycle == :eco { eco_draws[number - 1] } else { 0 })
   loop {
     if propose(edit rng, cycle, full_bottles(cycle, number)) is some(wash) { return wash }
   }
+}
+
+// The random numbers for one draw of a wash. No two draws share them.
+fn numbers_for(cycle: Cycle, number: WashNumber, draw: Int) -> Rng {
+  random.stream(first_seed + number + draw * last_wash_number, Int(cycle))
 }
 
 fn propose(edit rng: Rng, cycle: Cycle, bottles: Bottles?) -> Wash? {

@@ -1,7 +1,10 @@
 import codec
 import sha256
 import ./blends { Blend }
+import ./evidence { confusions }
 import ./game { Game }
+import ./hints { Hint, find_hint }
+import ./sheets { Sample, Sheet }
 import ./verdict { proof_sheet }
 
 // The combined list of some garments' dyes, worked out without Group or Load's methods.
@@ -84,6 +87,75 @@ test "in every Eco wash, a player could make the proof's two runs" {
   }
 }
 
+// The hints that a player could get next, whichever sheet is at hand and whatever is dabbed. Dabs
+// matter only when the garments in doubt don't all fit, and then only by which are on the sheet.
+fn possible_hints(wash: Wash, sheets: [Sheet]) -> List<Hint?> {
+  hint = find_hint(wash, sheets, 0)
+  dry = hint else return [none]
+  if not dry.sheet.is_dry() { return [hint, find_hint(wash, sheets, 1)] }
+
+  confused = confusions(wash, sheets)
+  in_doubt = Garment.all.filter(garment => confused.any(spot => spot.sample == :garment(garment)))
+  var hints = [hint].list()
+  for bits in 0..256 {
+    group = Group { bits: u8(bits) }
+    if group.size() is not 4 | 5 or not group.members().all(garment => in_doubt.has(garment)) {
+      continue
+    }
+
+    var dabbed = sheets.list()
+    dabbed[dry.index] = Sheet { lanes: group.members().map(Sample.garment) }
+    hints.push(find_hint(wash, dabbed, dry.index))
+  }
+
+  hints
+}
+
+// Whether following the hints, in any of those ways, leaves nothing confused and a sheet to spare.
+fn hints_solve(wash: Wash, sheets: [Sheet]) -> Bool {
+  if confusions(wash, sheets).is_empty() { return sheets.any(sheet => sheet.is_dry()) }
+  var tried = List<Hint>()
+  for possible in possible_hints(wash, sheets) {
+    hint = possible else return false
+    if tried.has(hint) { continue }
+    tried.push(hint)
+    var next = sheets.list()
+    next[hint.index] = hint.sheet.after(hint.blend)
+    if not hints_solve(wash, next) { return false }
+  }
+
+  true
+}
+
+const blank_paper = [Sheet {}, Sheet {}, Sheet {}]
+
+// This made the table in eco_draws.stet.
+fn first_good_draw(number: WashNumber) -> Int {
+  var draw = 0
+  loop {
+    var rng = numbers_for(:eco, number, draw)
+    if propose(edit rng, :eco, full_bottles(:eco, number)) is some(wash)
+        and hints_solve(wash, blank_paper) {
+      return draw
+    }
+
+    draw += 1
+  }
+}
+
+test "the hints solve every Eco wash, whichever sheet is at hand and whatever is dabbed" {
+  set_time_limit(5m)
+  number = each(1..=last_wash_number)
+  expect hints_solve(deal(:eco, number), blank_paper)
+}
+
+test "every Eco wash is dealt at the first try, so there's no wait" {
+  for number in 1..=last_wash_number {
+    var rng = numbers_for(:eco, number, eco_draws[number - 1])
+    expect propose(edit rng, :eco, full_bottles(:eco, number)) is not none
+  }
+}
+
 test "any garment may be guilty, and a boil wash has two of them or three" {
   washes = List.filled_by(60, i => deal(:boil, i + 1))
   expect Garment.all.all(garment => washes.any(wash => wash.guilty.has(garment)))
@@ -120,6 +192,7 @@ test "no numbered wash has changed" {
     (Cycle.delicates, "cdc88a3d06cdfbb1"),
     (Cycle.cottons, "7ce08da56f816df5"),
     (Cycle.boil, "66608916bf18a6d0"),
+    (Cycle.eco, "a1ef94a5bffd07d1"),
   )
 
   lines = List.filled_by(999, i => listing(deal(cycle, i + 1)).join(", "))

@@ -16,7 +16,7 @@ pub fn can_trace_stain(sheets: [Sheet], blends: [Blend]) -> Bool {
 }
 
 // Whether the dye's spot, in these blends, can't be taken for a different dye of the stain.
-fn stands_apart(dye: Dye, stain: [Dye], blends: [Blend]) -> Bool {
+pub fn stands_apart(dye: Dye, stain: [Dye], blends: [Blend]) -> Bool {
   claim result == every other in stain {
     other == dye
       or other.hue != dye.hue

@@ -1,8 +1,10 @@
 // A hint is a run that the player can still make, in the blend that separates the most of the spots
 // that are still confused.
 import ./blends { Blend }
+import ./bottles { bottles_left, can_pour, full_bottles }
 import ./evidence {
-  Confusion, confusions, evidence_lasts, is_told_apart, own_blend, stands_apart_between,
+  Confusion, confusions, evidence_lasts, is_told_apart, own_blend, stands_apart,
+  stands_apart_between,
 }
 import ./game { Game, SheetIndex, sheet_count }
 import ./garments { Garment }
@@ -15,16 +17,23 @@ pub data Hint { index: SheetIndex, sheet: Sheet, blend: Blend }
 // What a press of Hint is told: a run to make, or why there's none.
 pub type Answer = run(Hint) | nothing_confused | no_useful_run
 
-// The confused spots that would be told apart, if this sheet were run in this blend.
+// Whether these sheets have left enough in the wash's bottles for this blend.
+fn has_solvent(wash: Wash, sheets: [Sheet], blend: Blend) -> Bool {
+  can_pour(bottles_left(wash.bottles, sheets), blend)
+}
+
+// The confused spots that would be told apart, if this sheet were run in this blend. A run that
+// can't be made separates none.
 pub fn separated_by(wash: Wash, sheets: [Sheet], sheet: Sheet, blend: Blend) -> List<Confusion> {
   claim every spot: Confusion {
     result.has(spot)
       == (sheet.can_run(blend)
+        and has_solvent(wash, sheets, blend)
         and confusions(wash, sheets).has(spot)
         and is_told_apart(wash, sheets + [sheet.after(blend)], spot.sample, spot.dye))
   }
 
-  if not sheet.can_run(blend) { return [] }
+  if not sheet.can_run(blend) or not has_solvent(wash, sheets, blend) { return [] }
   afterward = sheets + [sheet.after(blend)]
   confusions(wash, sheets).filter(spot => is_told_apart(wash, afterward, spot.sample, spot.dye))
 }
@@ -55,6 +64,7 @@ pub fn find_hint(wash: Wash, sheets: [Sheet], at_hand: SheetIndex) -> Hint? {
 
   // A hint is a run that's allowed, and it never changes a sheet that has been run.
   claim if result is some(hint) { hint.sheet.can_run(hint.blend) }
+  claim if result is some(hint) { has_solvent(wash, sheets, hint.blend) }
   claim if result is some(hint) {
     hint.sheet == sheets[hint.index] or hint.sheet.is_dry() and sheets[hint.index].is_dry()
   }
@@ -84,8 +94,17 @@ pub fn find_hint(wash: Wash, sheets: [Sheet], at_hand: SheetIndex) -> Hint? {
     }
   }
 
-  // There's also one while any spot is confused and any sheet is dry, whatever is dabbed on it.
-  claim if result is none {
+  // There's also one whenever a dry sheet could, with any dabs at all.
+  claim if result is none and any sheet in sheets { sheet.is_dry() } {
+    every dabbed: Sheet {
+      every blend: Blend {
+        not dabbed.is_dry() or separated_by(wash, sheets, dabbed, blend).is_empty()
+      }
+    }
+  }
+
+  // Unless solvent is short, that's while any spot is confused and any sheet is dry.
+  claim if result is none and wash.cycle != :eco {
     confusions(wash, sheets).is_empty() or every sheet in sheets { not sheet.is_dry() }
   }
 
@@ -106,15 +125,29 @@ pub fn find_hint(wash: Wash, sheets: [Sheet], at_hand: SheetIndex) -> Hint? {
   }
 
   sheet = filled_sheet(own.lanes, confused)
-  prove every spot in confused {
-    if sheet.lanes.has(spot.sample) {
-      separated_by(wash, sheets, sheet, own_blend(spot.dye)).has(spot)
-    }
-  } by {
-    dry_paper_separates(wash, sheets, sheet, spot)
-  }
+  if best_blend(wash, sheets, sheet) is some(blend) { return Hint { index, sheet, blend } }
 
-  Hint { index, sheet, blend: try best_blend(wash, sheets, sheet) }
+  // The blends that are left may still help a garment that there was no room for.
+  separable = confused.filter(spot => can_separate(wash, sheets, spot))
+  if separable.is_empty() { return none }
+  redabbed = with_room_for(sheet, separable)
+  Hint { index, sheet: redabbed, blend: try best_blend(wash, sheets, redabbed) }
+}
+
+// Whether some blend that can still be poured would, by itself, tell this spot apart.
+fn can_separate(wash: Wash, sheets: [Sheet], spot: Confusion) -> Bool {
+  Blend.all.any(
+    blend => has_solvent(wash, sheets, blend) and stands_apart(spot.dye, wash.stain, [blend])
+  )
+}
+
+// Dabs the garments that have these spots next to the stain, which pushes the last dabs off.
+fn with_room_for(full: Sheet, spots: [Confusion]) -> Sheet {
+  require full.lanes.size == lanes_on_a_sheet
+
+  samples = Garment.all.map(garment => Sample.garment(garment))
+  lanes = [Sample.stain] + samples.filter(sample => is_in_doubt(sample, spots)) + full.lanes[1..]
+  Sheet { lanes: lanes[..lanes_on_a_sheet] }
 }
 
 // A turn that would separate something, on the sheet at hand if possible.
@@ -158,7 +191,7 @@ fn filled_sheet(own: [Sample], confused: [Confusion]) -> Sheet {
 }
 
 // A dry sheet with the stain can separate any confused spot that's dabbed on it.
-proof fn dry_paper_separates(wash: Wash, sheets: [Sheet], sheet: Sheet, spot: Confusion) {
+pub proof fn dry_paper_separates(wash: Wash, sheets: [Sheet], sheet: Sheet, spot: Confusion) {
   require sheets.size == sheet_count
   require sheet.is_dry() and sheet.lanes.has(:stain) and sheet.lanes.has(spot.sample)
 
@@ -173,7 +206,7 @@ proof fn dry_paper_separates(wash: Wash, sheets: [Sheet], sheet: Sheet, spot: Co
 pub fn hint_comes_true(take game: Game, wash: Wash, at_hand: SheetIndex) -> Bool {
   claim result
 
-  if game.is_over { return true }
+  if game.is_over or wash.bottles != full_bottles(game.cycle, game.number) { return true }
   hint = find_hint(wash, game.sheets, at_hand) else return true
   promised = separated_by(wash, game.sheets, hint.sheet, hint.blend)
   spec foreseen = game.sheets + [hint.sheet.after(hint.blend)]

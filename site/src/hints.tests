@@ -111,7 +111,7 @@ test "a hint dabs the last dry sheet afresh, if its own dabs would separate noth
 }
 
 // A player's own sheets, any of which may be blank, dry, run or turned.
-test "hints help from any sheets, until nothing is confused or no sheet is dry" (
+test "hints help from any sheets, until nothing is confused or the paper or solvent can't help" (
   cycle: Cycle,
   number: WashNumber,
   chosen: [Sheet; 3],
@@ -126,12 +126,80 @@ test "hints help from any sheets, until nothing is confused or no sheet is dry" 
     expect after.size < before.size and after.all(spot => before.has(spot))
   }
 
-  expect confusions(wash, sheets).is_empty() or not sheets.any(sheet => sheet.is_dry())
+  expect confusions(wash, sheets).is_empty()
+    or not sheets.any(sheet => sheet.is_dry())
+    or cycle == :eco and not can_dry_paper_help(wash, sheets)
 }
 
-test "one dab on the next sheet doesn't make the hints run out of paper" {
-  wash = deal(:cottons, 9)
-  first = Sheet { lanes: [:stain, :garment(:ankle_sock), :garment(:t_shirt)], runs: [:wwvs] }
-  second = each(Sheet {}, Sheet { lanes: [:garment(:mitten)] })
-  expect confusions(wash, follow_hints(wash, [first, second, Sheet {}])).is_empty()
+// The blends for which an Eco wash has enough left, going by the letters in their names.
+fn pourable(wash: Wash, sheets: [Sheet]) -> List<Blend> {
+  full = wash.bottles else panic("no bottles")
+  poured = sheets.flat_map(sheet => sheet.runs).map(blend => blend.name).join("")
+  Blend.all.filter(blend => {
+    letters = poured + blend.name
+    letters.bytes.count(letter => letter == 'w') <= full.water
+      and letters.bytes.count(letter => letter == 'v') <= full.vinegar
+      and letters.bytes.count(letter => letter == 's') <= full.spirit
+  })
+}
+
+// How many confused spots this run would tell apart, whatever is in the bottles.
+fn count_separated(wash: Wash, sheets: [Sheet], sheet: Sheet, blend: Blend) -> Int {
+  if not sheet.can_run(blend) { return 0 }
+  afterward = sheets + [sheet.after(blend)]
+  confusions(wash, sheets).count(spot => is_told_apart(wash, afterward, spot.sample, spot.dye))
+}
+
+fn can_dry_paper_help(wash: Wash, sheets: [Sheet]) -> Bool {
+  pourable(wash, sheets).any(blend => Garment.all.any(garment => {
+    count_separated(wash, sheets, Sheet { lanes: [:stain, :garment(garment)] }, blend) > 0
+  }))
+}
+
+test "in an Eco wash, a hint is the best run that can be poured, and there's one if any would help" (
+  number: WashNumber,
+  dabs: [(SheetIndex, Sample); 12],
+  runs: [(SheetIndex, Blend); 3],
+  at_hand: SheetIndex,
+) {
+  var game = Game(:eco, number)
+  for (index, sample) in dabs { _ = game.toggle_dab(index, sample) }
+  wash = deal(:eco, number)
+  for (index, tried) in runs {
+    _ = game.run(index, tried)
+    (sheets, blends) = (game.sheets, pourable(wash, game.sheets))
+    if find_hint(wash, sheets, at_hand) is some(hint) {
+      most = count_separated(wash, sheets, hint.sheet, hint.blend)
+      expect blends.has(hint.blend) and most > 0
+      expect blends.all(blend => count_separated(wash, sheets, hint.sheet, blend) <= most)
+    } else {
+      expect not can_dry_paper_help(wash, sheets)
+      expect sheets.all(
+        sheet => blends.all(blend => count_separated(wash, sheets, sheet, blend) == 0)
+      )
+    }
+  }
+}
+
+// These two runs leave just water, which parts no pinks.
+fn with_just_water(number: WashNumber, first: [Garment], second: [Garment]) -> List<Sheet> {
+  run = Sheet { lanes: [Sample.stain] + first.map(Sample.garment), runs: [:vvvv, :vsss] }
+  sheets: List<Sheet> = [run, Sheet { lanes: second.map(Sample.garment) }, Sheet {}]
+  expect pourable(deal(:eco, number), sheets) == [:wwww]
+  sheets
+}
+
+test "a hint makes room for the garments that can still be helped, if those on the sheet can't" {
+  sheets = with_just_water(1, [], [:t_shirt, :shorts, :scarf, :bed_sock])
+  hint = find_hint(deal(:eco, 1), sheets, 1) else panic("no hint")
+  expect hint.index == 1 and hint.blend == :wwww
+  expect hint.sheet.lanes.map(sample => Text(sample.label()))
+    == ["Stain", "Ankle sock", "Mitten", "Bobble hat", "T-shirt"]
+}
+
+test "there's no hint if the solvent that's left would part nothing, though there's dry paper" {
+  (wash, sheets) = (deal(:eco, 97), with_just_water(97, Garment.all[4..], []))
+  confused = confusions(wash, sheets)
+  expect confused.size == 4 and confused.all(spot => spot.dye.hue == :pink)
+  expect find_hint(wash, sheets, each(0..3)) is none
 }

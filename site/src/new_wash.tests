@@ -66,7 +66,8 @@ test "a tab that shows the proof follows another tab to a new wash" {
 
 // The dealer's own tests run as native code, and the page as JavaScript.
 test "the browser deals the same washes as the dealer's tests do" {
-  (cycle, number) = each((Cycle.delicates, 500), (Cycle.boil, 1), (Cycle.boil, 999))
+  (cycle, number) =
+    each((Cycle.delicates, 500), (Cycle.boil, 1), (Cycle.boil, 999), (Cycle.eco, 999))
   wash = deal(cycle, number)
   tab = open_game()
   choose_wash(tab, cycle.label, number)

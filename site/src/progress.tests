@@ -76,3 +76,19 @@ test "a replay counts as practice from its first move until its accusation" {
   progress.toggle_mark(:scarf, :cleared)
   expect progress.is_practicing()
 }
+
+test "in every Eco wash, making each hint's run ends with nothing confused and a blank sheet" {
+  set_time_limit(120s)
+  for number in 1..=last_wash_number {
+    var progress = Progress(), runs = 0
+    var at_hand: SheetIndex = 0
+    progress.start(:eco, number)
+    while progress.take_hint(at_hand) is :run(hint) {
+      expect progress.run(hint.index, hint.blend)
+      (at_hand, runs) = (hint.index, runs + 1)
+    }
+
+    expect progress.take_hint(at_hand) == :nothing_confused
+    expect runs <= 3 and progress.game.sheets.any(sheet => sheet.lanes.is_empty())
+  }
+}
