@@ -65,3 +65,13 @@ pub fn can_pour_all(left: Bottles?, blends: [Blend]) -> Bool {
     solvent => blends.sum(blend => blend.measures_of(solvent)) <= bottles.measures_of(solvent)
   )
 }
+
+// The solvents that there's too little of for this blend.
+pub fn short_solvents(left: Bottles?, blend: Blend) -> List<Solvent> {
+  claim result.is_empty() == can_pour(left, blend)
+
+  bottles = left else return []
+  Solvent.all.filter(solvent => blend.measures_of(solvent) > bottles.measures_of(solvent))
+}
+
+pub fn can_pour_any(left: Bottles?) -> Bool { Blend.all.any(blend => can_pour(left, blend)) }

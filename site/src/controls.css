@@ -72,6 +72,14 @@ legend { width: 100%; padding: 0; font-size: 0.9rem; font-weight: 400; text-alig
 .choice:has(:checked) { z-index: 1; outline: 3px solid var(--primary); outline-offset: 2px }
 .choice:has(:focus-visible) { outline-style: double; outline-width: 6px }
 
+/* A blend that can't be poured is faded and struck through, but can still be chosen. */
+.unavailable .dish {
+  border-style: dashed;
+  background: linear-gradient(45deg, transparent calc(50% - 1px), var(--pencil) 0 calc(50% + 1px), transparent 0);
+}
+
+.unavailable .dish span { opacity: 0.25 }
+
 .used::after {
   content: "✓";
   position: absolute;
@@ -97,6 +105,7 @@ legend { width: 100%; padding: 0; font-size: 0.9rem; font-weight: 400; text-alig
 
 .choice .diamond { position: absolute; top: 0.2rem; left: calc(50% - 0.525rem) }
 .marked.used::after { top: 1.1rem }
+.left { font-size: 0.85rem; font-weight: 600; line-height: 1.2rem; text-align: center }
 .key { min-height: 1.2rem; color: var(--muted-foreground); font-size: 0.75rem; line-height: 1.2rem; text-align: center }
 
 .measure-water { background: rgb(140 210 232) }
@@ -104,6 +113,9 @@ legend { width: 100%; padding: 0; font-size: 0.9rem; font-weight: 400; text-alig
 .measure-spirit { background: rgb(172 146 228) }
 
 .panel > button { min-height: 2.6rem; font-weight: 600 }
+
+/* It says why it's disabled, so it has to stay easy to read. */
+.panel > .short:disabled { border: 1.5px dashed var(--pencil); background: none; color: var(--pencil); opacity: 1 }
 .others { display: flex; gap: 0.6rem }
 .others button { flex: 1 }
 .tally { color: var(--muted-foreground); font-size: 0.78rem; text-align: center }

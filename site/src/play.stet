@@ -3,6 +3,7 @@ import storage
 import widgets/dialog
 import widgets/toasts
 import ./blends { Blend }
+import ./bottles { can_pour }
 import ./coach { advise, explain_hint, would_lose_rings }
 import ./dealer { WashNumber, deal }
 import ./dyes { Dye, parting_blends }
@@ -67,7 +68,11 @@ pub live sheet_index = match @picked_index {
 
 pub live sheet = @papers[@sheet_index]
 pub live is_running = @showing is not none
-pub live can_run = not @is_running and @sheet.can_run(@blend)
+pub live bottles = @game.bottles()
+
+// Whether nothing but a lack of solvent could stop the run.
+pub live is_ready = not @is_running and @sheet.can_run(@blend)
+pub live can_run = @is_ready and can_pour(@bottles, @blend)
 
 pub live sheet_motion = match @showing {
   some(run) if run.sheet_index == @sheet_index => run.motion

@@ -1,6 +1,6 @@
 import json
 import test_tabs { BrowserTab, css, open_tab, wait }
-import ./player { accuse, dab, open_game, paper, run_every_garment, run_in, choose_wash }
+import ./player { accuse, bottles, dab, open_game, paper, run_every_garment, run_in, choose_wash }
 
 with test_tabs
 
@@ -145,7 +145,7 @@ test "a save that has poured more than it had is unreadable, even in a wash that
   }
 
   if is_midway { choose_wash(tab, "Eco wash", 2) }
-  expect tab.is_visible("Eco wash, no. 2") and tab.is_visible("Sheet 1 run")
+  expect tab.is_visible("Eco wash, no. 2") and bottles(tab) == "7-3-1"
 }
 
 test "the game can be played when nothing can be saved" {

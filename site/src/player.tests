@@ -76,6 +76,21 @@ pub fn blends_described(tab: BrowserTab, words: Str) -> List<Text> {
   recipes.filter(recipe => (tab.attribute(recipe, "aria-description") else "").contains(words))
 }
 
+// What the words say is left in the bottles, as in "7-5-3". The drawn bottles have to agree.
+pub fn bottles(tab: BrowserTab) -> Text {
+  drawn = ["water", "vinegar", "spirit"].map(name => tab.count(css(".bottle-{name} .measure:not(.lacking)")))
+  (water, vinegar, spirit) = (drawn[0], drawn[1], drawn[2])
+  expect tab.is_visible("{water} water, {vinegar} vinegar and {spirit} spirit left.")
+  expect tab.texts(css(".bottle strong")) == drawn.map(count => "{count}")
+  "{water}-{vinegar}-{spirit}"
+}
+
+pub fn open_eco(number: Int) -> BrowserTab {
+  tab = open_game()
+  choose_wash(tab, "Eco wash", number)
+  tab
+}
+
 pub fn paper(tab: BrowserTab) -> Text { tab.attribute(css("#paper"), "aria-label") else "" }
 
 // A place on the bench is given in its layout's units: 840 across, or 400 on a phone.
