@@ -1,5 +1,6 @@
 // The line of advice above the controls, which says what to do next.
 import ./blends { Blend }
+import ./bottles { Bottles, can_pour, can_pour_any }
 import ./dyes { Hue }
 import ./evidence { can_trace_stain }
 import ./game { Game, SheetIndex }
@@ -12,10 +13,21 @@ import ./wash { Wash }
 pub const rings_warning =
   "Turning it in this blend will take its rings away. The notebook keeps its ✕ marks."
 
-pub fn advise(sheets: [Sheet], sheet: Sheet, blend: Blend) -> Text {
+const premise = "The stain holds exactly the dyes of whatever ran."
+const out_of_solvent = "There's too little solvent for another run, so it's time to accuse."
+
+pub fn advise_while_running(left: Bottles?) -> Text {
+  watch = "Watch the dyes climb…"
+  if can_pour_any(left) { watch } else { "{watch} {out_of_solvent}" }
+}
+
+pub fn advise(sheets: [Sheet], sheet: Sheet, blend: Blend, left: Bottles? = none) -> Text {
+  if not can_pour_any(left) {
+    return "{if sheet.is_dry() { premise } else { reading(sheets, sheet) }} {out_of_solvent}"
+  }
+
   if sheet.lanes.is_empty() {
-    return "The stain holds exactly the dyes of whatever ran. "
-      + "Pick it off the line, with up to four garments, to dab them on this sheet."
+    return "{premise} Pick it off the line, with up to four garments, to dab them on this sheet."
   }
 
   if sheet.is_dry() {
@@ -26,20 +38,28 @@ pub fn advise(sheets: [Sheet], sheet: Sheet, blend: Blend) -> Text {
     return "The stain hasn't been run in this blend. Dab it too, or you'll have nothing to compare."
   }
 
-  reading = if can_trace_stain(sheets, sheet.runs) {
+  "{reading(sheets, sheet)} {next_step(sheets, sheet)}"
+}
+
+fn reading(sheets: [Sheet], sheet: Sheet) -> Str {
+  if can_trace_stain(sheets, sheet.runs) {
     "The rings trace the stain. A garment is clean if it has a spot with no ring of that color."
   } else {
     "There are no rings, since no sheet has had the stain run in this way."
   }
-
-  "{reading} {next_step(sheets, sheet)}"
 }
 
 // Whether the sheet has rings, and turning it in this blend would leave it none. The rings that it
 // has come from the `dried` sheets. But a turn has to wait for a run that's still climbing, so
 // those that it would keep come from all of the game's.
-pub fn would_lose_rings(dried: [Sheet], sheets: [Sheet], sheet: Sheet, blend: Blend) -> Bool {
-  if sheet.is_dry() or not sheet.can_run(blend) { return false }
+pub fn would_lose_rings(
+  dried: [Sheet],
+  sheets: [Sheet],
+  sheet: Sheet,
+  blend: Blend,
+  left: Bottles?,
+) -> Bool {
+  if sheet.is_dry() or not sheet.can_run(blend) or not can_pour(left, blend) { return false }
   turned_sheet = sheet.after(blend)
   can_trace_stain(dried, sheet.runs)
     and not can_trace_stain(sheets + [turned_sheet], turned_sheet.runs)
@@ -57,7 +77,7 @@ pub fn warning_comes_true(
   claim result
 
   if game.is_over or wash.stain.is_empty() { return true }
-  is_warned = would_lose_rings(dried, game.sheets, game.sheets[index], blend)
+  is_warned = would_lose_rings(dried, game.sheets, game.sheets[index], blend, game.bottles())
   had_rings = not tracing_for(game.sheets[index], dried, wash).is_empty()
   is_turned = game.run(index, blend)
   has_rings = not tracing_for(game.sheets[index], game.sheets, wash).is_empty()

@@ -25,3 +25,24 @@ test "a hint names each hue that it will separate, and no other" {
   expect explain_hint(handmade_wash(), [sheet], Hint { index: 0, sheet, blend: :wwww })
     == "Run this sheet in pure water. That will separate blue and yellow spots that are still confused."
 }
+
+test "once nothing can be poured, the coach suggests no dab, run or turn on any sheet" {
+  (sheet, opening) = each(
+    (Sheet {}, "The stain holds exactly the dyes of whatever ran."),
+    (Sheet { lanes: [:garment(:scarf)] }, "The stain holds exactly the dyes of whatever ran."),
+    (
+      with_stain,
+      "The rings trace the stain. A garment is clean if it has a spot with no ring of that color.",
+    ),
+    (
+      Sheet { lanes: [:garment(:scarf)], runs: [:vvvv, :wwww] },
+      "There are no rings, since no sheet has had the stain run in this way.",
+    ),
+  )
+
+  sheets = [with_stain, sheet, Sheet {}]
+  expect advise(sheets, sheet, :ssss, Bottles { water: 3, vinegar: 0, spirit: 0 })
+    == "{opening} There's too little solvent for another run, so it's time to accuse."
+  expect advise(sheets, sheet, :ssss, Bottles { water: 2, vinegar: 1, spirit: 1 })
+    == advise(sheets, sheet, :ssss)
+}

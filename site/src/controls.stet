@@ -35,7 +35,12 @@ pub view Controls() {
         }
       </p>
     </div>
-    <button class="primary" class.short={@lack is not none} disabled={not play.can_run} on.click={play.run_sheet()}>
+    <button
+      class="primary"
+      class.short={@lack is not none}
+      disabled={not play.can_run}
+      on.click={play.run_sheet()}
+    >
       {@lack else Text(run_label(play.sheet, play.blend))}
     </button>
     <div class="others">

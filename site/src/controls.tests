@@ -1,7 +1,7 @@
 import test_tabs { BrowserTab, css, wait }
 import ./player {
-  accuse, blends_described, choose_wash, dab, open_game, paper, pick_spot, run_every_garment,
-  run_in, turn_in,
+  accuse, blends_described, bottles, choose_wash, dab, open_eco, open_game, paper, pick_spot,
+  run_every_garment, run_in, turn_in,
 }
 
 with test_tabs
@@ -236,6 +236,22 @@ test "the warning waits for the rings, whichever sheet's run brings them" {
   expect not is_warned_in(tab, "pure vinegar")
   wait(5s)
   expect is_warned(tab)
+}
+
+test "there's no warning about a turn that can't be poured" {
+  set_time_limit(120s)
+  tab = open_eco(2)
+  expect bottles(tab) == "7-3-5"
+  for name in ["Stain", "Scarf"] {
+    dab(tab, [name])
+    run_in(tab, "2 water + 2 spirit")
+  }
+
+  expect bottles(tab) == "3-3-1"
+  expect is_warned_in(tab, "3 vinegar + 1 spirit")
+  expect not is_warned_in(tab, "pure vinegar") and tab.is_disabled("Not enough vinegar")
+  expect not is_warned_in(tab, "2 water + 2 spirit")
+  expect tab.is_disabled("Choose another blend to turn it")
 }
 
 // No sheet can be turned until that run is over.

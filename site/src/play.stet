@@ -4,7 +4,7 @@ import widgets/dialog
 import widgets/toasts
 import ./blends { Blend }
 import ./bottles { can_pour }
-import ./coach { advise, explain_hint, would_lose_rings }
+import ./coach { advise, advise_while_running, explain_hint, would_lose_rings }
 import ./dealer { WashNumber, deal }
 import ./dyes { Dye, parting_blends }
 import ./game { Game, Mark, SheetIndex, sheet_count }
@@ -102,13 +102,13 @@ pub live is_hinting = @last_hint is some(hint)
 
 pub live advice = match @last_hint {
   some(hint) if @is_hinting => explain_hint(@wash, @game.sheets, hint)
-  _ if not @sheet_motion.is_over() => "Watch the dyes climb…"
-  else => advise(@dried_sheets, @sheet, @blend)
+  _ if not @sheet_motion.is_over() => advise_while_running(@bottles)
+  else => advise(@dried_sheets, @sheet, @blend, @bottles)
 }
 
 // A sheet gets its rings as it dries, so it has none to lose while its own run is being shown.
 pub live are_rings_at_risk =
-  @sheet_motion.is_over() and would_lose_rings(@dried_sheets, @game.sheets, @sheet, @blend)
+  @sheet_motion.is_over() and would_lose_rings(@dried_sheets, @game.sheets, @sheet, @blend, @bottles)
 
 pub fn pick_blend(picked: Blend) { @blend = picked }
 

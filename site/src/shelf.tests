@@ -32,8 +32,18 @@ test "each run pours its blend, and one that can't be poured can be read about b
   expect tab.is_disabled("This sheet is finished")
   dab(tab, ["Mitten"])
   expect tab.is_disabled("Not enough vinegar or spirit")
-  run_in(tab, "pure water")
+
+  ending = "There's too little solvent for another run, so it's time to accuse."
+  expect not tab.has_text(css(".advice"), ending)
+  tab.click("pure water")
+  tab.click("Run the sheet")
+  expect tab.texts(css(".advice")) == ["Watch the dyes climb… {ending}"]
+  wait(5s)
   expect bottles(tab) == "1-1-1" and unavailable(tab).size == 15
+  for sheet in ["Sheet 1 turned", "Sheet 2 run", "Sheet 3 blank"] {
+    tab.click(sheet)
+    expect tab.texts(css(".advice"))[0].ends_with(ending)
+  }
 }
 
 test "the bottles show what the chosen blend would take, and what it lacks" {
