@@ -187,6 +187,8 @@ test "the help opens, and closes again" {
   tab.click("How to play")
   expect tab.count(css("dialog li")) == 5
   expect tab.has_text(css("dialog"), "Any press of Hint costs that star")
+  expect tab.has_text(css("dialog"), "In an Eco wash, solvent is short.")
+  expect tab.has_text(css("dialog"), "◆ marks each blend")
   tab.click("To the bench")
   expect tab.count(css("dialog li")) == 0
 }

@@ -35,6 +35,11 @@ pub view Help(on.close) {
       "sheet unused, and another for taking no hints. Any press of Hint costs that star, even if "
       "it has no run to suggest."
     </p>
+    <p>
+      "In an " <strong>"Eco wash"</strong> ", solvent is short. Each run or turn pours its blend's "
+      "four measures from three bottles, which hold enough for just three. A blend that can't be "
+      "poured is struck through. No one blend will settle it, so plan them all."
+    </p>
     <footer><button class="primary" autofocus on.click={on.close()}>"To the bench"</button></footer>
   </dialog.Dialog>
 }

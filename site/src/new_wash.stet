@@ -37,6 +37,9 @@ pub view NewWash(on.close) {
             <span>
               <strong>{choice.label}</strong>
               ": {choice.how_many()} ran"
+              if choice == :eco {
+                ", and the bottles hold solvent for just three runs or turns"
+              }
               <small class="record">{play.progress.record_in(choice)}</small>
             </span>
           </label>

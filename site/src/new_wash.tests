@@ -36,6 +36,19 @@ test "a wash is chosen by its cycle and its number, which has to be in range" {
   expect tab.is_visible("Boil wash, no. 999") and tab.is_visible("2 or 3 garments ran. Which?")
 }
 
+test "the Eco wash is offered last, and says how it differs" {
+  tab = open_game()
+  tab.click("New wash")
+  cycles = tab.texts(css("dialog fieldset label"))
+  expect cycles.map(cycle => cycle.contains("solvent")) == [false, false, false, true]
+  expect cycles[3].starts_with(
+    "Eco wash: 2 garments ran, and the bottles hold solvent for just three runs or turns"
+  )
+  tab.click("Eco wash")
+  tab.click("Start")
+  expect tab.is_visible("Eco wash, no. 1") and tab.is_visible("2 garments ran. Which?")
+}
+
 test "leaving a wash midway says that it's kept, and can be called off" {
   tab = open_game()
   dab(tab, ["Rugby sock"])

@@ -107,8 +107,8 @@ pub live advice = match @last_hint {
 }
 
 // A sheet gets its rings as it dries, so it has none to lose while its own run is being shown.
-pub live are_rings_at_risk =
-  @sheet_motion.is_over() and would_lose_rings(@dried_sheets, @game.sheets, @sheet, @blend, @bottles)
+pub live are_rings_at_risk = @sheet_motion.is_over()
+  and would_lose_rings(@dried_sheets, @game.sheets, @sheet, @blend, @bottles)
 
 pub fn pick_blend(picked: Blend) { @blend = picked }
 

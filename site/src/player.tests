@@ -78,7 +78,9 @@ pub fn blends_described(tab: BrowserTab, words: Str) -> List<Text> {
 
 // What the words say is left in the bottles, as in "7-5-3". The drawn bottles have to agree.
 pub fn bottles(tab: BrowserTab) -> Text {
-  drawn = ["water", "vinegar", "spirit"].map(name => tab.count(css(".bottle-{name} .measure:not(.lacking)")))
+  drawn = ["water", "vinegar", "spirit"].map(
+    name => tab.count(css(".bottle-{name} .measure:not(.lacking)"))
+  )
   (water, vinegar, spirit) = (drawn[0], drawn[1], drawn[2])
   expect tab.is_visible("{water} water, {vinegar} vinegar and {spirit} spirit left.")
   expect tab.texts(css(".bottle strong")) == drawn.map(count => "{count}")
