@@ -37,6 +37,13 @@ pub fn poured_on(sheets: [Sheet], solvent: Solvent) -> Int {
 
 // What's left is worked out from the sheets and never kept, so nothing can give any of it back.
 pub fn bottles_left(full: Bottles?, sheets: [Sheet]) -> Bottles? {
+  claim (result is none) == (full is none)
+  claim if full is some(start) and result is some(left) {
+    every solvent: Solvent {
+      left.measures_of(solvent) + poured_on(sheets, solvent) == start.measures_of(solvent)
+    }
+  }
+
   bottles = try full
   Bottles {
     water: bottles.water - poured_on(sheets, :water),

@@ -79,8 +79,23 @@ pub fn warning_comes_true(
   if game.is_over or wash.stain.is_empty() { return true }
   is_warned = would_lose_rings(dried, game.sheets, game.sheets[index], blend, game.bottles())
   had_rings = not tracing_for(game.sheets[index], dried, wash).is_empty()
+  spec before = game.sheets
   is_turned = game.run(index, blend)
+
+  // The warning was worked out with the turned sheet added to the others. Here it takes one's
+  // place.
+  prove if is_turned and not before[index].is_dry() {
+    can_trace_stain(before + [game.sheets[index]], game.sheets[index].runs)
+      == can_trace_stain(game.sheets, game.sheets[index].runs)
+  }
+
   has_rings = not tracing_for(game.sheets[index], game.sheets, wash).is_empty()
+  prove had_rings == (not before[index].is_dry() and can_trace_stain(dried, before[index].runs))
+  prove if is_turned {
+    has_rings == can_trace_stain(game.sheets, game.sheets[index].runs)
+  }
+
+  prove if is_turned { game.sheets[index] == before[index].after(blend) }
   is_warned == (had_rings and is_turned and not has_rings)
 }
 

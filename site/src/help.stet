@@ -38,7 +38,7 @@ pub view Help(on.close) {
     <p>
       "In an " <strong>"Eco wash"</strong> ", solvent is short. Each run or turn pours its blend's "
       "four measures from three bottles, which hold enough for just three. A blend that can't be "
-      "poured is struck through. No one blend will settle it, so plan them all."
+      "poured is struck through. No one blend will settle it, so plan each run."
     </p>
     <footer><button class="primary" autofocus on.click={on.close()}>"To the bench"</button></footer>
   </dialog.Dialog>

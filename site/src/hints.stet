@@ -124,18 +124,65 @@ pub fn find_hint(wash: Wash, sheets: [Sheet], at_hand: SheetIndex) -> Hint? {
     return Hint { index, sheet: own, blend }
   }
 
-  sheet = filled_sheet(own.lanes, confused)
-  if best_blend(wash, sheets, sheet) is some(blend) { return Hint { index, sheet, blend } }
+  sheet = useful_sheet(wash, sheets, own.lanes) else {
+    prove every dabbed: Sheet {
+      every blend: Blend {
+        not dabbed.is_dry() or separated_by(wash, sheets, dabbed, blend).is_empty()
+      }
+    } by {
+      dry_paper_does_no_more(wash, sheets, dabbed, blend)
+    }
+
+    return none
+  }
+
+  Hint { index, sheet, blend: try best_blend(wash, sheets, sheet) }
+}
+
+// Dabs a dry sheet so that it would separate something, if any dabs would.
+fn useful_sheet(wash: Wash, sheets: [Sheet], own: [Sample]) -> Sheet? {
+  require sheets.size == sheet_count
+
+  claim if result is some(sheet) {
+    sheet.is_dry()
+      and is_well_used(sheet, confusions(wash, sheets))
+      and any blend: Blend { not separated_by(wash, sheets, sheet, blend).is_empty() }
+  }
+
+  claim if result is none {
+    every spot in confusions(wash, sheets) { not can_separate(wash, sheets, spot) }
+  }
+
+  confused = confusions(wash, sheets)
+  sheet = filled_sheet(own, confused)
+  if best_blend(wash, sheets, sheet) is not none { return sheet }
 
   // The blends that are left may still help a garment that there was no room for.
   separable = confused.filter(spot => can_separate(wash, sheets, spot))
   if separable.is_empty() { return none }
+  prove every spot in separable { not sheet.lanes.has(spot.sample) } by {
+    dry_paper_separates(wash, sheets, sheet, spot)
+  }
+
   redabbed = with_room_for(sheet, separable)
-  Hint { index, sheet: redabbed, blend: try best_blend(wash, sheets, redabbed) }
+  prove any blend: Blend { not separated_by(wash, sheets, redabbed, blend).is_empty() } by {
+    if separable.first_where(spot => redabbed.lanes.has(spot.sample)) is some(spot) {
+      dry_paper_separates(wash, sheets, redabbed, spot)
+    }
+  }
+
+  redabbed
 }
 
 // Whether some blend that can still be poured would, by itself, tell this spot apart.
 fn can_separate(wash: Wash, sheets: [Sheet], spot: Confusion) -> Bool {
+  claim result == any blend: Blend {
+    has_solvent(wash, sheets, blend) and stands_apart(spot.dye, wash.stain, [blend])
+  }
+
+  claim result or wash.cycle == :eco
+
+  prove stands_apart(spot.dye, wash.stain, [own_blend(spot.dye)])
   Blend.all.any(
     blend => has_solvent(wash, sheets, blend) and stands_apart(spot.dye, wash.stain, [blend])
   )
@@ -143,11 +190,17 @@ fn can_separate(wash: Wash, sheets: [Sheet], spot: Confusion) -> Bool {
 
 // Dabs the garments that have these spots next to the stain, which pushes the last dabs off.
 fn with_room_for(full: Sheet, spots: [Confusion]) -> Sheet {
-  require full.lanes.size == lanes_on_a_sheet
+  proved require full.lanes.size == lanes_on_a_sheet and not spots.is_empty()
+  claim result.is_dry() and result.lanes.size == lanes_on_a_sheet and result.lanes.has(:stain)
+  claim any spot in spots { result.lanes.has(spot.sample) }
+  claim every sample in result.lanes {
+    sample == :stain or is_in_doubt(sample, spots) or full.lanes.has(sample)
+  }
 
   samples = Garment.all.map(garment => Sample.garment(garment))
-  lanes = [Sample.stain] + samples.filter(sample => is_in_doubt(sample, spots)) + full.lanes[1..]
-  Sheet { lanes: lanes[..lanes_on_a_sheet] }
+  needed = [Sample.stain] + samples.filter(sample => is_in_doubt(sample, spots))
+  prove every spot in spots { needed.has(spot.sample) }
+  Sheet { lanes: (needed + full.lanes[1..])[..lanes_on_a_sheet] }
 }
 
 // A turn that would separate something, on the sheet at hand if possible.
@@ -190,15 +243,39 @@ fn filled_sheet(own: [Sample], confused: [Confusion]) -> Sheet {
   Sheet { lanes: needed + others }
 }
 
-// A dry sheet with the stain can separate any confused spot that's dabbed on it.
-pub proof fn dry_paper_separates(wash: Wash, sheets: [Sheet], sheet: Sheet, spot: Confusion) {
+// A dry sheet with the stain can separate any such spot that's dabbed on it.
+proof fn dry_paper_separates(wash: Wash, sheets: [Sheet], sheet: Sheet, spot: Confusion) {
   require sheets.size == sheet_count
-  require sheet.is_dry() and sheet.lanes.has(:stain) and sheet.lanes.has(spot.sample)
+  require confusions(wash, sheets).has(spot) and can_separate(wash, sheets, spot)
 
-  spec run = sheet.after(own_blend(spot.dye))
-  claim is_told_apart(wash, sheets + [run], spot.sample, spot.dye)
+  claim if sheet.is_dry() and sheet.lanes.has(:stain) and sheet.lanes.has(spot.sample) {
+    any blend: Blend { separated_by(wash, sheets, sheet, blend).has(spot) }
+  }
 
-  prove stands_apart_between(spot.dye, wash.stain, run, run)
+  if sheet.is_dry()
+      and sheet.lanes.has(:stain)
+      and sheet.lanes.has(spot.sample)
+      and Blend.all.first_where(
+        blend => has_solvent(wash, sheets, blend) and stands_apart(spot.dye, wash.stain, [blend])
+      ) is some(blend) {
+    prove stands_apart_between(spot.dye, wash.stain, sheet.after(blend), sheet.after(blend))
+    prove separated_by(wash, sheets, sheet, blend).has(spot)
+  }
+}
+
+// It can separate no others, since it shares at most its one blend with any sheet.
+proof fn dry_paper_does_no_more(wash: Wash, sheets: [Sheet], sheet: Sheet, blend: Blend) {
+  require sheets.size == sheet_count
+
+  claim if sheet.is_dry() {
+    every spot in separated_by(wash, sheets, sheet, blend) { can_separate(wash, sheets, spot) }
+  }
+
+  if sheet.is_dry() {
+    prove every spot in separated_by(wash, sheets, sheet, blend) {
+      stands_apart(spot.dye, wash.stain, [blend])
+    }
+  }
 }
 
 // A player who takes a hint can make its run, and then sees apart each spot that it promised to

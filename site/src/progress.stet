@@ -2,6 +2,7 @@
 // each finished wash.
 import json { Json }
 import ./blends { Blend }
+import ./bottles { can_pour }
 import ./dealer { WashNumber, deal, last_wash_number }
 import ./evidence { confusions }
 import ./game { Game, Mark, SheetIndex }
@@ -107,6 +108,7 @@ pub fn Progress.take_hint(edit self, at_hand: SheetIndex) -> Answer {
   spec played = deal(old @game.cycle, old @game.number)
   claim old @game.is_over or @game.has_had_hint
   claim result is :run(_) or @game.sheets == old @game.sheets
+  claim if result is :run(hint) { can_pour(@game.bottles(), hint.blend) }
   claim (result == :nothing_confused) == confusions(played, old @game.sheets).is_empty()
   claim match find_hint(played, old @game.sheets, at_hand) {
     some(hint) => result == :run(hint)

@@ -4,7 +4,7 @@ import ./blends { Blend }
 import ./bottles { Bottles, can_pour_all }
 import ./dyes { Dye, Hue, look_alike }
 import ./garments { Garment, Group, garment_count }
-import ./sheets { Spot, spot_of }
+import ./sheets { Spot, spot_of, spots_of }
 
 // The cycle sets the difficulty, by saying how many garments may have run.
 pub table Cycle | label: Str  | fewest: Int | most: Int {
@@ -79,8 +79,17 @@ fn Load.passes_for(self, group: Group, stain: [Dye], blend: Blend) -> Bool {
   }
 
   dyes = Dye.all.filter(dye => @group_has(group, dye))
-  dyes.all(dye => stain.any(other => look_alike(dye, other, [blend])))
-    and stain.all(other => dyes.any(dye => look_alike(dye, other, [blend])))
+  (own, stains) = (spots_of(dyes, [blend]), spots_of(stain, [blend]))
+  prove every dye: Dye { not @group_has(group, dye) or own.has(spot_of(dye, [blend])) }
+  prove every spot: Spot {
+    stains.has(spot) == any dye in stain { spot_of(dye, [blend]) == spot }
+  }
+
+  prove every spot: Spot {
+    own.has(spot) == any dye: Dye { @group_has(group, dye) and spot_of(dye, [blend]) == spot }
+  }
+
+  own.all(spot => stains.has(spot)) and stains.all(spot => own.has(spot))
 }
 
 pub type Wash {
@@ -154,6 +163,12 @@ fn has_rival(cycle: Cycle, load: Load, guilty: Group, stain: [Dye]) -> Bool {
 
 // Whether some other allowed group can't be told from the guilty one in this blend.
 fn has_double(cycle: Cycle, load: Load, guilty: Group, stain: [Dye], blend: Blend) -> Bool {
+  claim if result {
+    any group: Group {
+      cycle.allows(group) and group != guilty and load.passes_for(group, stain, blend)
+    }
+  }
+
   for bits in 0..256 {
     group = Group { bits: u8(bits) }
     if group != guilty and cycle.allows(group) and load.passes_for(group, stain, blend) {
@@ -165,6 +180,10 @@ fn has_double(cycle: Cycle, load: Load, guilty: Group, stain: [Dye], blend: Blen
 }
 
 fn find_key(load: Load, stain: [Dye], bottles: Bottles?) -> List<Blend>? {
+  claim if result is some(key) {
+    key.size == 2 and load.is_parted_by(key, stain) and can_pour_all(bottles, key)
+  }
+
   for first in Blend.all {
     for second in Blend.all {
       if not can_pour_all(bottles, [first, second]) { continue }
