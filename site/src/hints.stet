@@ -199,7 +199,6 @@ fn with_room_for(full: Sheet, spots: [Confusion]) -> Sheet {
 
   samples = Garment.all.map(garment => Sample.garment(garment))
   needed = [Sample.stain] + samples.filter(sample => is_in_doubt(sample, spots))
-  prove every spot in spots { needed.has(spot.sample) }
   Sheet { lanes: (needed + full.lanes[1..])[..lanes_on_a_sheet] }
 }
 
@@ -259,7 +258,6 @@ proof fn dry_paper_separates(wash: Wash, sheets: [Sheet], sheet: Sheet, spot: Co
         blend => has_solvent(wash, sheets, blend) and stands_apart(spot.dye, wash.stain, [blend])
       ) is some(blend) {
     prove stands_apart_between(spot.dye, wash.stain, sheet.after(blend), sheet.after(blend))
-    prove separated_by(wash, sheets, sheet, blend).has(spot)
   }
 }
 

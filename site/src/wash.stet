@@ -80,7 +80,6 @@ fn Load.passes_for(self, group: Group, stain: [Dye], blend: Blend) -> Bool {
 
   dyes = Dye.all.filter(dye => @group_has(group, dye))
   (own, stains) = (spots_of(dyes, [blend]), spots_of(stain, [blend]))
-  prove every dye: Dye { not @group_has(group, dye) or own.has(spot_of(dye, [blend])) }
   prove every spot: Spot {
     stains.has(spot) == any dye in stain { spot_of(dye, [blend]) == spot }
   }
