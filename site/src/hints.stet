@@ -124,7 +124,10 @@ pub fn find_hint(wash: Wash, sheets: [Sheet], at_hand: SheetIndex) -> Hint? {
     return Hint { index, sheet: own, blend }
   }
 
-  sheet = useful_sheet(wash, sheets, own.lanes) else {
+  filled = filled_sheet(own.lanes, confused)
+  if best_blend(wash, sheets, filled) is some(blend) { return Hint { index, sheet: filled, blend } }
+
+  sheet = redabbed_sheet(wash, sheets, filled) else {
     prove every dabbed: Sheet {
       every blend: Blend {
         not dabbed.is_dry() or separated_by(wash, sheets, dabbed, blend).is_empty()
@@ -139,9 +142,13 @@ pub fn find_hint(wash: Wash, sheets: [Sheet], at_hand: SheetIndex) -> Hint? {
   Hint { index, sheet, blend: try best_blend(wash, sheets, sheet) }
 }
 
-// Dabs a dry sheet so that it would separate something, if any dabs would.
-fn useful_sheet(wash: Wash, sheets: [Sheet], own: [Sample]) -> Sheet? {
+// The blends that are left may separate nothing on the filled sheet, and still help a garment that
+// it had no room for. This makes room for those, if there are any.
+fn redabbed_sheet(wash: Wash, sheets: [Sheet], filled: Sheet) -> Sheet? {
   require sheets.size == sheet_count
+  proved require filled.is_dry() and filled.lanes.has(:stain)
+  proved require is_well_used(filled, confusions(wash, sheets))
+  proved require every blend: Blend { separated_by(wash, sheets, filled, blend).is_empty() }
 
   claim if result is some(sheet) {
     sheet.is_dry()
@@ -153,18 +160,13 @@ fn useful_sheet(wash: Wash, sheets: [Sheet], own: [Sample]) -> Sheet? {
     every spot in confusions(wash, sheets) { not can_separate(wash, sheets, spot) }
   }
 
-  confused = confusions(wash, sheets)
-  sheet = filled_sheet(own, confused)
-  if best_blend(wash, sheets, sheet) is not none { return sheet }
-
-  // The blends that are left may still help a garment that there was no room for.
-  separable = confused.filter(spot => can_separate(wash, sheets, spot))
+  separable = confusions(wash, sheets).filter(spot => can_separate(wash, sheets, spot))
   if separable.is_empty() { return none }
-  prove every spot in separable { not sheet.lanes.has(spot.sample) } by {
-    dry_paper_separates(wash, sheets, sheet, spot)
+  prove every spot in separable { not filled.lanes.has(spot.sample) } by {
+    dry_paper_separates(wash, sheets, filled, spot)
   }
 
-  redabbed = with_room_for(sheet, separable)
+  redabbed = with_room_for(filled, separable)
   prove any blend: Blend { not separated_by(wash, sheets, redabbed, blend).is_empty() } by {
     if separable.first_where(spot => redabbed.lanes.has(spot.sample)) is some(spot) {
       dry_paper_separates(wash, sheets, redabbed, spot)
