@@ -193,6 +193,14 @@ test "the help opens, and closes again" {
   expect tab.count(css("dialog li")) == 0
 }
 
+test "on a phone the help opens at its beginning, with its button in view" {
+  tab = open_game()
+  tab.resize(360, 640)
+  tab.click("How to play")
+  button = tab.bounding_box("To the bench")
+  expect tab.bounding_box(css("dialog h2")).y > 0.0 and button.y + button.height < 640.0
+}
+
 test "on a phone the page fits, and a run brings the paper into view" {
   tab = open_game()
   tab.resize(360, 640)
