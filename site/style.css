@@ -36,7 +36,7 @@ main > header hgroup {
   gap: 0.2rem 1rem;
 }
 
-main > header hgroup { margin-right: auto }
+main > header hgroup { flex: 1 1 20rem }
 h1 { font-size: 2rem }
 main > header p, .panel p { margin: 0 }
 h2 { font-family: var(--font-heading) }
