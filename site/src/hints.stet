@@ -128,14 +128,7 @@ pub fn find_hint(wash: Wash, sheets: [Sheet], at_hand: SheetIndex) -> Hint? {
   if best_blend(wash, sheets, filled) is some(blend) { return Hint { index, sheet: filled, blend } }
 
   sheet = redabbed_sheet(wash, sheets, filled) else {
-    prove every dabbed: Sheet {
-      every blend: Blend {
-        not dabbed.is_dry() or separated_by(wash, sheets, dabbed, blend).is_empty()
-      }
-    } by {
-      dry_paper_does_no_more(wash, sheets, dabbed, blend)
-    }
-
+    proof dry_paper_is_no_use(wash, sheets)
     return none
   }
 
@@ -263,17 +256,28 @@ proof fn dry_paper_separates(wash: Wash, sheets: [Sheet], sheet: Sheet, spot: Co
   }
 }
 
-// It can separate no others, since it shares at most its one blend with any sheet.
-proof fn dry_paper_does_no_more(wash: Wash, sheets: [Sheet], sheet: Sheet, blend: Blend) {
+// If there are no such spots, no dry sheet separates anything, since it would share just its one
+// blend with any other sheet.
+proof fn dry_paper_is_no_use(wash: Wash, sheets: [Sheet]) {
   require sheets.size == sheet_count
+  require every spot in confusions(wash, sheets) { not can_separate(wash, sheets, spot) }
 
-  claim if sheet.is_dry() {
-    every spot in separated_by(wash, sheets, sheet, blend) { can_separate(wash, sheets, spot) }
+  claim every dabbed: Sheet {
+    every blend: Blend {
+      not dabbed.is_dry() or separated_by(wash, sheets, dabbed, blend).is_empty()
+    }
   }
 
-  if sheet.is_dry() {
-    prove every spot in separated_by(wash, sheets, sheet, blend) {
-      stands_apart(spot.dye, wash.stain, [blend])
+  prove every dabbed: Sheet {
+    every blend: Blend {
+      not dabbed.is_dry() or separated_by(wash, sheets, dabbed, blend).is_empty()
+    }
+  } by {
+    if dabbed.is_dry() and separated_by(wash, sheets, dabbed, blend).first() is some(spot) {
+      prove separated_by(wash, sheets, dabbed, blend).has(spot)
+      prove not is_told_apart(wash, sheets, spot.sample, spot.dye)
+      prove stands_apart(spot.dye, wash.stain, [blend])
+      prove can_separate(wash, sheets, spot)
     }
   }
 }
