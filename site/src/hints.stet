@@ -277,7 +277,6 @@ proof fn dry_paper_is_no_use(wash: Wash, sheets: [Sheet]) {
       prove separated_by(wash, sheets, dabbed, blend).has(spot)
       prove not is_told_apart(wash, sheets, spot.sample, spot.dye)
       prove stands_apart(spot.dye, wash.stain, [blend])
-      prove can_separate(wash, sheets, spot)
     }
   }
 }
