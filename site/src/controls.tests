@@ -44,6 +44,25 @@ test "hints run out when nothing is confused" {
   expect tab.has_text(css(".toast"), "No spots are confused any more.")
 }
 
+test "after the player's own run, Hint leaves nothing confused, with or without a dab on sheet 2" {
+  set_time_limit(120s)
+  tab = open_game()
+  choose_wash(tab, "Cottons", 9)
+  dab(tab, ["Stain", "Ankle sock", "T-shirt"])
+  run_in(tab, "2 water + 1 vinegar + 1 spirit")
+  if each(false, true) { dab(tab, ["Mitten"]) }
+  tab.click("Hint")
+  while tab.count(css(".toast")) == 0 {
+    tab.click(
+      if advice(tab).starts_with("Turn") { "Turn it and run again" } else { "Run the sheet" }
+    )
+    wait(7s)
+    tab.click("Hint")
+  }
+
+  expect tab.has_text(css(".toast"), "No spots are confused any more.")
+}
+
 test "the last hint allows for a garment that ran, but that no hint has dabbed" {
   tab = open_game()
   for _ in 0..2 {
