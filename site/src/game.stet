@@ -65,6 +65,9 @@ pub fn Game.is_of(self, cycle: Cycle, number: WashNumber) -> Bool {
   @cycle == cycle and @number == number
 }
 
+// A turn counts as a run.
+pub fn Game.run_count(self) -> Int { @sheets.sum(sheet => sheet.runs.size) }
+
 // What's left in the bottles, if this wash has any.
 pub fn Game.bottles(self) -> Bottles? { bottles_left(full_bottles(@cycle, @number), @sheets) }
 

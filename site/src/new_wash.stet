@@ -1,6 +1,7 @@
 // The dialog for choosing another wash.
 import widgets/dialog
 import ./dealer { WashNumber, last_wash_number }
+import ./game { Game }
 import ./play
 import ./progress { Progress }
 import ./wash { Cycle }
@@ -15,15 +16,14 @@ pub view NewWash(on.close) {
     @number = play.progress.next_number(picked)
   }
 
-  fn start() {
-    chosen = @number else return
-    play.start_wash(@cycle, chosen)
+  fn start(chosen_cycle: Cycle, chosen: WashNumber) {
+    play.start_wash(chosen_cycle, chosen)
     on.close()
   }
 
   <dialog.Dialog aria-label="New wash" on.close={on.close()}>
     <h2>"Put on a new wash"</h2>
-    <form on.submit={start()}>
+    <form on.submit={if @number is some(chosen) { start(@cycle, chosen) }}>
       <fieldset aria-label="Cycle">
         for choice in Cycle.all {
           <label>
@@ -53,6 +53,7 @@ pub view NewWash(on.close) {
         </small>
       </label>
       if not @notice.is_empty() { <p class="alert">{@notice}</p> }
+      <LeftMidway on.carry_on={start(value.cycle, value.number)}/>
       if play.progress.is_practicing() {
         <p class="alert">
           "{play.game.cycle.label}, no. {play.game.number} is only practice, so you'll lose its sheets and marks."
@@ -64,6 +65,32 @@ pub view NewWash(on.close) {
       </footer>
     </form>
   </dialog.Dialog>
+}
+
+view LeftMidway(on.carry_on: Game) {
+  live games = play.progress.left_midway()
+
+  if @games.is_empty() { return }
+  <section class="midway">
+    <h3 id="midway-heading">"Left midway"</h3>
+    <ul aria-labelledby="midway-heading">
+      for game in @games key (game.cycle, game.number) {
+        name = "{game.cycle.label}, no. {game.number}"
+        runs = game.run_count()
+        <li>
+          <span>"{name}: {if runs == 0 { "no runs" } else { runs.with_noun("run", "runs") }}"</span>
+          <button
+            type="button"
+            class="small"
+            aria-label="Carry on with {name}"
+            on.click={on.carry_on(game)}
+          >
+            "Carry on"
+          </button>
+        </li>
+      }
+    </ul>
+  </section>
 }
 
 fn notice_for(progress: Progress, cycle: Cycle, number: WashNumber) -> Text {

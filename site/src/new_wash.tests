@@ -2,7 +2,7 @@ import json
 import test_tabs { BrowserTab, css, wait }
 import ./dealer { deal }
 import ./garments { Garment }
-import ./player { accuse, dab, open_game, paper, run_in, choose_wash }
+import ./player { accuse, bottles, choose_wash, dab, open_game, paper, run_in, turn_in }
 import ./verdict { dye_names, garment_names }
 
 with test_tabs
@@ -177,4 +177,126 @@ test "whichever wash is chosen, the game in play is kept unless the dialog says 
   tab.click("Start")
   choose_wash(tab, "Cottons", 1)
   expect paper(tab) == if is_warned { "A blank sheet." } else { "Dabs of Stain." }
+}
+
+// The rows of the open dialog, which has the heading just when it has some.
+fn rows(tab: BrowserTab) -> List<Text> {
+  found = tab.texts(css(".midway li span"))
+  expect tab.is_visible("Put on a new wash")
+  expect tab.is_visible("Left midway") == not found.is_empty()
+  found
+}
+
+fn open_rows(tab: BrowserTab) -> List<Text> {
+  tab.click("New wash")
+  rows(tab)
+}
+
+const delicates_row = "Delicates, no. 40: no runs"
+const eco_row = "Eco wash, no. 2: 1 run"
+const cottons_row = "Cottons, no. 1: 2 runs"
+
+fn leave_three() -> BrowserTab {
+  tab = open_game()
+  dab(tab, ["Stain"])
+  run_in(tab, "pure water")
+  turn_in(tab, "pure vinegar")
+  choose_wash(tab, "Eco wash", 2)
+  dab(tab, ["Stain"])
+  run_in(tab, "2 water + 2 spirit")
+  choose_wash(tab, "Delicates", 40)
+  tab.click("Scarf: Clean")
+  choose_wash(tab, "Boil wash", 999)
+  tab
+}
+
+test "neither the wash in play nor one that was left blank is listed" {
+  tab = open_game()
+  for _ in 0..2 {
+    expect open_rows(tab) == []
+    tab.click("Cancel")
+    dab(tab, ["Stain"])
+  }
+
+  choose_wash(tab, "Cottons", 2)
+  expect open_rows(tab) == []
+}
+
+test "the washes left midway are listed, latest first, for any cycle and after a reload" {
+  set_time_limit(120s)
+  tab = leave_three()
+  expect open_rows(tab) == [delicates_row, eco_row, cottons_row]
+  for cycle in Cycle.all {
+    tab.click(cycle.label)
+    expect rows(tab) == [delicates_row, eco_row, cottons_row]
+  }
+
+  tab.reload()
+  expect open_rows(tab) == [delicates_row, eco_row, cottons_row]
+}
+
+test "carrying on takes a wash up as it was, and lists the one that it leaves" {
+  set_time_limit(120s)
+  tab = leave_three()
+  dab(tab, ["Mitten"])
+  tab.click("New wash")
+  tab.type("Number", "")
+  tab.click("Carry on with Eco wash, no. 2")
+  expect tab.count(css("dialog")) == 0 and tab.is_visible("Eco wash, no. 2")
+  expect tab.texts(css("[role=tab]"))[0] == "Sheet 1 run" and bottles(tab) == "5-3-3"
+  expect open_rows(tab) == ["Boil wash, no. 999: no runs", delicates_row, cottons_row]
+}
+
+test "a wash that's been scored isn't listed, even after practice" {
+  set_time_limit(120s)
+  tab = leave_three()
+  tab.click("New wash")
+  tab.click("Carry on with Cottons, no. 1")
+  accuse(tab, ["Mitten", "Rugby sock"])
+  expect tab.count(css(".earned")) == 3
+  choose_wash(tab, "Cottons", 1)
+  dab(tab, ["Stain"])
+  tab.click("New wash")
+  expect tab.is_visible("Cottons, no. 1 is only practice, so you'll lose its sheets and marks.")
+  tab.click("Carry on with Delicates, no. 40")
+  expect tab.attribute("Scarf: Clean", "aria-pressed") == "true"
+  expect open_rows(tab) == [eco_row]
+}
+
+// This is what the last release without the list saved, after the moves of `leave_three`.
+const save_of_three = `{"game":{"cycle":"boil","number":999,"sheets":[`
+  + `{"lanes":[],"runs":[]},{"lanes":[],"runs":[]},{"lanes":[],"runs":[]}],`
+  + `"cleared":{"bits":0},"suspects":{"bits":0},"has_had_hint":false,"is_over":false},`
+  + `"scores":[],"set_aside":[{"cycle":"delicates","number":40,"sheets":[`
+  + `{"lanes":[],"runs":[]},{"lanes":[],"runs":[]},{"lanes":[],"runs":[]}],`
+  + `"cleared":{"bits":32},"suspects":{"bits":0},"has_had_hint":false,"is_over":false},`
+  + `{"cycle":"eco","number":2,"sheets":[`
+  + `{"lanes":["stain"],"runs":["wwss"]},{"lanes":[],"runs":[]},{"lanes":[],"runs":[]}],`
+  + `"cleared":{"bits":0},"suspects":{"bits":0},"has_had_hint":false,"is_over":false},`
+  + `{"cycle":"cottons","number":1,"sheets":[`
+  + `{"lanes":["stain"],"runs":["wwww","vvvv"]},{"lanes":[],"runs":[]},{"lanes":[],"runs":[]}],`
+  + `"cleared":{"bits":0},"suspects":{"bits":0},"has_had_hint":false,"is_over":false}]}`
+
+fn open_save(text: Str) -> BrowserTab {
+  tab = open_game()
+  tab.store(:local, "which-sock-ran", text)
+  tab.reload()
+  tab
+}
+
+test "a save from before there was a list loads with its midway washes listed" {
+  tab = open_save(save_of_three)
+  expect tab.count(css(".toast")) == 0 and tab.is_visible("Boil wash, no. 999")
+  expect open_rows(tab) == [delicates_row, eco_row, cottons_row]
+}
+
+test "a row counts the runs and turns of every sheet" {
+  var progress = Progress()
+  for index in 0..3 {
+    expect progress.toggle_dab(index, :stain) and progress.run(index, :wwww)
+  }
+
+  expect progress.run(2, :vvvv)
+  progress.start(:cottons, 2)
+  expect open_rows(open_save(json.encode(progress))) == ["Cottons, no. 1: 4 runs"]
 }

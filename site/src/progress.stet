@@ -41,7 +41,7 @@ pub data Score is Json { cycle: Cycle, number: WashNumber, stars: Stars }
 pub type Progress {
   pub readonly game: Game,
   pub readonly scores: List<Score> = [],
-  // The games that were begun, and left before their wash had been scored.
+  // The games that were begun, and left before their wash had been scored. The latest is first.
   set_aside: List<Game> = [],
 }
   // Until a wash has been scored, it has just one game. So leaving it, or starting it again,
@@ -175,6 +175,21 @@ pub fn Progress.stars_for(self, cycle: Cycle, number: WashNumber) -> Stars? {
 // Whether the wash has been begun, and is still to be scored.
 pub fn Progress.is_midway(self, cycle: Cycle, number: WashNumber) -> Bool {
   not @has_finished(cycle, number) and @game_of(cycle, number) != Game(cycle, number)
+}
+
+// The games that "New wash" lists, with the most recently left first. A save that was edited by
+// hand may have set anything aside, so each is checked.
+pub fn Progress.left_midway(self) -> List<Game> {
+  var passed_over = Set.of(@scores.map(score => (score.cycle, score.number)))
+  passed_over.add((@game.cycle, @game.number))
+  var listed = List<Game>()
+  for game in @set_aside {
+    name = (game.cycle, game.number)
+    if not passed_over.has(name) and game != Game(game.cycle, game.number) { listed.push(game) }
+    passed_over.add(name)
+  }
+
+  listed
 }
 
 // Whether the game in play is a replay that has been begun. `start` doesn't keep those.

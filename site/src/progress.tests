@@ -92,3 +92,14 @@ test "in every Eco wash, making each hint's run ends with nothing confused and a
     expect runs <= 3 and progress.game.sheets.any(sheet => sheet.lanes.is_empty())
   }
 }
+
+test "whatever an edited save has set aside, a wash is listed only if it's midway, and just once" {
+  marked = [1, 2, 3].map(number => suspecting([:mitten], number))
+  progress = Progress {
+    game: marked[0],
+    scores: [Score { cycle: :cottons, number: 2, stars: 0 }],
+    set_aside: marked + [Game(:cottons, 4), suspecting([:scarf], 3), suspecting([:scarf], 4)],
+  }
+
+  expect progress.left_midway() == [marked[2]]
+}
