@@ -21,7 +21,8 @@ pub view NewWash(on.close) {
     on.close()
   }
 
-  <dialog.Dialog aria-label="New wash" on.close={on.close()}>
+  // When a row is removed, its list takes the focus, or the dialog does if that was the last.
+  <dialog.Dialog aria-label="New wash" tabindex="-1" on.close={on.close()}>
     <h2>"Put on a new wash"</h2>
     <form on.submit={if @number is some(chosen) { start(@cycle, chosen) }}>
       <fieldset aria-label="Cycle">
@@ -73,7 +74,7 @@ view LeftMidway(on.carry_on: Game) {
   if @games.is_empty() { return }
   <section class="midway">
     <h3 id="midway-heading">"Left midway"</h3>
-    <ul aria-labelledby="midway-heading">
+    <ul aria-labelledby="midway-heading" tabindex="-1">
       for game in @games key (game.cycle, game.number) {
         name = "{game.cycle.label}, no. {game.number}"
         runs = game.run_count()
@@ -86,6 +87,14 @@ view LeftMidway(on.carry_on: Game) {
             on.click={on.carry_on(game)}
           >
             "Carry on"
+          </button>
+          <button
+            type="button"
+            class="ghost small"
+            aria-label="Remove {name}"
+            on.click={play.remove_wash(game.cycle, game.number)}
+          >
+            "Remove"
           </button>
         </li>
       }

@@ -300,3 +300,64 @@ test "a row counts the runs and turns of every sheet" {
   progress.start(:cottons, 2)
   expect open_rows(open_save(json.encode(progress))) == ["Cottons, no. 1: 4 runs"]
 }
+
+test "a removed row goes at once, in every tab and for good, and nothing else changes" {
+  set_time_limit(120s)
+  (first, second) = (leave_three(), open_game())
+  first.click("New wash")
+  first.click("Remove Eco wash, no. 2")
+  expect rows(first) == [delicates_row, cottons_row]
+  expect open_rows(second) == [delicates_row, cottons_row]
+  first.reload()
+  expect open_rows(first) == [delicates_row, cottons_row] and first.is_visible("Boil wash, no. 999")
+  expect first.texts(css(".record")) == List.filled(4, "Not played yet")
+  first.click("Remove Delicates, no. 40")
+  expect rows(second) == [cottons_row]
+  first.click("Carry on with Cottons, no. 1")
+  expect first.texts(css("[role=tab]"))[0] == "Sheet 1 turned" and open_rows(first) == []
+}
+
+test "the focus stays in the dialog as rows are removed, down to the last" {
+  tab = open_save(save_of_three)
+  tab.click("New wash")
+  expect tab.is_focused("Delicates")
+  for name in ["Eco wash, no. 2", "Cottons, no. 1"] {
+    tab.press_in("Remove {name}", "enter")
+    expect tab.is_focused(css(".midway ul"))
+  }
+
+  tab.press_in("Remove Delicates, no. 40", "enter")
+  expect rows(tab) == [] and tab.is_focused(css("dialog"))
+}
+
+test "removing a wash gives back no sheet, solvent or star, and it's listed when it's next left" {
+  set_time_limit(120s)
+  tab = open_save(save_of_three)
+  choose_wash(tab, "Eco wash", 2)
+  tab.click("Hint")
+  choose_wash(tab, "Eco wash", 1)
+  tab.click("New wash")
+  tab.click("Remove Eco wash, no. 2")
+  tab.reload()
+  tab.click("New wash")
+  expect tab.value("Number") == "3"
+  tab.type("Number", "2")
+  expect tab.is_visible("You've begun this wash, so you'll carry on with the same sheets.")
+  tab.click("Start")
+  expect tab.texts(css("[role=tab]"))[0] == "Sheet 1 run" and bottles(tab) == "5-3-3"
+  choose_wash(tab, "Eco wash", 1)
+  expect open_rows(tab) == [eco_row, delicates_row, cottons_row]
+  tab.click("Carry on with Eco wash, no. 2")
+  accuse(tab, deal(:eco, 2).guilty.members().map(garment => garment.label))
+  expect tab.texts(css(".earned")) == ["Named what ran", "Had a sheet to spare"]
+}
+
+test "a tab that missed another's removal doesn't bring that row back with its own" {
+  tab = open_save(save_of_three)
+  var newer = json.decode<Progress>(save_of_three)
+  newer.remove(:eco, 2)
+  tab.store(:local, "which-sock-ran", json.encode(newer), is_heard: false)
+  expect open_rows(tab) == [delicates_row, eco_row, cottons_row]
+  tab.click("Remove Cottons, no. 1")
+  expect rows(tab) == [delicates_row]
+}

@@ -206,6 +206,10 @@ pub fn start_next_wash() {
   Window.focus("line")
 }
 
+pub fn remove_wash(cycle: Cycle, number: WashNumber) {
+  _ = save_move(@game, "no wash was removed", it => it.remove(cycle, number))
+}
+
 // Drops all that was being shown about a game which has now been replaced.
 fn tidy_bench() {
   show_run.stop()

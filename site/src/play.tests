@@ -224,10 +224,18 @@ test "no control in a tab that shows an old game changes the new one, and each s
     ["Run the sheet"],
     ["Accuse", "Yes, accuse"],
     ["New wash", "Start"],
+    ["New wash", "Carry on with Delicates, no. 1"],
+    ["New wash", "Remove Delicates, no. 1"],
     ["Next wash"],
   )
 
   tab = open_game()
+  if presses.any(label => label.ends_with("Delicates, no. 1")) {
+    choose_wash(tab, "Delicates", 1)
+    dab(tab, ["Stain"])
+    choose_wash(tab, "Cottons", 1)
+  }
+
   dab(tab, ["Stain"])
   for name in ["Mitten", "Scarf"] { tab.click("{name}: Ran") }
   if presses == ["Next wash"] { accuse(tab, []) }

@@ -43,6 +43,8 @@ pub type Progress {
   pub readonly scores: List<Score> = [],
   // The games that were begun, and left before their wash had been scored. The latest is first.
   set_aside: List<Game> = [],
+  // The washes that have been removed from the list since they were last left.
+  removed: List<(Cycle, WashNumber)> = [],
 }
   // Until a wash has been scored, it has just one game. So leaving it, or starting it again,
   // doesn't give back a sheet or forget a hint.
@@ -94,7 +96,14 @@ pub fn Progress.start(edit self, cycle: Cycle, number: WashNumber) {
     game => not game.is_of(cycle, number) and not game.is_of(@game.cycle, @game.number)
   )
   if is_kept { @set_aside.insert(0, @game) }
+  @removed.retain(name => name != (@game.cycle, @game.number))
   @game = next
+}
+
+// Takes a wash off the list. Its game is kept, or removing it would give back its sheets, its
+// solvent and the hint's star.
+pub fn Progress.remove(edit self, cycle: Cycle, number: WashNumber) {
+  if not @removed.has((cycle, number)) { @removed.push((cycle, number)) }
 }
 
 pub fn Progress.toggle_dab(edit self, index: SheetIndex, sample: Sample) -> Bool {
@@ -180,7 +189,7 @@ pub fn Progress.is_midway(self, cycle: Cycle, number: WashNumber) -> Bool {
 // The games that "New wash" lists, with the most recently left first. A save that was edited by
 // hand may have set anything aside, so each is checked.
 pub fn Progress.left_midway(self) -> List<Game> {
-  var passed_over = Set.of(@scores.map(score => (score.cycle, score.number)))
+  var passed_over = Set.of(@removed + @scores.map(score => (score.cycle, score.number)))
   passed_over.add((@game.cycle, @game.number))
   var listed = List<Game>()
   for game in @set_aside {

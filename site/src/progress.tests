@@ -1,3 +1,4 @@
+import json
 import ./helpers { handmade_wash }
 
 fn suspecting(garments: [Garment], number: WashNumber) -> Game {
@@ -102,4 +103,46 @@ test "whatever an edited save has set aside, a wash is listed only if it's midwa
   }
 
   expect progress.left_midway() == [marked[2]]
+}
+
+type FewNumber = Int where 1 <= it <= 3
+type Step = start(is_eco: Bool, FewNumber) | remove(is_eco: Bool, FewNumber) | dab | run | accuse
+
+fn cycle_for(is_eco: Bool) -> Cycle {
+  if is_eco { :eco } else { :cottons }
+}
+
+test "after any moves, the list is the one that a player would have kept by hand" (
+  steps: [Step; 60],
+) {
+  var progress = Progress()
+  var by_hand = List<Game>(), scored = List<(Cycle, WashNumber)>()
+  for step in steps {
+    game = copy progress.game
+    name = (game.cycle, game.number)
+    match step {
+      :start(is_eco, number) => {
+        if game != Game(game.cycle, game.number) and not scored.has(name) {
+          by_hand.insert(0, game)
+        }
+
+        by_hand.retain(left => (left.cycle, left.number) != (cycle_for(is_eco), number))
+        progress.start(cycle_for(is_eco), number)
+      }
+      :remove(is_eco, number) => {
+        by_hand.retain(left => (left.cycle, left.number) != (cycle_for(is_eco), number))
+        progress.remove(cycle_for(is_eco), number)
+      }
+      :dab => _ = progress.toggle_dab(0, :stain)
+      :run => _ = progress.run(0, :wwvs)
+      :accuse => {
+        for garment in Garment.all[..2] { progress.toggle_mark(garment, :suspected) }
+        progress.accuse()
+        scored.push(name)
+      }
+    }
+
+    progress = json.decode<Progress>(json.encode(progress))
+    expect progress.left_midway() == by_hand
+  }
 }
