@@ -2,7 +2,7 @@ import json
 import test_tabs { BrowserTab, css, wait }
 import ./dealer { deal }
 import ./garments { Garment }
-import ./player { accuse, bottles, choose_wash, dab, open_game, paper, run_in, turn_in }
+import ./player { accuse, bottles, choose_wash, dab, open_game, paper, pick_spot, run_in, turn_in }
 import ./verdict { dye_names, garment_names }
 
 with test_tabs
@@ -360,4 +360,28 @@ test "a tab that missed another's removal doesn't bring that row back with its o
   expect open_rows(tab) == [delicates_row, eco_row, cottons_row]
   tab.click("Remove Cottons, no. 1")
   expect rows(tab) == [delicates_row]
+}
+
+test "a removal in another tab leaves this one's hint on the bench, and a change of wash doesn't" {
+  (first, second) = (open_save(save_of_three), open_game())
+  second.click("Hint")
+  expect second.count(css(".hint")) == 1
+  first.click("New wash")
+  first.click("Remove Eco wash, no. 2")
+  expect second.count(css(".hint")) == 1
+  first.click("Carry on with Cottons, no. 1")
+  choose_wash(first, "Boil wash", 999)
+  expect second.count(css(".hint")) == 0
+}
+
+test "a tab that has made no move keeps its picked spot until another changes the game" {
+  first = open_save(save_of_three)
+  choose_wash(first, "Cottons", 1)
+  second = open_game()
+  pick_spot(second, "pink")
+  picked = second.texts(css(".lookup"))
+  is_removal = each(false, true)
+  if is_removal { first.click("New wash") }
+  first.click(if is_removal { "Remove Eco wash, no. 2" } else { "Scarf: Clean" })
+  expect (second.texts(css(".lookup")) == picked) == is_removal
 }

@@ -16,10 +16,13 @@ import ./sheets { Sample, Sheet, Spot, lanes_on_a_sheet }
 import ./verdict { garment_names, proof_sheet }
 import ./wash { Cycle }
 
-live saved = storage.slot("which-sock-ran", Progress(), on.outside_change: tidy_bench())
+live saved = storage.slot("which-sock-ran", Progress(), on.outside_change: catch_up())
 
 pub live progress = @saved.value
 pub live game = @progress.game
+
+// The game as it stood after the last move, whichever tab made it.
+var known_game = @game
 
 // Whether the player has made a move, or dismissed the news that their save couldn't be read.
 var has_moved_on = false
@@ -125,6 +128,7 @@ fn save_move<R: Owned>(seen: Game, outcome: Str, move: pure fn(edit Progress) ->
     toasts.show("The game changed in another tab, so {outcome}.")
   } else {
     @has_moved_on = true
+    @known_game = @game
   }
 
   made
@@ -208,6 +212,12 @@ pub fn start_next_wash() {
 
 pub fn remove_wash(cycle: Cycle, number: WashNumber) {
   _ = save_move(@game, "no wash was removed", it => it.remove(cycle, number))
+}
+
+// Another tab has saved. If it only removed a wash from the list, the bench is still true.
+fn catch_up() {
+  if @game != @known_game { tidy_bench() }
+  @known_game = @game
 }
 
 // Drops all that was being shown about a game which has now been replaced.
