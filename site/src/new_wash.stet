@@ -22,7 +22,7 @@ pub view NewWash(on.close) {
   }
 
   // When a row is removed, its list takes the focus, or the dialog does if that was the last.
-  <dialog.Dialog aria-label="New wash" tabindex="-1" on.close={on.close()}>
+  <dialog.Dialog class="new-wash" aria-label="New wash" tabindex="-1" on.close={on.close()}>
     <h2>"Put on a new wash"</h2>
     <form on.submit={if @number is some(chosen) { start(@cycle, chosen) }}>
       <fieldset aria-label="Cycle">
@@ -55,12 +55,13 @@ pub view NewWash(on.close) {
       </label>
       if not @notice.is_empty() { <p class="alert">{@notice}</p> }
       <LeftMidway on.carry_on={start(value.cycle, value.number)}/>
-      if play.progress.is_practicing() {
-        <p class="alert">
-          "{play.game.cycle.label}, no. {play.game.number} is only practice, so you'll lose its sheets and marks."
-        </p>
-      }
       <footer>
+        // This is in the footer so that it's in view whenever Start or Carry on is.
+        if play.progress.is_practicing() {
+          <p class="alert">
+            "{play.game.cycle.label}, no. {play.game.number} is only practice, so you'll lose its sheets and marks."
+          </p>
+        }
         <button type="button" on.click={on.close()}>"Cancel"</button>
         <button class="primary" disabled={@number is none}>"Start"</button>
       </footer>
@@ -79,7 +80,12 @@ view LeftMidway(on.carry_on: Game) {
         name = "{game.cycle.label}, no. {game.number}"
         runs = game.run_count()
         <li>
-          <span>"{name}: {if runs == 0 { "no runs" } else { runs.with_noun("run", "runs") }}"</span>
+          <p>
+            "{name}: "
+            <span>
+              {if runs == 0 { "no runs" } else { runs.with_noun("run", "runs") }}
+            </span>
+          </p>
           <button
             type="button"
             class="small"

@@ -1,5 +1,5 @@
 import json
-import test_tabs { BrowserTab, css, wait }
+import test_tabs { BoundingBox, BrowserTab, css, wait }
 import ./dealer { deal }
 import ./garments { Garment }
 import ./player { accuse, bottles, choose_wash, dab, open_game, paper, pick_spot, run_in, turn_in }
@@ -181,7 +181,7 @@ test "whichever wash is chosen, the game in play is kept unless the dialog says 
 
 // The rows of the open dialog, which has the heading just when it has some.
 fn rows(tab: BrowserTab) -> List<Text> {
-  found = tab.texts(css(".midway li span"))
+  found = tab.texts(css(".midway li p"))
   expect tab.is_visible("Put on a new wash")
   expect tab.is_visible("Left midway") == not found.is_empty()
   found
@@ -384,4 +384,49 @@ test "a tab that has made no move keeps its picked spot until another changes th
   if is_removal { first.click("New wash") }
   first.click(if is_removal { "Remove Eco wash, no. 2" } else { "Scarf: Clean" })
   expect (second.texts(css(".lookup")) == picked) == is_removal
+}
+
+// Cottons nos. 1 to 30 have each had the stain dabbed, and no. 31 is in play.
+fn thirty_left() -> Progress {
+  var progress = Progress()
+  for number in 2..=31 {
+    expect progress.toggle_dab(0, :stain)
+    progress.start(:cottons, number)
+  }
+
+  progress
+}
+
+fn is_in_dialog(tab: BrowserTab, box: BoundingBox) -> Bool {
+  frame = tab.bounding_box(css("dialog"))
+  box.y >= frame.y and box.y + box.height <= frame.y + frame.height
+}
+
+test "a long list scrolls to its last row, with Start and any warning about practice in view" {
+  set_time_limit(120s)
+  var progress = thirty_left()
+  is_practice = each(false, true)
+  if is_practice {
+    for garment in Garment.all[..2] { progress.toggle_mark(garment, :suspected) }
+    progress.accuse()
+    progress.start(:cottons, 31)
+    expect progress.toggle_dab(0, :stain)
+  }
+
+  tab = open_save(json.encode(progress))
+  for (width, height) in [(1280, 800), (390, 844), (320, 568), (800, 360)] {
+    tab.resize(width, height)
+    expect open_rows(tab) == List.filled_by(30, i => "Cottons, no. {30 - i}: no runs")
+    frame = tab.bounding_box(css("dialog"))
+    expect frame.y >= 0.0 and frame.y + frame.height <= F64(height)
+    expect is_in_dialog(tab, tab.bounding_box("Start"))
+    expect not is_practice or is_in_dialog(tab, tab.bounding_box(css("footer .alert")))
+    expect not tab.overflows_horizontally(css(".midway ul"))
+
+    tab.focus("Remove Cottons, no. 1")
+    last = tab.bounding_box("Remove Cottons, no. 1")
+    expect is_in_dialog(tab, last) and is_in_dialog(tab, tab.bounding_box("Start"))
+    expect last.y + last.height <= tab.bounding_box(css("dialog footer")).y
+    tab.click("Cancel")
+  }
 }
