@@ -61,6 +61,13 @@ pub type Progress {
   claim every method except [start, toggle_mark] {
     @game.cleared == old @game.cleared and @game.suspects == old @game.suspects
   }
+  claim every method except [start, remove] {
+    every cycle: Cycle {
+      every number: WashNumber {
+        @is_listed(cycle, number) == (old self).is_listed(cycle, number)
+      }
+    }
+  }
 
 pub Progress is Json
 
@@ -70,6 +77,11 @@ pub fn Progress.new() -> Progress { Progress { game: Game(:cottons, 1) } }
 fn Progress.game_of(self, cycle: Cycle, number: WashNumber) -> Game {
   if @game.is_of(cycle, number) { return @game }
   @set_aside.first_where(game => game.is_of(cycle, number)) else Game(cycle, number)
+}
+
+// Whether the wash was left midway, and hasn't been removed or taken up since.
+spec fn Progress.is_listed(self, cycle: Cycle, number: WashNumber) -> Bool {
+  @is_midway(cycle, number) and not @game.is_of(cycle, number) and not @removed.has((cycle, number))
 }
 
 // Takes up a wash where it was left. One that has been scored starts afresh, just for practice.
@@ -90,6 +102,21 @@ pub fn Progress.start(edit self, cycle: Cycle, number: WashNumber) {
     }
   }
 
+  // The list loses the wash that's taken up, and gains the one that's left if it's midway, even if
+  // that was once removed.
+  claim every other_cycle: Cycle {
+    every other: WashNumber {
+      @is_listed(other_cycle, other)
+        == if @game.is_of(other_cycle, other) {
+          false
+        } else if old @game.is_of(other_cycle, other) {
+          (old self).is_midway(other_cycle, other)
+        } else {
+          (old self).is_listed(other_cycle, other)
+        }
+    }
+  }
+
   next = if @has_finished(cycle, number) { Game(cycle, number) } else { @game_of(cycle, number) }
   is_kept = @is_midway(@game.cycle, @game.number) and not @game.is_of(cycle, number)
   @set_aside.retain(
@@ -103,6 +130,16 @@ pub fn Progress.start(edit self, cycle: Cycle, number: WashNumber) {
 // Takes a wash off the list. Its game is kept, or removing it would give back its sheets, its
 // solvent and the hint's star.
 pub fn Progress.remove(edit self, cycle: Cycle, number: WashNumber) {
+  claim every other_cycle: Cycle {
+    every other: WashNumber {
+      @is_listed(other_cycle, other)
+        == ((old self).is_listed(other_cycle, other) and (other_cycle, other) != (cycle, number))
+    }
+  }
+
+  // The record, the game in play and every game that was set aside are just as they were.
+  claim identical(self, Progress { ..old self, removed: @removed })
+
   if not @removed.has((cycle, number)) { @removed.push((cycle, number)) }
 }
 
@@ -189,10 +226,34 @@ pub fn Progress.is_midway(self, cycle: Cycle, number: WashNumber) -> Bool {
 // The games that "New wash" lists, with the most recently left first. A save that was edited by
 // hand may have set anything aside, so each is checked.
 pub fn Progress.left_midway(self) -> List<Game> {
+  claim every cycle: Cycle {
+    every number: WashNumber {
+      result.count(game => game.is_of(cycle, number))
+        == if @is_listed(cycle, number) { 1 } else { 0 }
+    }
+  }
+
+  claim every game in result { game == @game_of(game.cycle, game.number) }
+
   var passed_over = Set.of(@removed + @scores.map(score => (score.cycle, score.number)))
   passed_over.add((@game.cycle, @game.number))
   var listed = List<Game>()
-  for game in @set_aside {
+  for at, game in @set_aside {
+    invariant every cycle: Cycle {
+      every number: WashNumber {
+        is_seen = @set_aside[..at].any(seen => seen.is_of(cycle, number))
+        passed_over.has((cycle, number))
+            == (is_seen
+              or @removed.has((cycle, number))
+              or @has_finished(cycle, number)
+              or @game.is_of(cycle, number))
+          and listed.count(row => row.is_of(cycle, number))
+            == if is_seen and @is_listed(cycle, number) { 1 } else { 0 }
+      }
+    }
+
+    invariant every row in listed { row == @game_of(row.cycle, row.number) }
+
     name = (game.cycle, game.number)
     if not passed_over.has(name) and game != Game(game.cycle, game.number) { listed.push(game) }
     passed_over.add(name)
