@@ -306,7 +306,7 @@ test "a removed row goes at once, in every tab and for good, and nothing else ch
   (first, second) = (leave_three(), open_game())
   first.click("New wash")
   first.click("Remove Eco wash, no. 2")
-  expect rows(first) == [delicates_row, cottons_row]
+  expect rows(first) == [delicates_row, cottons_row] and first.is_focused(css(".midway ul"))
   expect open_rows(second) == [delicates_row, cottons_row]
   first.reload()
   expect open_rows(first) == [delicates_row, cottons_row] and first.is_visible("Boil wash, no. 999")
