@@ -1,3 +1,6 @@
+import codec
+import json
+import sha256
 import ./dealer { WashNumber, deal, last_wash_number }
 import ./dyes { Dye }
 import ./helpers { handmade_wash }
@@ -39,6 +42,24 @@ test "in every wash, following the hints shows up each stray dye, with a sheet t
       expect looks_innocent(wash, sheets, garment) == has_stray
     }
   }
+}
+
+// The owner wants hints that end with nothing confused to stay as they are.
+test "the hints from blank paper are the ones that they have always been" {
+  set_time_limit(120s)
+  (cycle, digest) = each(
+    (Cycle.delicates, "622ed293de732d14"),
+    (Cycle.cottons, "575622f08837bbdf"),
+    (Cycle.boil, "6a2a3bc9ea636bed"),
+    (Cycle.eco, "77198edc1430942f"),
+  )
+
+  endings = List.filled_by(last_wash_number, i => follow_hints(deal(cycle, i + 1), [
+    Sheet {},
+    Sheet {},
+    Sheet {},
+  ]))
+  expect codec.hex(sha256.sha256(json.encode(endings)))[..16] == digest
 }
 
 test "whatever has been dabbed, hints that start before any run leave a sheet to spare" (
