@@ -1,12 +1,10 @@
 import test_tabs { BrowserTab, css, wait }
 import ./player {
-  accuse, blends_described, bottles, choose_wash, dab, open_eco, open_game, paper, pick_spot,
+  accuse, advice, blends_described, bottles, choose_wash, dab, follow_hints, open_eco, open_game, paper, pick_spot,
   run_every_garment, run_in, turn_in,
 }
 
 with test_tabs
-
-fn advice(tab: BrowserTab) -> Text { tab.texts(css(".advice"))[0] }
 
 test "a hint picks the blend that parts a lookalike, and it does part it" {
   tab = open_game()
@@ -51,15 +49,7 @@ test "after the player's own run, Hint leaves nothing confused, with or without 
   dab(tab, ["Stain", "Ankle sock", "T-shirt"])
   run_in(tab, "2 water + 1 vinegar + 1 spirit")
   if each(false, true) { dab(tab, ["Mitten"]) }
-  tab.click("Hint")
-  while tab.count(css(".toast")) == 0 {
-    tab.click(
-      if advice(tab).starts_with("Turn") { "Turn it and run again" } else { "Run the sheet" }
-    )
-    wait(7s)
-    tab.click("Hint")
-  }
-
+  _ = follow_hints(tab)
   expect tab.has_text(css(".toast"), "No spots are confused any more.")
 }
 

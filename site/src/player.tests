@@ -46,6 +46,24 @@ pub fn run_every_garment(tab: BrowserTab) {
   turn_in(tab, "3 vinegar + 1 spirit")
 }
 
+pub fn advice(tab: BrowserTab) -> Text { tab.texts(css(".advice"))[0] }
+
+// Presses Hint and makes its run. Returns the advice for that run, or none if there was no run.
+pub fn follow_hint(tab: BrowserTab) -> Text? {
+  tab.click("Hint")
+  if tab.count(css(".hint")) == 0 { return none }
+  said = advice(tab)
+  tab.click(if said.starts_with("Turn") { "Turn it and run again" } else { "Run the sheet" })
+  wait(7s)
+  said
+}
+
+pub fn follow_hints(tab: BrowserTab) -> List<Text> {
+  var said = List<Text>()
+  while follow_hint(tab) is some(words) { said.push(words) }
+  said
+}
+
 pub fn accuse(tab: BrowserTab, names: [Str]) {
   for name in names { tab.click("{name}: Ran") }
   tab.click("Accuse")
