@@ -1,7 +1,7 @@
 import test_tabs { BrowserTab, css, wait }
 import ./player {
-  accuse, advice, blends_described, bottles, choose_wash, dab, follow_hints, open_eco, open_game, paper, pick_spot,
-  run_every_garment, run_in, turn_in,
+  accuse, advice, blends_described, bottles, choose_wash, dab, follow_hints, open_eco, open_game,
+  paper, pick_spot, run_every_garment, run_in, turn_in,
 }
 
 with test_tabs

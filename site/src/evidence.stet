@@ -84,6 +84,10 @@ pub spec fn is_confused(wash: Wash, sheets: [Sheet], spot: Confusion) -> Bool {
   is_in_question and not is_told_apart(wash, sheets, spot.sample, spot.dye)
 }
 
+pub spec fn separates_any(wash: Wash, sheets: [Sheet], spots: [Confusion]) -> Bool {
+  any spot in spots { is_told_apart(wash, sheets, spot.sample, spot.dye) }
+}
+
 // The confused spots of the stain, and of every garment that hasn't been cleared.
 pub fn confusions(wash: Wash, sheets: [Sheet]) -> List<Confusion> {
   claim every spot: Confusion { result.has(spot) == is_confused(wash, sheets, spot) }

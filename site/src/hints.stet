@@ -3,11 +3,12 @@
 import ./blends { Blend }
 import ./bottles { bottles_left, can_pour, full_bottles }
 import ./evidence {
-  Confusion, confusions, evidence_lasts, is_told_apart, own_blend, stands_apart,
+  Confusion, confusions, evidence_lasts, is_told_apart, own_blend, separates_any, stands_apart,
   stands_apart_between,
 }
 import ./game { Game, SheetIndex, sheet_count }
 import ./garments { Garment }
+import ./plans { can_reach }
 import ./sheets { Sample, Sheet, lanes_on_a_sheet }
 import ./wash { Wash }
 
@@ -85,6 +86,14 @@ pub fn find_hint(wash: Wash, sheets: [Sheet], at_hand: SheetIndex) -> Hint? {
 
   claim if result is some(hint) and hint.sheet.is_dry() {
     is_well_used(hint.sheet, confusions(wash, sheets))
+  }
+
+  // There's none only if no runs that are left would separate anything, alone or together.
+  claim if result is none {
+    every ending: List<Sheet> {
+      not can_reach(wash, sheets, ending)
+        or not separates_any(wash, ending, confusions(wash, sheets))
+    }
   }
 
   // There's a hint whenever one of the sheets, as it stands, could separate something.
