@@ -1,8 +1,17 @@
-// Looks ahead, to what the paper and solvent that are left could still show.
-import ./bottles { is_within }
-import ./game { sheet_count }
-import ./sheets { Sheet }
+// Looks ahead, to what the paper and solvent that are left could still show. A plan is the three
+// sheets as they would be after some more dabs and runs.
+import ./blends { Blend, Solvent }
+import ./bottles { is_within, poured_on }
+import ./comparisons {
+  Comparison, comparing_separates, comparisons_for, has_had, has_made, separating_compares,
+}
+import ./dyes { Dye }
+import ./evidence { Confusion, is_confused, is_told_apart, separates_any }
+import ./game { SheetIndex, sheet_count }
+import ./sheets { Sample, Sheet, lanes_on_a_sheet }
 import ./wash { Wash }
+
+part proofs/plans
 
 // Whether the paper and solvent could end up like this. It doesn't matter what's on a dry sheet,
 // since dabs can be taken off.
@@ -11,4 +20,282 @@ pub spec fn can_reach(wash: Wash, sheets: [Sheet], ending: [Sheet]) -> Bool {
     and ending.size == sheet_count
     and is_within(wash.bottles, ending)
     and every i, sheet in sheets { ending[i].follows(sheet) }
+}
+
+// Whether the plan's dabs and runs are all allowed, and it dabs nothing that isn't needed.
+pub spec fn is_plan(wash: Wash, sheets: [Sheet], plan: [Sheet]) -> Bool {
+  can_reach(wash, sheets, plan) and every i, sheet in sheets {
+    is_allowed(sheet, plan[i])
+      and (not sheet.is_dry() or every sample in plan[i].lanes { is_needed(wash, sheets, sample) })
+  }
+}
+
+pub spec fn is_allowed(start: Sheet, planned: Sheet) -> Bool {
+  has_new_runs = planned.runs.size > start.runs.size
+  planned.follows(start)
+    and (not has_new_runs or not planned.lanes.is_empty())
+    and (not has_new_runs or not planned.is_turned() or planned.runs[0] != planned.runs[1])
+    and (not start.is_dry() or planned.lanes.all_distinct(sample => sample))
+}
+
+pub spec fn is_needed(wash: Wash, sheets: [Sheet], sample: Sample) -> Bool {
+  sample == :stain or any dye: Dye { is_confused(wash, sheets, Confusion { sample, dye }) }
+}
+
+// Whether each of the later sheets has all of its planned dabs and runs, in any order.
+pub fn includes(later: [Sheet], plan: [Sheet]) -> Bool {
+  later.size == sheet_count
+    and plan.size == sheet_count
+    and has_all_of(later[0], plan[0])
+    and has_all_of(later[1], plan[1])
+    and has_all_of(later[2], plan[2])
+}
+
+fn has_all_of(later: Sheet, planned: Sheet) -> Bool {
+  planned.runs.all(blend => later.runs.has(blend))
+    and (not planned.is_turned()
+      or later.is_turned() and later.runs.all(blend => planned.runs.has(blend)))
+    and planned.lanes.all(sample => later.lanes.has(sample))
+}
+
+// The plan that has no dabs or runs yet. There's none if the sheets have had too much solvent.
+pub fn empty_plan(wash: Wash, sheets: [Sheet]) -> List<Sheet>? {
+  require sheets.size == sheet_count
+  claim if result is some(plan) { is_plan(wash, sheets, plan) }
+  claim every ending: List<Sheet> {
+    if can_reach(wash, sheets, ending) { result is some(plan) and includes(ending, plan) }
+  }
+
+  plan = sheets.map(sheet => if sheet.is_dry() { Sheet {} } else { sheet })
+  proof less_is_poured(wash, plan)
+  if is_within(wash.bottles, plan) { plan } else { none }
+}
+
+// Whether these ways each add to the plan and tell one of the spots apart, and anything else that
+// does so includes one of them.
+pub spec fn are_the_ways(
+  wash: Wash,
+  sheets: [Sheet],
+  plan: [Sheet],
+  spots: [Confusion],
+  ways: [List<Sheet>],
+) -> Bool {
+  (every way in ways {
+    is_plan(wash, sheets, way) and includes(way, plan) and separates_any(wash, way, spots)
+  })
+    and every ending: List<Sheet> {
+      if can_reach(wash, sheets, ending)
+          and includes(ending, plan)
+          and separates_any(wash, ending, spots) {
+        any way in ways { includes(ending, way) }
+      }
+    }
+}
+
+// Each way of adding to the plan that tells one of these spots apart, with the fewest runs first.
+pub fn ways_to_separate(
+  wash: Wash,
+  sheets: [Sheet],
+  plan: [Sheet],
+  spots: [Confusion],
+) -> List<List<Sheet>> {
+  proved require is_plan(wash, sheets, plan)
+  proved require every spot in spots { is_confused(wash, sheets, spot) }
+  claim are_the_ways(wash, sheets, plan, spots, result)
+
+  var ways = List<List<Sheet>>()
+  for at, spot in spots {
+    invariant every way in ways {
+      is_plan(wash, sheets, way) and includes(way, plan) and separates_any(wash, way, spots)
+    }
+
+    invariant every ending: List<Sheet> {
+      if can_reach(wash, sheets, ending)
+          and includes(ending, plan)
+          and separates_any(wash, ending, spots[..at]) {
+        any way in ways { includes(ending, way) }
+      }
+    }
+
+    ways.append(ways_for(wash, sheets, plan, spot))
+  }
+
+  least_of(ways)
+}
+
+// Leaves out each way that only adds to another, which keeps a search small.
+fn least_of(ways: [List<Sheet>]) -> List<List<Sheet>> {
+  claim every way in result { ways.has(way) }
+  claim every ending: List<Sheet> {
+    if any way in ways { includes(ending, way) } {
+      any way in result { includes(ending, way) }
+    }
+  }
+
+  sorted =
+    ways.sorted_by(way => (way.sum(sheet => sheet.runs.size), way.sum(sheet => sheet.lanes.size)))
+  var least = List<List<Sheet>>()
+  for at, way in sorted {
+    invariant every kept in least { ways.has(kept) }
+    invariant every seen in sorted[..at] {
+      any kept in least { seen == kept or includes(seen, kept) }
+    }
+
+    if not least.any(kept => includes(way, kept)) { least.push(way) }
+  }
+
+  prove every ending: List<Sheet> {
+    every way in ways {
+      every kept in least {
+        if includes(ending, way) and includes(way, kept) { includes(ending, kept) }
+      }
+    }
+  } by {
+    includes_is_transitive(ending, way, kept)
+  }
+
+  least
+}
+
+fn ways_for(wash: Wash, sheets: [Sheet], plan: [Sheet], spot: Confusion) -> List<List<Sheet>> {
+  proved require is_plan(wash, sheets, plan) and is_confused(wash, sheets, spot)
+  claim every way in result {
+    is_plan(wash, sheets, way)
+      and includes(way, plan)
+      and is_told_apart(wash, way, spot.sample, spot.dye)
+  }
+
+  claim every ending: List<Sheet> {
+    if can_reach(wash, sheets, ending)
+        and includes(ending, plan)
+        and is_told_apart(wash, ending, spot.sample, spot.dye) {
+      any way in result { includes(ending, way) }
+    }
+  }
+
+  comparisons = comparisons_for(spot.dye, wash.stain)
+  var ways = List<List<Sheet>>()
+  for at, comparison in comparisons {
+    invariant every way in ways {
+      is_plan(wash, sheets, way)
+        and includes(way, plan)
+        and is_told_apart(wash, way, spot.sample, spot.dye)
+    }
+
+    invariant every ending: List<Sheet> {
+      if can_reach(wash, sheets, ending)
+          and includes(ending, plan)
+          and any tried in comparisons[..at] { has_made(ending, spot.sample, tried) } {
+        any way in ways { includes(ending, way) }
+      }
+    }
+
+    if with_comparison(wash, sheets, plan, spot.sample, comparison) is some(way) {
+      proof comparing_separates(wash, way, spot, comparison)
+      ways.push(way)
+    }
+  }
+
+  prove every ending: List<Sheet> {
+    if ending.size == sheet_count and is_told_apart(wash, ending, spot.sample, spot.dye) {
+      any comparison in comparisons { has_made(ending, spot.sample, comparison) }
+    }
+  } by {
+    separating_compares(wash, ending, spot)
+  }
+
+  ways
+}
+
+fn with_comparison(
+  wash: Wash,
+  sheets: [Sheet],
+  plan: [Sheet],
+  sample: Sample,
+  comparison: Comparison,
+) -> List<Sheet>? {
+  proved require is_plan(wash, sheets, plan) and is_needed(wash, sheets, sample)
+  claim if result is some(way) {
+    is_plan(wash, sheets, way) and includes(way, plan) and has_made(way, sample, comparison)
+  }
+
+  claim every ending: List<Sheet> {
+    if can_reach(wash, sheets, ending)
+        and includes(ending, plan)
+        and has_made(ending, sample, comparison) {
+      result is some(way) and includes(ending, way)
+    }
+  }
+
+  half = try extended(wash, sheets, plan, comparison.own, sample, comparison.blends)
+  way = try extended(wash, sheets, half, comparison.reference, :stain, comparison.blends)
+  proof includes_is_transitive(way, half, plan)
+  way
+}
+
+// The plan with the sample and both blends on one of its sheets, if there's the room and solvent.
+fn extended(
+  wash: Wash,
+  sheets: [Sheet],
+  plan: [Sheet],
+  index: SheetIndex,
+  sample: Sample,
+  blends: (Blend, Blend),
+) -> List<Sheet>? {
+  proved require is_plan(wash, sheets, plan) and is_needed(wash, sheets, sample)
+  claim if result is some(way) {
+    is_plan(wash, sheets, way) and includes(way, plan) and has_had(way[index], sample, blends)
+  }
+
+  claim every ending: List<Sheet> {
+    if can_reach(wash, sheets, ending)
+        and includes(ending, plan)
+        and has_had(ending[index], sample, blends) {
+      result is some(way) and includes(ending, way)
+    }
+  }
+
+  sheet = try extended_sheet(sheets[index], plan[index], sample, blends)
+  var way = plan.list()
+  way[index] = sheet
+  proof less_is_poured(wash, way)
+  if is_within(wash.bottles, way) { way } else { none }
+}
+
+// `start` is the sheet as it is now. Only a dry one can have new dabs.
+fn extended_sheet(start: Sheet, planned: Sheet, sample: Sample, blends: (Blend, Blend)) -> Sheet? {
+  proved require is_allowed(start, planned)
+  claim if result is some(sheet) {
+    is_allowed(start, sheet)
+      and has_all_of(sheet, planned)
+      and has_had(sheet, sample, blends)
+      and every other in sheet.lanes { other == sample or planned.lanes.has(other) }
+  }
+
+  claim every last: Sheet {
+    if last.follows(start) and has_all_of(last, planned) and has_had(last, sample, blends) {
+      result is some(sheet) and has_all_of(last, sheet)
+    }
+  }
+
+  is_dabbed = planned.lanes.has(sample)
+  if not is_dabbed and (not start.is_dry() or planned.lanes.size == lanes_on_a_sheet) {
+    prove every last: Sheet {
+      if start.is_dry() and has_all_of(last, planned) { not last.lanes.has(sample) }
+    } by {
+      pigeonhole(planned.lanes, lane => lane, last.lanes)
+    }
+
+    return none
+  }
+
+  var sheet = copy planned
+  for blend in [blends.0, blends.1] {
+    if sheet.runs.has(blend) { continue }
+    if sheet.is_turned() { return none }
+    sheet.runs.push(blend)
+  }
+
+  if not is_dabbed { sheet.lanes.push(sample) }
+  sheet
 }
