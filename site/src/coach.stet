@@ -111,8 +111,12 @@ fn next_step(sheets: [Sheet], sheet: Sheet) -> Str {
 
 pub fn explain_hint(wash: Wash, sheets: [Sheet], hint: Hint) -> Text {
   separated = separated_by(wash, sheets, hint.sheet, hint.blend)
+  step = "{if hint.sheet.is_dry() { "Run" } else { "Turn" }} this sheet in {hint.blend.recipe()}."
+  if separated.is_empty() {
+    return "{step} That won't be enough by itself, so another run must follow. Press Hint again for it."
+  }
+
   hues = Hue.all.filter(hue => separated.any(spot => spot.dye.hue == hue))
   names = in_words(hues.map(hue => Text(hue.name)), "and")
-  verb = if hint.sheet.is_dry() { "Run" } else { "Turn" }
-  "{verb} this sheet in {hint.blend.recipe()}. That will separate {names} spots that are still confused."
+  "{step} That will separate {names} spots that are still confused."
 }

@@ -26,6 +26,12 @@ test "a hint names each hue that it will separate, and no other" {
     == "Run this sheet in pure water. That will separate blue and yellow spots that are still confused."
 }
 
+test "a hint that separates nothing by itself says that another run must follow" {
+  sheet = Sheet { lanes: [:garment(:t_shirt)], runs: [:wwww] }
+  expect explain_hint(handmade_wash(), [with_stain, sheet], Hint { index: 1, sheet, blend: :ssss })
+    == "Turn this sheet in pure spirit. That won't be enough by itself, so another run must follow. Press Hint again for it."
+}
+
 test "once nothing can be poured, the coach suggests no dab, run or turn on any sheet" {
   (sheet, opening) = each(
     (Sheet {}, "The stain holds exactly the dyes of whatever ran."),

@@ -1,5 +1,5 @@
-// A hint is a run that the player can still make, in the blend that separates the most of the spots
-// that are still confused.
+// A hint is a run that the player can still make. It's usually in the blend that separates the most
+// of the spots that are still confused, and planned_hints.stet has the others.
 import ./blends { Blend }
 import ./bottles { bottles_left, can_pour, full_bottles }
 import ./evidence {
@@ -8,6 +8,7 @@ import ./evidence {
 }
 import ./game { Game, SheetIndex, sheet_count }
 import ./garments { Garment }
+import ./planned_hints { opening_hint }
 import ./plans { can_reach }
 import ./sheets { Sample, Sheet, lanes_on_a_sheet }
 import ./wash { Wash }
@@ -15,11 +16,20 @@ import ./wash { Wash }
 // `sheet` is what the player's sheet should be before the run. A dry one may have new dabs.
 pub data Hint { index: SheetIndex, sheet: Sheet, blend: Blend }
 
+// The sheets as they would be after the hint's run.
+pub fn Hint.made_on(self, sheets: [Sheet]) -> List<Sheet> {
+  require sheets.size == sheet_count and not @sheet.is_turned()
+
+  var made = sheets.list()
+  made[@index] = @sheet.after(@blend)
+  made
+}
+
 // What a press of Hint is told: a run to make, or why there's none.
 pub type Answer = run(Hint) | nothing_confused | no_useful_run
 
 // Whether these sheets have left enough in the wash's bottles for this blend.
-fn has_solvent(wash: Wash, sheets: [Sheet], blend: Blend) -> Bool {
+pub fn has_solvent(wash: Wash, sheets: [Sheet], blend: Blend) -> Bool {
   can_pour(bottles_left(wash.bottles, sheets), blend)
 }
 
@@ -53,22 +63,52 @@ fn best_blend(wash: Wash, sheets: [Sheet], sheet: Sheet) -> Blend? {
 }
 
 // Whether the sheet has all of the confused spots, or else is full of samples that it needs.
-spec fn is_well_used(sheet: Sheet, confused: [Confusion]) -> Bool {
+pub spec fn is_well_used(sheet: Sheet, confused: [Confusion]) -> Bool {
   (every spot in confused { sheet.lanes.has(spot.sample) })
     or sheet.lanes.size == lanes_on_a_sheet and every sample in sheet.lanes {
       sample == :stain or any spot in confused { spot.sample == sample }
     }
 }
 
+// Whether the run is allowed, can be poured, and changes no dab on a sheet that has been run.
+pub spec fn can_make(wash: Wash, sheets: [Sheet], hint: Hint) -> Bool {
+  sheets.size == sheet_count
+    and hint.sheet.can_run(hint.blend)
+    and has_solvent(wash, sheets, hint.blend)
+    and (hint.sheet == sheets[hint.index] or hint.sheet.is_dry() and sheets[hint.index].is_dry())
+}
+
 pub fn find_hint(wash: Wash, sheets: [Sheet], at_hand: SheetIndex) -> Hint? {
   require sheets.size == sheet_count
 
-  // A hint is a run that's allowed, and it never changes a sheet that has been run.
-  claim if result is some(hint) { hint.sheet.can_run(hint.blend) }
-  claim if result is some(hint) { has_solvent(wash, sheets, hint.blend) }
   claim if result is some(hint) {
-    hint.sheet == sheets[hint.index] or hint.sheet.is_dry() and sheets[hint.index].is_dry()
+    can_make(wash, sheets, hint) and not confusions(wash, sheets).is_empty()
   }
+
+  // There's none only if no runs that are left would separate anything, alone or together.
+  claim if result is none {
+    every ending: List<Sheet> {
+      not can_reach(wash, sheets, ending)
+        or not separates_any(wash, ending, confusions(wash, sheets))
+    }
+  }
+
+  // It's the greedy hint if there is one.
+  claim if greedy_hint(wash, sheets, at_hand) is some(hint) { result == hint }
+
+  claim if result is some(hint) and hint.sheet.is_dry() {
+    is_well_used(hint.sheet, confusions(wash, sheets))
+  }
+
+  if greedy_hint(wash, sheets, at_hand) is some(hint) { return hint }
+  opening_hint(wash, sheets)
+}
+
+// The run that does best by itself, with no thought for those that will follow.
+pub fn greedy_hint(wash: Wash, sheets: [Sheet], at_hand: SheetIndex) -> Hint? {
+  require sheets.size == sheet_count
+
+  claim if result is some(hint) { can_make(wash, sheets, hint) }
 
   // It separates something that's confused, and no other blend would separate more on that sheet.
   claim if result is some(hint) {
@@ -86,14 +126,6 @@ pub fn find_hint(wash: Wash, sheets: [Sheet], at_hand: SheetIndex) -> Hint? {
 
   claim if result is some(hint) and hint.sheet.is_dry() {
     is_well_used(hint.sheet, confusions(wash, sheets))
-  }
-
-  // There's none only if no runs that are left would separate anything, alone or together.
-  claim if result is none {
-    every ending: List<Sheet> {
-      not can_reach(wash, sheets, ending)
-        or not separates_any(wash, ending, confusions(wash, sheets))
-    }
   }
 
   // There's a hint whenever one of the sheets, as it stands, could separate something.
@@ -224,15 +256,18 @@ fn find_turn(wash: Wash, sheets: [Sheet], at_hand: SheetIndex) -> Hint? {
 }
 
 // Whether the sample is a garment that has a confused spot.
-fn is_in_doubt(sample: Sample, confused: [Confusion]) -> Bool {
+pub fn is_in_doubt(sample: Sample, confused: [Confusion]) -> Bool {
   sample != :stain and confused.any(spot => spot.sample == sample)
 }
 
 // Dabs the stain, and then the garments that are in doubt: first the player's own, and then those
 // that have the most confused spots. The player's other dabs stay if there's room.
-fn filled_sheet(own: [Sample], confused: [Confusion]) -> Sheet {
+pub fn filled_sheet(own: [Sample], confused: [Confusion]) -> Sheet {
   claim result.is_dry() and result.lanes.has(:stain) and is_well_used(result, confused)
   claim confused.is_empty() or any spot in confused { result.lanes.has(spot.sample) }
+  claim every i, sample in own.filter(sample => is_in_doubt(sample, confused)) {
+    i >= lanes_on_a_sheet - 1 or result.lanes.has(sample)
+  }
 
   samples = Garment.all.map(garment => Sample.garment(garment))
   kept = own.filter(sample => is_in_doubt(sample, confused))

@@ -131,6 +131,58 @@ test "a hint dabs the last dry sheet afresh, if its own dabs would separate noth
     == ["Stain", "Shorts", "Bed sock", "Bobble hat", "Ankle sock"]
 }
 
+fn without_run(sheets: [Sheet], hint: Hint) -> List<Sheet> {
+  var others = sheets.list()
+  others[hint.index].runs.retain(blend => blend != hint.blend)
+  others
+}
+
+// Follows the hints, and checks each. If it separates nothing by itself, the next one that does
+// has to rely on it.
+fn follow_helpful_hints(wash: Wash, start: [Sheet], at_hand: SheetIndex) -> List<Sheet> {
+  var sheets = start.list(), waiting = List<Hint>()
+  while find_hint(wash, sheets, at_hand) is some(hint) {
+    before = confusions(wash, sheets)
+    sheets[hint.index] = hint.sheet.after(hint.blend)
+    after = confusions(wash, sheets)
+    expect after.all(spot => before.has(spot))
+    if after.size == before.size {
+      waiting.push(hint)
+      continue
+    }
+
+    expect waiting.all(earlier => confusions(wash, without_run(sheets, earlier)) == before)
+    waiting.clear()
+  }
+
+  expect waiting.is_empty()
+  sheets
+}
+
+// The stain is run alone, and then every garment, which leaves no dry paper.
+fn three_sheets(blend: Blend) -> List<Sheet> {
+  garments = Garment.all.map(Sample.garment)
+  [
+    Sheet { lanes: [:stain], runs: [blend] },
+    Sheet { lanes: garments[..5], runs: [blend] },
+    Sheet { lanes: garments[5..], runs: [blend] },
+  ]
+}
+
+test "with the stain on a sheet of its own, each hint helps, and they go on while two turns would" (
+  number: WashNumber,
+  blend: Blend,
+  at_hand: SheetIndex,
+) {
+  // An Eco wash would have no solvent left by then.
+  wash = deal(each(Cycle.delicates, :cottons, :boil), number)
+  sheets = follow_helpful_hints(wash, three_sheets(blend), at_hand)
+  for next in Blend.all {
+    turned = sheets.map(sheet => if sheet.can_run(next) { sheet.after(next) } else { sheet })
+    expect confusions(wash, turned) == confusions(wash, sheets)
+  }
+}
+
 // A player's own sheets, any of which may be blank, dry, run or turned.
 test "hints help from any sheets, until nothing is confused or the paper or solvent can't help" (
   cycle: Cycle,
@@ -139,14 +191,7 @@ test "hints help from any sheets, until nothing is confused or the paper or solv
   at_hand: SheetIndex,
 ) {
   wash = deal(cycle, number)
-  var sheets = chosen.list()
-  while find_hint(wash, sheets, at_hand) is some(hint) {
-    before = confusions(wash, sheets)
-    sheets[hint.index] = hint.sheet.after(hint.blend)
-    after = confusions(wash, sheets)
-    expect after.size < before.size and after.all(spot => before.has(spot))
-  }
-
+  sheets = follow_helpful_hints(wash, chosen, at_hand)
   expect confusions(wash, sheets).is_empty()
     or not sheets.any(sheet => sheet.is_dry())
     or cycle == :eco and not can_dry_paper_help(wash, sheets)
@@ -184,7 +229,7 @@ fn can_dry_paper_help(wash: Wash, sheets: [Sheet]) -> Bool {
   }))
 }
 
-test "in an Eco wash, a hint is the best run that can be poured, and there's one if any would help" (
+test "in an Eco wash, the greedy hint is the best run that can be poured, if any would help" (
   number: WashNumber,
   dabs: [(SheetIndex, Sample); 12],
   runs: [(SheetIndex, Blend); 3],
@@ -196,7 +241,7 @@ test "in an Eco wash, a hint is the best run that can be poured, and there's one
   for (index, tried) in runs {
     _ = game.run(index, tried)
     (sheets, blends) = (game.sheets, pourable(wash, game.sheets))
-    if find_hint(wash, sheets, at_hand) is some(hint) {
+    if greedy_hint(wash, sheets, at_hand) is some(hint) {
       most = count_separated(wash, sheets, hint.sheet, hint.blend)
       expect blends.has(hint.blend) and most > 0
       expect blends.all(blend => count_separated(wash, sheets, hint.sheet, blend) <= most)

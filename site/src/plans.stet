@@ -6,7 +6,7 @@ import ./comparisons {
   Comparison, comparing_separates, comparisons_for, has_had, has_made, separating_compares,
 }
 import ./dyes { Dye }
-import ./evidence { Confusion, is_confused, is_told_apart, separates_any }
+import ./evidence { Confusion, evidence_lasts, is_confused, is_told_apart, separates_any }
 import ./game { SheetIndex, sheet_count }
 import ./sheets { Sample, Sheet, lanes_on_a_sheet }
 import ./wash { Wash }

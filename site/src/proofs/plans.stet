@@ -27,3 +27,24 @@ proof fn less_is_poured_on(later: Sheet, planned: Sheet, solvent: Solvent) {
   claim planned.runs.sum(blend => blend.measures_of(solvent))
     <= later.runs.sum(blend => blend.measures_of(solvent))
 }
+
+pub proof fn less_was_poured_before(wash: Wash, sheets: [Sheet], ending: [Sheet]) {
+  require can_reach(wash, sheets, ending)
+  claim is_within(wash.bottles, sheets)
+
+  prove every solvent: Solvent { poured_on(sheets, solvent) <= poured_on(ending, solvent) }
+}
+
+// Dabs alone separate nothing.
+pub proof fn separating_takes_a_run(wash: Wash, sheets: [Sheet], way: [Sheet], spots: [Confusion]) {
+  require can_reach(wash, sheets, way) and separates_any(wash, way, spots)
+  require every spot in spots { is_confused(wash, sheets, spot) }
+  claim any i in 0..sheet_count { way[i].runs.size > sheets[i].runs.size }
+
+  if every i in 0..sheet_count { way[i].runs.size <= sheets[i].runs.size } {
+    prove every i, sheet in way { sheets[i].follows(sheet) }
+    prove every spot in spots { not is_told_apart(wash, way, spot.sample, spot.dye) } by {
+      if is_told_apart(wash, way, spot.sample, spot.dye) { evidence_lasts(wash, way, sheets, spot) }
+    }
+  }
+}
