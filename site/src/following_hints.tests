@@ -1,6 +1,8 @@
 // What comes of following the hints on the page, after a player's own runs.
 import test_tabs { BrowserTab, css }
-import ./player { accuse, choose_wash, dab, follow_hints, open_eco, open_game, run_in, turn_in }
+import ./player {
+  accuse, choose_wash, dab, follow_hint, follow_hints, open_eco, open_game, run_in, turn_in,
+}
 
 with test_tabs
 
@@ -72,4 +74,36 @@ test "Hint gives up, and dabs nothing, when the solvent that's left parts no con
   turn_in(tab, "1 vinegar + 3 spirit")
   expect follow_hints(tab) == [] and tab.has_text(css(".toast"), no_useful_run)
   expect tab.texts(css("[role=tab]")) == ["Sheet 1 turned", "Sheet 2 blank", "Sheet 3 blank"]
+}
+
+test "in an Eco wash, the hints don't waste the two runs that would settle it, even with reloads" {
+  set_time_limit(120s)
+  is_reloaded = each(false, true)
+  tab = open_eco(6)
+  dab(tab, ["Stain", "Ankle sock", "T-shirt", "Mitten", "Rugby sock"])
+  run_in(tab, default_blend)
+  for has_run in [true, true, false] {
+    if is_reloaded { tab.reload() }
+    expect (follow_hint(tab) is not none) == has_run
+  }
+
+  expect tab.has_text(css(".toast"), nothing_confused) and crossed(tab).has("Scarf")
+  accuse(tab, ["Ankle sock", "Bobble hat"])
+  expect tab.texts(css(".earned")).has("Named what ran")
+}
+
+test "a dab on the next sheet doesn't make the hints run out of paper or solvent" {
+  set_time_limit(120s)
+  (cycle, number, first, dabbed): (Text, Int, List<Text>, Text) = each(
+    ("Boil wash", 359, ["Ankle sock", "T-shirt", "Mitten", "Rugby sock", "Shorts"], "Shorts"),
+    ("Eco wash", 6, ["Stain", "Ankle sock", "T-shirt"], "Scarf"),
+  )
+
+  tab = open_game()
+  choose_wash(tab, cycle, number)
+  for name in first { dab(tab, [name]) }
+  run_in(tab, default_blend)
+  if each(false, true) { dab(tab, [dabbed]) }
+  _ = follow_hints(tab)
+  expect tab.has_text(css(".toast"), nothing_confused)
 }
