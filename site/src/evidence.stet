@@ -84,6 +84,10 @@ pub spec fn is_confused(wash: Wash, sheets: [Sheet], spot: Confusion) -> Bool {
   is_in_question and not is_told_apart(wash, sheets, spot.sample, spot.dye)
 }
 
+pub spec fn is_settled(wash: Wash, sheets: [Sheet]) -> Bool {
+  every spot: Confusion { not is_confused(wash, sheets, spot) }
+}
+
 pub spec fn separates_any(wash: Wash, sheets: [Sheet], spots: [Confusion]) -> Bool {
   any spot in spots { is_told_apart(wash, sheets, spot.sample, spot.dye) }
 }

@@ -9,7 +9,7 @@ import ./evidence {
 import ./game { Game, SheetIndex, sheet_count }
 import ./garments { Garment }
 import ./planned_hints { opening_hint }
-import ./plans { can_reach }
+import ./plans { can_reach, is_solvable }
 import ./sheets { Sample, Sheet, lanes_on_a_sheet }
 import ./wash { Wash }
 
@@ -83,6 +83,15 @@ pub fn find_hint(wash: Wash, sheets: [Sheet], at_hand: SheetIndex) -> Hint? {
 
   claim if result is some(hint) {
     can_make(wash, sheets, hint) and not confusions(wash, sheets).is_empty()
+  }
+
+  // If what's left could leave nothing confused, there's a hint until it does, and after each one
+  // that's still so. There are at most six runs, so following the hints gets there.
+  claim if is_solvable(wash, sheets) {
+    match result {
+      some(hint) => is_solvable(wash, hint.made_on(sheets))
+      none => confusions(wash, sheets).is_empty()
+    }
   }
 
   // There's none only if no runs that are left would separate anything, alone or together.

@@ -6,7 +6,9 @@ import ./comparisons {
   Comparison, comparing_separates, comparisons_for, has_had, has_made, separating_compares,
 }
 import ./dyes { Dye }
-import ./evidence { Confusion, evidence_lasts, is_confused, is_told_apart, separates_any }
+import ./evidence {
+  Confusion, evidence_lasts, is_confused, is_settled, is_told_apart, separates_any,
+}
 import ./game { SheetIndex, sheet_count }
 import ./sheets { Sample, Sheet, lanes_on_a_sheet }
 import ./wash { Wash }
@@ -20,6 +22,11 @@ pub spec fn can_reach(wash: Wash, sheets: [Sheet], ending: [Sheet]) -> Bool {
     and ending.size == sheet_count
     and is_within(wash.bottles, ending)
     and every i, sheet in sheets { ending[i].follows(sheet) }
+}
+
+// Whether the paper and solvent that are left could leave nothing confused.
+pub spec fn is_solvable(wash: Wash, sheets: [Sheet]) -> Bool {
+  any ending: List<Sheet> { can_reach(wash, sheets, ending) and is_settled(wash, ending) }
 }
 
 // Whether the plan's dabs and runs are all allowed, and it dabs nothing that isn't needed.
