@@ -7,7 +7,8 @@ import ./comparisons {
 }
 import ./dyes { Dye }
 import ./evidence {
-  Confusion, evidence_lasts, is_confused, is_settled, is_told_apart, separates_any,
+  Confusion, confusions, evidence_lasts, is_confused, is_settled, is_told_apart, separates_any,
+  stands_apart,
 }
 import ./game { SheetIndex, sheet_count }
 import ./sheets { Sample, Sheet, lanes_on_a_sheet }
@@ -76,6 +77,66 @@ pub fn empty_plan(wash: Wash, sheets: [Sheet]) -> List<Sheet>? {
   plan = sheets.map(sheet => if sheet.is_dry() { Sheet {} } else { sheet })
   proof less_is_poured(wash, plan)
   if is_within(wash.bottles, plan) { plan } else { none }
+}
+
+pub fn can_solve(wash: Wash, sheets: [Sheet]) -> Bool {
+  require sheets.size == sheet_count
+  claim result == is_solvable(wash, sheets)
+
+  empty_plan(wash, sheets) is some(plan) and finish(wash, sheets, plan) is not none
+}
+
+// Whether nothing that could be added to the plan would settle the wash.
+pub spec fn is_dead_end(wash: Wash, sheets: [Sheet], plan: [Sheet]) -> Bool {
+  every ending: List<Sheet> {
+    not (can_reach(wash, sheets, ending) and includes(ending, plan) and is_settled(wash, ending))
+  }
+}
+
+// Adds to the plan until it leaves nothing confused, if there's any way to.
+pub fn finish(wash: Wash, sheets: [Sheet], plan: List<Sheet>) -> List<Sheet>? {
+  proved require is_plan(wash, sheets, plan)
+  claim if result is some(ending) {
+    is_plan(wash, sheets, ending) and includes(ending, plan) and is_settled(wash, ending)
+  }
+
+  claim if result is none { is_dead_end(wash, sheets, plan) }
+
+  confused = confusions(wash, plan)
+
+  // Every spot has to be dealt with, and beginning with one that has few ways keeps the search
+  // small.
+  spot = confused.min_by(spot => {
+    (
+      plan.count(sheet => sheet.lanes.has(spot.sample) and not sheet.is_turned()),
+      Blend.all.count(blend => stands_apart(spot.dye, wash.stain, [blend])),
+    )
+  }) else return plan
+
+  // Any one of a garment's stray dyes would clear it.
+  strays = confused.filter(other => other.sample == spot.sample and not wash.stain.has(other.dye))
+  spots = if strays.is_empty() { [spot].list() } else { strays }
+  prove every other in spots { is_confused(wash, sheets, other) } by {
+    confusion_only_shrinks(wash, sheets, plan, other)
+  }
+
+  ways = ways_to_separate(wash, sheets, plan, spots)
+  for at, way in ways {
+    invariant every tried in ways[..at] { is_dead_end(wash, sheets, tried) }
+
+    if finish(wash, sheets, way) is some(ending) {
+      proof includes_is_transitive(ending, way, plan)
+      return ending
+    }
+  }
+
+  prove every ending: List<Sheet> {
+    if is_settled(wash, ending) { separates_any(wash, ending, spots) }
+  } by {
+    settling_separates(wash, plan, ending, spot, spots)
+  }
+
+  none
 }
 
 // Whether these ways each add to the plan and tell one of the spots apart, and anything else that

@@ -1,5 +1,7 @@
-import ./dealer { deal }
-import ./evidence { confusions }
+import ./dealer { WashNumber, deal }
+import ./game { Game }
+import ./garments { Garment }
+import ./wash { Cycle }
 import ./helpers { handmade_wash }
 
 // The T-shirt's Flamingine climbs with the stain's Rhubarbin unless there's spirit in the blend.
@@ -37,4 +39,45 @@ test "a way keeps to the bottles" {
   spot = confusions(wash, sheets).first_where(spot => spot.dye.hue == :pink) else panic("no pink")
   runs = ways_from(wash, sheets, spot).flat_map(way => way[1].runs + way[2].runs)
   expect runs.has(:vvvs) and runs.all(blend => blend.water == 0)
+}
+
+// Tries every turn of the sheets from this one on, by the game's own moves.
+fn can_turns_settle(wash: Wash, game: Game, index: Int) -> Bool {
+  if confusions(wash, game.sheets).is_empty() { return true }
+  if index == sheet_count { return false }
+  can_turns_settle(wash, game, index + 1) or Blend.all.any(blend => {
+    var turned = copy game
+    turned.run(index, blend) and can_turns_settle(wash, turned, index + 1)
+  })
+}
+
+test "once every sheet has been run, a wash can be solved just when some turns would settle it" (
+  number: WashNumber,
+  dabs: [[Sample; 2]; 3],
+  blends: [Blend; 3],
+) {
+  set_time_limit(120s)
+  cycle = each(Cycle.delicates, :cottons, :boil)
+  var game = Game(cycle, number)
+  for place, sample in [Sample.stain] + Garment.all.map(Sample.garment) {
+    expect game.toggle_dab(place % 3, sample)
+  }
+
+  for index, samples in dabs {
+    for sample in samples {
+      if not game.sheets[index].lanes.has(sample) { expect game.toggle_dab(index, sample) }
+    }
+
+    expect game.run(index, blends[index])
+  }
+
+  wash = deal(cycle, number)
+  expect can_solve(wash, game.sheets) == can_turns_settle(wash, game, 0)
+}
+
+test "an Eco wash can be solved until its solvent is wasted, however much paper is left" {
+  wash = deal(:eco, 6)
+  first = Sheet { lanes: [Sample.stain] + Garment.all[..4].map(Sample.garment), runs: [:wwvs] }
+  expect can_solve(wash, [first, Sheet {}, Sheet {}])
+  expect not can_solve(wash, [first, Sheet { lanes: [:stain], runs: [:ssss] }, Sheet {}])
 }

@@ -48,3 +48,40 @@ pub proof fn separating_takes_a_run(wash: Wash, sheets: [Sheet], way: [Sheet], s
     }
   }
 }
+
+proof fn confusion_only_shrinks(wash: Wash, sheets: [Sheet], later: [Sheet], spot: Confusion) {
+  require can_reach(wash, sheets, later) and is_confused(wash, later, spot)
+  claim is_confused(wash, sheets, spot)
+
+  prove every dye: Dye {
+    if is_told_apart(wash, sheets, spot.sample, dye) {
+      is_told_apart(wash, later, spot.sample, dye)
+    }
+  } by {
+    evidence_lasts(wash, sheets, later, Confusion { sample: spot.sample, dye })
+  }
+}
+
+// A spot stops being confused only when it's told apart, or a stray one in its garment is.
+pub proof fn settling_separates(
+  wash: Wash,
+  plan: [Sheet],
+  ending: [Sheet],
+  spot: Confusion,
+  spots: [Confusion],
+) {
+  require is_confused(wash, plan, spot) and is_settled(wash, ending)
+  require spots.has(spot) or any other in spots {
+    other.sample == spot.sample and not wash.stain.has(other.dye) and is_confused(wash, plan, other)
+  }
+
+  require every other: Confusion {
+    if other.sample == spot.sample
+        and not wash.stain.has(other.dye)
+        and is_confused(wash, plan, other) {
+      spots.has(other)
+    }
+  }
+
+  claim separates_any(wash, ending, spots)
+}
