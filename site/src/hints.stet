@@ -8,8 +8,8 @@ import ./evidence {
 }
 import ./game { Game, SheetIndex, sheet_count }
 import ./garments { Garment }
-import ./planned_hints { opening_hint }
-import ./plans { can_reach, is_solvable }
+import ./planned_hints { careful_hint, opening_hint }
+import ./plans { can_reach, can_solve, is_solvable }
 import ./sheets { Sample, Sheet, lanes_on_a_sheet }
 import ./wash { Wash }
 
@@ -78,6 +78,43 @@ pub spec fn can_make(wash: Wash, sheets: [Sheet], hint: Hint) -> Bool {
     and (hint.sheet == sheets[hint.index] or hint.sheet.is_dry() and sheets[hint.index].is_dry())
 }
 
+// Whether the run would throw away the chance to leave nothing confused.
+pub spec fn spoils(wash: Wash, sheets: [Sheet], hint: Hint) -> Bool {
+  is_solvable(wash, sheets)
+    and sheets.size == sheet_count
+    and not hint.sheet.is_turned()
+    and not is_solvable(wash, hint.made_on(sheets))
+}
+
+// Whether each blend that would separate more than this many spots on the sheet spoils the wash.
+pub spec fn is_most(
+  count: Int,
+  wash: Wash,
+  sheets: [Sheet],
+  index: SheetIndex,
+  sheet: Sheet,
+) -> Bool {
+  every blend: Blend {
+    separated_by(wash, sheets, sheet, blend).size <= count
+      or spoils(wash, sheets, Hint { index, sheet, blend })
+  }
+}
+
+// Whether the hint keeps the greedy hint's rules, except where they would spoil the wash. No blend
+// separates more on its sheet, and it spends dry paper only if no turn would help, and uses it
+// well.
+pub spec fn is_thrifty(wash: Wash, sheets: [Sheet], hint: Hint) -> Bool {
+  count = separated_by(wash, sheets, hint.sheet, hint.blend).size
+  has_no_useful_turn = every index in 0..sheet_count {
+    sheets.size == sheet_count
+      and (sheets[index].is_dry() or is_most(0, wash, sheets, index, sheets[index]))
+  }
+
+  is_most(count, wash, sheets, hint.index, hint.sheet)
+    and (not hint.sheet.is_dry()
+      or has_no_useful_turn and is_well_used(hint.sheet, confusions(wash, sheets)))
+}
+
 pub fn find_hint(wash: Wash, sheets: [Sheet], at_hand: SheetIndex) -> Hint? {
   require sheets.size == sheet_count
 
@@ -102,14 +139,25 @@ pub fn find_hint(wash: Wash, sheets: [Sheet], at_hand: SheetIndex) -> Hint? {
     }
   }
 
-  // It's the greedy hint if there is one.
-  claim if greedy_hint(wash, sheets, at_hand) is some(hint) { result == hint }
-
-  claim if result is some(hint) and hint.sheet.is_dry() {
-    is_well_used(hint.sheet, confusions(wash, sheets))
+  // Unless solvent is short, there's one while any spot is confused and any sheet is dry.
+  claim if result is none and wash.cycle != :eco {
+    confusions(wash, sheets).is_empty() or every sheet in sheets { not sheet.is_dry() }
   }
 
-  if greedy_hint(wash, sheets, at_hand) is some(hint) { return hint }
+  // It's the greedy hint unless that would spoil the wash. So wherever greedy hints would get to
+  // the end, they're the ones that are given.
+  claim if greedy_hint(wash, sheets, at_hand) is some(hint) and not spoils(wash, sheets, hint) {
+    result == hint
+  }
+
+  claim if result is some(hint) { is_thrifty(wash, sheets, hint) }
+
+  greedy = greedy_hint(wash, sheets, at_hand)
+  if greedy is some(hint) and can_solve(wash, hint.made_on(sheets)) { return hint }
+  if can_solve(wash, sheets) { return careful_hint(wash, sheets, at_hand) }
+
+  // The wash can't be finished now, but some spots may still be separated.
+  if greedy is some(hint) { return hint }
   opening_hint(wash, sheets)
 }
 
@@ -334,14 +382,16 @@ proof fn dry_paper_is_no_use(wash: Wash, sheets: [Sheet]) {
   }
 }
 
-// A player who takes a hint can make its run, and then sees apart each spot that it promised to
-// separate. Nothing calls this. It ties the hints' claims to the game's own moves.
+// A player who takes a hint can make its run, and then has the sheets that it planned on, and sees
+// apart each spot that it promised to separate. Nothing calls this. It ties the hints' claims to
+// the game's own moves.
 pub fn hint_comes_true(take game: Game, wash: Wash, at_hand: SheetIndex) -> Bool {
   claim result
 
   if game.is_over or wash.bottles != full_bottles(game.cycle, game.number) { return true }
   hint = find_hint(wash, game.sheets, at_hand) else return true
   promised = separated_by(wash, game.sheets, hint.sheet, hint.blend)
+  planned = hint.made_on(game.sheets)
   spec foreseen = game.sheets + [hint.sheet.after(hint.blend)]
   game.take_hint(hint)
   if not game.run(hint.index, hint.blend) { return false }
@@ -355,5 +405,6 @@ pub fn hint_comes_true(take game: Game, wash: Wash, at_hand: SheetIndex) -> Bool
     evidence_lasts(wash, foreseen, game.sheets, spot)
   }
 
-  promised.all(spot => is_told_apart(wash, game.sheets, spot.sample, spot.dye))
+  game.sheets == planned
+    and promised.all(spot => is_told_apart(wash, game.sheets, spot.sample, spot.dye))
 }

@@ -183,6 +183,67 @@ test "with the stain on a sheet of its own, each hint helps, and they go on whil
   }
 }
 
+fn follow_greedy_hints(wash: Wash, start: [Sheet]) -> List<Sheet> {
+  var sheets = start.list()
+  while greedy_hint(wash, sheets, 0) is some(hint) { sheets = hint.made_on(sheets) }
+  sheets
+}
+
+// The owner counted the washes in which greedy hints miss a way to finish, after these openings.
+test "the hints finish each wash that greedy ones miss, and are the same wherever those finish" {
+  set_time_limit(5m)
+  first_five = Sheet { lanes: [Sample.stain] + Garment.all[..4].map(Sample.garment), runs: [:wwvs] }
+  (cycles, start, missed): (List<Cycle>, List<Sheet>, Int) = each(
+    ([:delicates, :cottons, :boil], three_sheets(:wwvs), 2093),
+    ([:eco], [first_five, Sheet {}, Sheet {}], 291),
+  )
+
+  var rescued = 0
+  for cycle in cycles {
+    for number in 1..=last_wash_number {
+      wash = deal(cycle, number)
+      (greedy, ending) = (follow_greedy_hints(wash, start), follow_helpful_hints(wash, start, 0))
+      if confusions(wash, greedy).is_empty() {
+        expect ending == greedy
+      } else if confusions(wash, ending).is_empty() {
+        rescued += 1
+      }
+    }
+  }
+
+  expect rescued == missed
+}
+
+// Outside the Eco wash, two dry sheets are always enough, since they can both have the key's
+// blends.
+test "after any one sheet, the hints finish, whatever is dabbed and at hand before each of them" (
+  number: WashNumber,
+  first: Sheet,
+  meddling: [([Sample; 5], SheetIndex); 6],
+) {
+  wash = deal(each(Cycle.delicates, :cottons, :boil), number)
+  var sheets: List<Sheet> = [first, Sheet {}, Sheet {}]
+  for (dabs, at_hand) in meddling {
+    if sheets[at_hand].is_dry() { sheets[at_hand] = Sheet { lanes: dabs.list() } }
+    if find_hint(wash, sheets, at_hand) is some(hint) { sheets = hint.made_on(sheets) }
+  }
+
+  expect confusions(wash, sheets).is_empty()
+}
+
+test "a hint leaves the stain off the last sheet, if five garments need its lanes" {
+  wash = deal(:delicates, 814)
+  sheets = [
+    Sheet {},
+    Sheet { lanes: [:garment(:shorts)], runs: [:wwvs] },
+    Sheet { lanes: [:stain], runs: [:vvss] },
+  ]
+
+  ending = follow_helpful_hints(wash, sheets, 0)
+  expect confusions(wash, ending).is_empty()
+  expect ending[0].lanes.size == 5 and not ending[0].lanes.has(:stain)
+}
+
 // A player's own sheets, any of which may be blank, dry, run or turned.
 test "hints help from any sheets, until nothing is confused or the paper or solvent can't help" (
   cycle: Cycle,

@@ -1,15 +1,101 @@
 // The hints that come from looking further ahead than one run.
-import ./blends { Solvent }
+import ./blends { Blend, Solvent }
 import ./bottles { is_within, poured_on }
-import ./evidence { Confusion, confusions, is_told_apart, separates_any }
-import ./game { sheet_count }
-import ./hints { Hint, can_make, filled_sheet, has_solvent, is_in_doubt, is_well_used }
+import ./evidence { Confusion, confusions, is_settled, is_told_apart, separates_any }
+import ./game { SheetIndex, sheet_count }
+import ./hints {
+  Hint, can_make, filled_sheet, has_solvent, is_in_doubt, is_most, is_thrifty, is_well_used,
+  separated_by, spoils,
+}
 import ./plans {
-  can_reach, empty_plan, includes, is_allowed, is_plan, separating_takes_a_run,
-  less_was_poured_before, ways_to_separate,
+  can_reach, can_solve, empty_plan, finish, includes, is_allowed, is_dead_end, is_plan, is_solvable,
+  more_dabs_keep_it_settled, settling_separates, separating_takes_a_run, less_was_poured_before,
+  ways_to_separate,
 }
 import ./sheets { Sample, Sheet, lanes_on_a_sheet }
 import ./wash { Wash }
+
+// A run after which the wash can still be solved. It separates something by itself if any such run
+// does. Otherwise it's one of the fewest that together would, so the hints that follow rely on it.
+pub fn careful_hint(wash: Wash, sheets: [Sheet], at_hand: SheetIndex) -> Hint? {
+  proved require is_solvable(wash, sheets)
+  claim (result is none) == confusions(wash, sheets).is_empty()
+  claim if result is some(hint) {
+    can_make(wash, sheets, hint)
+      and is_solvable(wash, hint.made_on(sheets))
+      and is_thrifty(wash, sheets, hint)
+  }
+
+  order = List.filled_by(sheet_count, index => index).sorted_by(index => index != at_hand)
+  for at, index in order {
+    invariant every tried in order[..at] {
+      sheets[tried].is_dry() or is_most(0, wash, sheets, tried, sheets[tried])
+    }
+
+    if sheets[index].is_dry() { continue }
+    if best_safe_run(wash, sheets, index, sheets[index]) is some(hint) { return hint }
+  }
+
+  confused = confusions(wash, sheets)
+  if order.first_where(index => sheets[index].is_dry()) is some(index) {
+    filled = filled_sheet(sheets[index].lanes, confused)
+    if best_safe_run(wash, sheets, index, filled) is some(hint) { return hint }
+  }
+
+  // It takes other dabs, or more than one run.
+  ways = openings(wash, sheets)
+  for at, way in ways {
+    invariant every tried in ways[..at] { is_dead_end(wash, sheets, tried) }
+
+    hint = next_run(wash, sheets, way, finish(wash, sheets, way) else continue)
+    return best_safe_run(wash, sheets, hint.index, hint.sheet) else hint
+  }
+
+  prove every ending: List<Sheet> {
+    if is_settled(wash, ending) and not confused.is_empty() {
+      separates_any(wash, ending, confused)
+    }
+  } by {
+    settling_separates(wash, sheets, ending, confused[0], confused)
+  }
+
+  none
+}
+
+// The run of this sheet that separates the most without spoiling the wash, if one separates any.
+fn best_safe_run(wash: Wash, sheets: [Sheet], index: SheetIndex, sheet: Sheet) -> Hint? {
+  proved require is_solvable(wash, sheets)
+  claim if result is none { is_most(0, wash, sheets, index, sheet) }
+  claim if result is some(hint) {
+    count = separated_by(wash, sheets, sheet, hint.blend).size
+    hint == Hint { index, sheet, blend: hint.blend }
+      and count > 0
+      and not spoils(wash, sheets, hint)
+      and is_most(count, wash, sheets, index, sheet)
+  }
+
+  var best: Blend? = none, most = 0
+  for at, blend in Blend.all {
+    invariant (best is none) == (most == 0) and most >= 0
+    invariant if best is some(chosen) {
+      most == separated_by(wash, sheets, sheet, chosen).size
+        and not spoils(wash, sheets, Hint { index, sheet, blend: chosen })
+    }
+
+    invariant every tried: Blend {
+      Int(tried) >= at
+        or separated_by(wash, sheets, sheet, tried).size <= most
+        or spoils(wash, sheets, Hint { index, sheet, blend: tried })
+    }
+
+    count = separated_by(wash, sheets, sheet, blend).size
+    if count > most and can_solve(wash, Hint { index, sheet: copy sheet, blend }.made_on(sheets)) {
+      (best, most) = (blend, count)
+    }
+  }
+
+  Hint { index, sheet, blend: try best }
+}
 
 // The first of the fewest runs that would together separate a spot, if there are any.
 pub fn opening_hint(wash: Wash, sheets: [Sheet]) -> Hint? {
@@ -29,7 +115,8 @@ pub fn opening_hint(wash: Wash, sheets: [Sheet]) -> Hint? {
     }
   }
 
-  next_run(wash, sheets, try openings(wash, sheets).first())
+  way = try openings(wash, sheets).first()
+  next_run(wash, sheets, way, way)
 }
 
 // The ways to separate a first spot. Those with the fewest runs come first, and then those that
@@ -57,22 +144,26 @@ fn openings(wash: Wash, sheets: [Sheet]) -> List<List<Sheet>> {
   )
 }
 
-// One of the way's runs. The stain's goes first, so that no sheet loses its rings on the way.
-fn next_run(wash: Wash, sheets: [Sheet], way: List<Sheet>) -> Hint {
+// One of the way's runs, dabbed for the whole plan. The stain's goes first, which keeps the rings.
+fn next_run(wash: Wash, sheets: [Sheet], way: [Sheet], plan: List<Sheet>) -> Hint {
   proved require is_plan(wash, sheets, way) and separates_any(wash, way, confusions(wash, sheets))
+  proved require is_plan(wash, sheets, plan) and includes(plan, way)
   claim can_make(wash, sheets, result)
+  claim if is_settled(wash, plan) { is_solvable(wash, result.made_on(sheets)) }
   claim if result.sheet.is_dry() { is_well_used(result.sheet, confusions(wash, sheets)) }
 
   confused = confusions(wash, sheets)
   proof separating_takes_a_run(wash, sheets, way, confused)
   to_run = List.filled_by(sheet_count, i => i).filter(i => way[i].runs.size > sheets[i].runs.size)
   index = to_run.first_where(i => way[i].lanes.has(:stain)) else to_run[0]
-  (own, planned) = (sheets[index], way[index])
+  (own, planned) = (sheets[index], plan[index])
   sheet = if own.is_dry() { topped_up(planned.lanes, own.lanes, confused) } else { own }
   hint = Hint { index, sheet, blend: planned.runs[own.runs.size] }
 
   // The rest of the plan can still be carried out, with whatever has been added to that sheet.
-  spec ending = way.with_item_at(index, Sheet { lanes: sheet.lanes, runs: planned.runs })
+  spec ending = plan.with_item_at(index, Sheet { lanes: sheet.lanes, runs: planned.runs })
+  prove includes(ending, plan)
+  proof more_dabs_keep_it_settled(wash, plan, ending)
   prove can_reach(wash, hint.made_on(sheets), ending)
   proof can_be_poured(wash, sheets, hint, ending)
   prove is_allowed(own, planned) and planned.runs.size > own.runs.size

@@ -3,7 +3,8 @@
 import ./blends { Blend, Solvent }
 import ./bottles { is_within, poured_on }
 import ./comparisons {
-  Comparison, comparing_separates, comparisons_for, has_had, has_made, separating_compares,
+  Comparison, comparing_separates, comparisons_for, has_had, has_made, is_parting,
+  separating_compares,
 }
 import ./dyes { Dye }
 import ./evidence {

@@ -85,3 +85,32 @@ pub proof fn settling_separates(
 
   claim separates_any(wash, ending, spots)
 }
+
+pub proof fn more_dabs_keep_it_settled(wash: Wash, plan: [Sheet], later: [Sheet]) {
+  require includes(later, plan)
+  claim if is_settled(wash, plan) { is_settled(wash, later) }
+
+  prove every spot: Confusion {
+    if is_told_apart(wash, plan, spot.sample, spot.dye) {
+      is_told_apart(wash, later, spot.sample, spot.dye)
+    }
+  } by {
+    more_dabs_keep_it_apart(wash, plan, later, spot)
+  }
+}
+
+proof fn more_dabs_keep_it_apart(wash: Wash, plan: [Sheet], later: [Sheet], spot: Confusion) {
+  require includes(later, plan) and is_told_apart(wash, plan, spot.sample, spot.dye)
+  claim is_told_apart(wash, later, spot.sample, spot.dye)
+
+  if not stands_apart(spot.dye, wash.stain, []) {
+    separating_compares(wash, plan, spot)
+    prove every made: Comparison {
+      if has_made(plan, spot.sample, made) and is_parting(spot.dye, wash.stain, made.blends) {
+        is_told_apart(wash, later, spot.sample, spot.dye)
+      }
+    } by {
+      comparing_separates(wash, later, spot, made)
+    }
+  }
+}
