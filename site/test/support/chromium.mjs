@@ -40,9 +40,10 @@ function connect(browser) {
   })
 }
 
-// Calls `use` with a function that runs a function in the page. `prepare` runs there before the
-// page's own script. The page is asked for less motion, so a run's result is shown at once.
-export async function withPage({ width, height, prepare }, use) {
+// Calls `use` with a function that runs a function in the page, and one that returns a screenshot
+// as a PNG in base64. `prepare` runs in the page before its own script. The page is asked for less
+// motion, so a run's result is shown at once. A `theme` of "light" or "dark" forces its colors.
+export async function withPage({ width, height, prepare, theme }, use) {
   const server = await serve(process.env.SITE)
   const profile = await mkdtemp(join(tmpdir(), "which-sock-ran-"))
   const flags = ["--headless", "--remote-debugging-pipe", `--user-data-dir=${profile}`]
@@ -60,14 +61,17 @@ export async function withPage({ width, height, prepare }, use) {
     await tell("Page.enable")
     await tell("Page.addScriptToEvaluateOnNewDocument", { source: `(${prepare})()` })
     await tell("Emulation.setDeviceMetricsOverride", { width, height, deviceScaleFactor: 1, mobile: false })
-    await tell("Emulation.setEmulatedMedia", { features: [{ name: "prefers-reduced-motion", value: "reduce" }] })
+    const features = [{ name: "prefers-reduced-motion", value: "reduce" }]
+    if (theme) features.push({ name: "forced-colors", value: "active" }, { name: "prefers-color-scheme", value: theme })
+    await tell("Emulation.setEmulatedMedia", { features })
     await tell("Page.navigate", { url: `http://127.0.0.1:${server.address().port}/` })
-    await use(async (code, ...values) => {
+    const inPage = async (code, ...values) => {
       const expression = `(${code})(...${JSON.stringify(values)})`
       const answer = await tell("Runtime.evaluate", { expression, awaitPromise: true, returnByValue: true })
       if (answer.exceptionDetails) throw new Error(answer.exceptionDetails.exception.description)
       return answer.result.value
-    })
+    }
+    return await use(inPage, async () => (await tell("Page.captureScreenshot")).data)
   } finally {
     browser.kill()
     await exited
