@@ -17,3 +17,8 @@ small { color: inherit; font-weight: 400 }
 canvas { display: block; width: 100%; cursor: default; outline-offset: -4px }
 
 .lookup { min-height: 1.2rem; margin: 0; padding: 0 0.6rem; font-size: 0.85rem; line-height: 1.2rem; text-align: center }
+
+/* The canvas is clear round the paper, and the words there are white. */
+@media (forced-colors: active) {
+  canvas { forced-color-adjust: none; background: var(--bench) }
+}

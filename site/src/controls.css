@@ -119,3 +119,10 @@ legend { width: 100%; padding: 0; font-size: 0.9rem; font-weight: 400; text-alig
 .others { display: flex; gap: 0.6rem }
 .others button { flex: 1 }
 .tally { color: var(--muted-foreground); font-size: 0.78rem; text-align: center }
+
+/* A dish is a picture, so it keeps its colors and its white, and so do the signs on it. */
+@media (forced-colors: active) {
+  .dish, .diamond, .used::after { forced-color-adjust: none }
+  .choice .dish { background-color: var(--paper) }
+  .used::after { color: var(--foreground) }
+}

@@ -38,3 +38,9 @@ li:nth-child(4n + 1) { margin-top: 0.45rem }
 @media (prefers-reduced-motion: no-preference) {
   .dot { transition: left 0.35s ease-out }
 }
+
+/* The chart keeps its colors. The picked spot's rows are outlined instead of yellow. */
+@media (forced-colors: active) {
+  .track { forced-color-adjust: none; color: var(--foreground) }
+  .candidate { outline: 2px solid Highlight; outline-offset: -1px }
+}

@@ -75,7 +75,7 @@ li:nth-child(3n + 1) canvas { animation-duration: 5s; animation-delay: -3.5s }
 }
 
 .cloth:enabled:hover canvas { scale: 1.07 }
-.cloth[aria-pressed="true"] .name { background: #ffd95e }
+.cloth[aria-pressed="true"] .name { background: #ffd95e; color: var(--foreground) }
 small { color: var(--muted-foreground); font-style: italic; line-height: 1.75rem }
 .faded canvas { opacity: 0.4 }
 button:disabled { opacity: 1 }

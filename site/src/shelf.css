@@ -39,3 +39,7 @@
 .figures { display: flex; align-items: baseline; gap: 0.15rem; font-size: 0.85rem; line-height: 1.1rem }
 .figures small { color: var(--muted-foreground); font-size: 0.72rem }
 .figures .short { color: var(--primary-text); font-weight: 700 }
+
+@media (forced-colors: active) {
+  .glass { forced-color-adjust: none }
+}
