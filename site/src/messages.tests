@@ -54,3 +54,22 @@ test "a message is in view, and on a laptop covers none of the run button, Hint 
   expect are_messages_in_view(tab, width, height)
   expect width == 390 or not is_a_button_covered(tab)
 }
+
+// All messages share one list, so this fills it.
+test "wherever the controls are beside the bench, no pile of messages covers them at any scroll" {
+  set_time_limit(120s)
+  tab = open_game()
+  dab(tab, ["Stain", "Ankle sock", "T-shirt", "Mitten", "Rugby sock"])
+  for _ in 0..3 { dab(tab, ["Scarf"]) }
+  expect tab.count(css(".toast")) == 3
+
+  for (width, height) in [(865, 600), (1024, 768), (1280, 800), (1440, 900), (2560, 1440)] {
+    tab.resize(width, height)
+    messages = tab.bounding_box(css(".toasts"))
+    controls = tab.bounding_box(css("[aria-label=Controls]"))
+    expect are_messages_in_view(tab, width, height)
+
+    // Scrolling moves the controls up and down, so only a message that's to their side is safe.
+    expect (width, messages.x + messages.width <= controls.x) == (width, true)
+  }
+}
