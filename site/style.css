@@ -57,6 +57,11 @@ main > header button { color: var(--primary-text); font-size: 0.875rem }
   .room { grid-template-columns: minmax(0, 1fr) }
 }
 
+/* Messages keep to the left of the controls: past the page's margin, its padding and their column. */
+@media (width > 54rem) {
+  .toasts { --toasts-inset: auto calc(max(0rem, 50% - 37rem) + 1.5rem + 21rem + 2rem) 1rem auto }
+}
+
 .panel {
   padding: 0.9rem 1rem 1rem;
   border: 1px solid var(--edge);
