@@ -57,9 +57,9 @@ main > header button { color: var(--primary-text); font-size: 0.875rem }
   .room { grid-template-columns: minmax(0, 1fr) }
 }
 
-/* Messages keep to the left of the controls: past the page's margin, its padding and their column. */
+/* The controls are in the bottom right corner, where messages would otherwise be. */
 @media (width > 54rem) {
-  .toasts { --toasts-inset: auto calc(max(0rem, 50% - 37rem) + 1.5rem + 21rem + 2rem) 1rem auto }
+  .toasts { --toasts-inset: auto auto 1rem 1rem }
 }
 
 .panel {

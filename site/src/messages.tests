@@ -55,7 +55,7 @@ test "a message is in view, and on a laptop covers none of the run button, Hint 
   expect width == 390 or not is_a_button_covered(tab)
 }
 
-// All messages share one list, so this fills it.
+// All of the page's own messages share one list, so this fills it.
 test "wherever the controls are beside the bench, no pile of messages covers them at any scroll" {
   set_time_limit(120s)
   tab = open_game()
@@ -72,4 +72,18 @@ test "wherever the controls are beside the bench, no pile of messages covers the
     // Scrolling moves the controls up and down, so only a message that's to their side is safe.
     expect (width, messages.x + messages.width <= controls.x) == (width, true)
   }
+}
+
+test "on a laptop, the notice of full storage, a message and a dialog don't get in each other's way" {
+  tab = open_game()
+  tab.resize(1280, 800)
+  tab.set_storage_full(true)
+  dab(tab, ["Stain", "Ankle sock", "T-shirt", "Mitten", "Rugby sock", "Scarf"])
+  expect tab.has_text(css("#notices"), "couldn't be saved") and tab.count(css(".toast")) == 1
+
+  (notice, message) = (tab.bounding_box(css("#notices p")), tab.bounding_box(css(".toast")))
+  controls = tab.bounding_box(css("[aria-label=Controls]"))
+  expect notice.x + notice.width <= controls.x and not notice.overlaps(message)
+  tab.click("How to play")
+  expect not tab.bounding_box(css("dialog")).overlaps(tab.bounding_box(css(".toast")))
 }
