@@ -113,7 +113,7 @@ pub fn explain_hint(wash: Wash, sheets: [Sheet], hint: Hint) -> Text {
   separated = separated_by(wash, sheets, hint.sheet, hint.blend)
   step = "{if hint.sheet.is_dry() { "Run" } else { "Turn" }} this sheet in {hint.blend.recipe()}."
   if separated.is_empty() {
-    return "{step} That won't be enough by itself, so another run must follow. Press Hint again for it."
+    return "{step} That won't be enough by itself, so another run must follow."
   }
 
   hues = Hue.all.filter(hue => separated.any(spot => spot.dye.hue == hue))

@@ -29,7 +29,7 @@ test "a hint names each hue that it will separate, and no other" {
 test "a hint that separates nothing by itself says that another run must follow" {
   sheet = Sheet { lanes: [:garment(:t_shirt)], runs: [:wwww] }
   expect explain_hint(handmade_wash(), [with_stain, sheet], Hint { index: 1, sheet, blend: :ssss })
-    == "Turn this sheet in pure spirit. That won't be enough by itself, so another run must follow. Press Hint again for it."
+    == "Turn this sheet in pure spirit. That won't be enough by itself, so another run must follow."
 }
 
 test "once nothing can be poured, the coach suggests no dab, run or turn on any sheet" {
