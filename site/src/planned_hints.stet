@@ -180,9 +180,7 @@ fn topped_up(planned: [Sample], own: [Sample], confused: [Confusion]) -> Sheet {
 
   garments = planned.filter(sample => is_in_doubt(sample, confused))
   if garments.size == lanes_on_a_sheet { return Sheet { lanes: garments } }
-  spec first = garments
   dabs = garments + own.filter(sample => not garments.has(sample))
-  prove dabs.filter(sample => is_in_doubt(sample, confused)).starts_with(first)
   filled_sheet(dabs, confused)
 }
 

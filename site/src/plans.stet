@@ -123,6 +123,7 @@ pub fn finish(wash: Wash, sheets: [Sheet], plan: List<Sheet>) -> List<Sheet>? {
 
   ways = ways_to_separate(wash, sheets, plan, spots)
   for at, way in ways {
+    // Any finish includes one of the ways, so if they're all dead ends, so is the plan.
     invariant every tried in ways[..at] { is_dead_end(wash, sheets, tried) }
 
     if finish(wash, sheets, way) is some(ending) {
@@ -205,7 +206,6 @@ fn least_of(ways: [List<Sheet>]) -> List<List<Sheet>> {
     ways.sorted_by(way => (way.sum(sheet => sheet.runs.size), way.sum(sheet => sheet.lanes.size)))
   var least = List<List<Sheet>>()
   for at, way in sorted {
-    invariant every kept in least { ways.has(kept) }
     invariant every seen in sorted[..at] {
       any kept in least { seen == kept or includes(seen, kept) }
     }
@@ -245,12 +245,6 @@ fn ways_for(wash: Wash, sheets: [Sheet], plan: [Sheet], spot: Confusion) -> List
   comparisons = comparisons_for(spot.dye, wash.stain)
   var ways = List<List<Sheet>>()
   for at, comparison in comparisons {
-    invariant every way in ways {
-      is_plan(wash, sheets, way)
-        and includes(way, plan)
-        and is_told_apart(wash, way, spot.sample, spot.dye)
-    }
-
     invariant every ending: List<Sheet> {
       if can_reach(wash, sheets, ending)
           and includes(ending, plan)

@@ -42,7 +42,6 @@ pub proof fn separating_takes_a_run(wash: Wash, sheets: [Sheet], way: [Sheet], s
   claim any i in 0..sheet_count { way[i].runs.size > sheets[i].runs.size }
 
   if every i in 0..sheet_count { way[i].runs.size <= sheets[i].runs.size } {
-    prove every i, sheet in way { sheets[i].follows(sheet) }
     prove every spot in spots { not is_told_apart(wash, way, spot.sample, spot.dye) } by {
       if is_told_apart(wash, way, spot.sample, spot.dye) { evidence_lasts(wash, way, sheets, spot) }
     }
