@@ -129,7 +129,7 @@ fn hints_solve(wash: Wash, sheets: [Sheet]) -> Bool {
 
 const blank_paper = [Sheet {}, Sheet {}, Sheet {}]
 
-// This made the table in eco_draws.stet.
+// This made the table in eco_draws.stet, when every hint was the greedy one.
 fn first_good_draw(number: WashNumber) -> Int {
   var draw = 0
   loop {

@@ -9,7 +9,7 @@ import ./hints {
 }
 import ./plans {
   can_reach, can_solve, empty_plan, finish, includes, is_allowed, is_dead_end, is_plan, is_solvable,
-  more_dabs_keep_it_settled, settling_separates, separating_takes_a_run, less_was_poured_before,
+  less_was_poured_before, more_dabs_keep_it_settled, separating_takes_a_run, settling_separates,
   ways_to_separate,
 }
 import ./sheets { Sample, Sheet, lanes_on_a_sheet }
