@@ -40,6 +40,19 @@ test "a wrong accusation loses, says why, and can't be taken back" {
   expect tab.is_disabled("Rugby sock: Ran") and tab.is_disabled("Dab Stain")
 }
 
+test "naming two of the three that ran loses, and the next wash is the cycle's first" {
+  tab = open_game()
+  choose_wash(tab, "Boil wash", 359)
+  accuse(tab, ["Scarf", "Bed sock"])
+  expect tab.is_visible("That won't wash.")
+  expect tab.texts(css(".culprits")) == ["It was the shorts, the scarf and the bed sock."]
+  expect tab.texts(css(".objections li")) == ["Nothing you named has the stain's Rhubarbin."]
+  expect paper(tab).split_text(". ").map(lane => Text(lane.cut(':').0))
+    == ["Stain", "Shorts", "Scarf", "Bed sock"]
+  tab.click("Next wash")
+  expect tab.is_visible("Boil wash, no. 1")
+}
+
 test "an accusation in the middle of a run leaves that sheet finished" {
   tab = open_game()
   dab(tab, ["Rugby sock"])

@@ -36,6 +36,17 @@ test "a wash is chosen by its cycle and its number, which has to be in range" {
   expect tab.is_visible("Boil wash, no. 999") and tab.is_visible("2 or 3 garments ran. Which?")
 }
 
+// README.md gives this as a limit.
+test "choosing a cycle replaces a number that was typed" {
+  tab = open_game()
+  tab.click("New wash")
+  tab.type("Number", "42")
+  tab.click("Boil wash")
+  expect tab.value("Number") == "1"
+  tab.click("Start")
+  expect tab.is_visible("Boil wash, no. 1")
+}
+
 test "the Eco wash is offered last, and says how it differs" {
   tab = open_game()
   tab.click("New wash")
@@ -288,6 +299,38 @@ test "a save from before there was a list loads with its midway washes listed" {
   tab = open_save(save_of_three)
   expect tab.count(css(".toast")) == 0 and tab.is_visible("Boil wash, no. 999")
   expect open_rows(tab) == [delicates_row, eco_row, cottons_row]
+}
+
+// Cottons no. 7 and Eco wash no. 7 were left with a dab each, and the first was then removed.
+const save_with_removal = `{"game":{"cycle":"boil","number":7,"sheets":[`
+  + `{"lanes":[],"runs":[]},{"lanes":[],"runs":[]},{"lanes":[],"runs":[]}],`
+  + `"cleared":{"bits":0},"suspects":{"bits":0},"has_had_hint":false,"is_over":false},`
+  + `"scores":[],"set_aside":[{"cycle":"eco","number":7,"sheets":[`
+  + `{"lanes":[{"garment":"scarf"}],"runs":[]},{"lanes":[],"runs":[]},{"lanes":[],"runs":[]}],`
+  + `"cleared":{"bits":0},"suspects":{"bits":0},"has_had_hint":false,"is_over":false},`
+  + `{"cycle":"cottons","number":7,"sheets":[`
+  + `{"lanes":["stain"],"runs":[]},{"lanes":[],"runs":[]},{"lanes":[],"runs":[]}],`
+  + `"cleared":{"bits":0},"suspects":{"bits":0},"has_had_hint":false,"is_over":false}],`
+  + `"removed":[["cottons",7]]}`
+
+test "a removal is saved by the wash's cycle and number" {
+  tab = open_game()
+  choose_wash(tab, "Cottons", 7)
+  dab(tab, ["Stain"])
+  choose_wash(tab, "Eco wash", 7)
+  dab(tab, ["Scarf"])
+  choose_wash(tab, "Boil wash", 7)
+  expect open_rows(tab) == ["Eco wash, no. 7: no runs", "Cottons, no. 7: no runs"]
+  tab.click("Remove Cottons, no. 7")
+  expect tab.stored(:local, "which-sock-ran") == save_with_removal
+}
+
+test "a save with a removal loads without that row, and still has the removed wash's game" {
+  tab = open_save(save_with_removal)
+  expect open_rows(tab) == ["Eco wash, no. 7: no runs"]
+  tab.click("Cancel")
+  choose_wash(tab, "Cottons", 7)
+  expect paper(tab) == "Dabs of Stain."
 }
 
 test "a row counts the runs and turns of every sheet" {

@@ -1,7 +1,7 @@
 import test_tabs { BrowserTab, css, wait }
 import ./player {
-  accuse, blends_described, bottles, choose_wash, dab, open_eco, open_game, paper, pick_spot,
-  run_in, turn_in,
+  accuse, advice, blends_described, bottles, choose_wash, dab, open_eco, open_game, paper,
+  pick_spot, run_in, turn_in,
 }
 
 with test_tabs
@@ -44,6 +44,22 @@ test "each run pours its blend, and one that can't be poured can be read about b
     tab.click(sheet)
     expect tab.texts(css(".advice"))[0].ends_with(ending)
   }
+}
+
+test "with two bottles empty, the run button names both, and one blend is left for the last run" {
+  set_time_limit(120s)
+  tab = open_eco(4)
+  dab(tab, ["Stain"])
+  run_in(tab, "pure water")
+  turn_in(tab, "1 water + 3 vinegar")
+  expect bottles(tab) == "0-0-7" and unavailable(tab).size == 14
+  dab(tab, ["Scarf"])
+  tab.click("2 water + 1 vinegar + 1 spirit")
+  expect tab.is_disabled("Not enough water or vinegar")
+  run_in(tab, "pure spirit")
+  expect bottles(tab) == "0-0-3"
+  expect advice(tab)
+    .ends_with("There's too little solvent for another run, so it's time to accuse.")
 }
 
 test "the bottles show what the chosen blend would take, and what it lacks" {
