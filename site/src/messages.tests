@@ -1,6 +1,7 @@
 // Where the page's messages appear.
 import test_tabs { BrowserTab, css }
 import ./player { choose_wash, dab, open_game, run_every_garment, run_in, turn_in }
+import ./saves { reload_with }
 
 with test_tabs
 
@@ -22,8 +23,7 @@ fn bring_up(tab: BrowserTab, message: Message) {
       expect tab.has_text(css(".toast"), "No run that's left")
     }
     :unreadable => {
-      tab.store(:local, "which-sock-ran", "not a save")
-      tab.reload()
+      reload_with(tab, "not a save")
       expect tab.has_text(css(".toast"), "Your saved game couldn't be read")
     }
   }

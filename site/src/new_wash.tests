@@ -3,6 +3,7 @@ import test_tabs { BoundingBox, BrowserTab, css, wait }
 import ./dealer { deal }
 import ./garments { Garment }
 import ./player { accuse, bottles, choose_wash, dab, open_game, paper, pick_spot, run_in, turn_in }
+import ./saves { open_save, save_elsewhere, save_unheard, saved_text }
 import ./verdict { dye_names, garment_names }
 
 with test_tabs
@@ -180,7 +181,7 @@ test "whichever wash is chosen, the game in play is kept unless the dialog says 
   }
 
   tab = open_game()
-  tab.store(:local, "which-sock-ran", json.encode(progress))
+  save_elsewhere(tab, json.encode(progress))
   tab.click("New wash")
   tab.type("Number", "{chosen}")
   warning = "Cottons, no. 1 is only practice, so you'll lose its sheets and marks."
@@ -288,13 +289,6 @@ const save_of_three = `{"game":{"cycle":"boil","number":999,"sheets":[`
   + `{"lanes":["stain"],"runs":["wwww","vvvv"]},{"lanes":[],"runs":[]},{"lanes":[],"runs":[]}],`
   + `"cleared":{"bits":0},"suspects":{"bits":0},"has_had_hint":false,"is_over":false}]}`
 
-fn open_save(text: Str) -> BrowserTab {
-  tab = open_game()
-  tab.store(:local, "which-sock-ran", text)
-  tab.reload()
-  tab
-}
-
 test "a save from before there was a list loads with its midway washes listed" {
   tab = open_save(save_of_three)
   expect tab.count(css(".toast")) == 0 and tab.is_visible("Boil wash, no. 999")
@@ -322,7 +316,7 @@ test "a removal is saved by the wash's cycle and number" {
   choose_wash(tab, "Boil wash", 7)
   expect open_rows(tab) == ["Eco wash, no. 7: no runs", "Cottons, no. 7: no runs"]
   tab.click("Remove Cottons, no. 7")
-  expect tab.stored(:local, "which-sock-ran") == save_with_removal
+  expect saved_text(tab) == save_with_removal
 }
 
 test "a save with a removal loads without that row, and still has the removed wash's game" {
@@ -399,7 +393,7 @@ test "a tab that missed another's removal doesn't bring that row back with its o
   tab = open_save(save_of_three)
   var newer = json.decode<Progress>(save_of_three)
   newer.remove(:eco, 2)
-  tab.store(:local, "which-sock-ran", json.encode(newer), is_heard: false)
+  save_unheard(tab, json.encode(newer))
   expect open_rows(tab) == [delicates_row, eco_row, cottons_row]
   tab.click("Remove Cottons, no. 1")
   expect rows(tab) == [delicates_row]

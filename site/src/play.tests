@@ -1,6 +1,7 @@
 import json
 import test_tabs { BrowserTab, css, open_tab, wait }
 import ./player { accuse, bottles, dab, open_game, paper, run_every_garment, run_in, choose_wash }
+import ./saves { open_save, reload_with, save_elsewhere, save_key, save_unheard, saved_text }
 
 with test_tabs
 
@@ -44,8 +45,7 @@ fn says_unreadable(tab: BrowserTab) -> Bool { tab.screen().contains(unreadable_n
 fn open_unreadable() -> BrowserTab {
   tab = open_game()
   expect not says_unreadable(tab)
-  tab.store(:local, "which-sock-ran", "not a save")
-  tab.reload()
+  reload_with(tab, "not a save")
   expect says_unreadable(tab)
   tab
 }
@@ -60,14 +60,14 @@ test "a save that can't be read is reported until the first move, and its text i
   expect not says_unreadable(tab)
   tab.reload()
   expect paper(tab) == "Dabs of Stain." and not says_unreadable(tab)
-  expect tab.stored(:local, "which-sock-ran.unread") == "not a save"
+  expect tab.stored(:local, "{save_key}.unread") == "not a save"
 }
 
 test "dismissing the report saves nothing, so the next visit makes it again" {
   tab = open_unreadable()
   tab.click(each("OK", "Dismiss"))
   wait(1m)
-  expect not says_unreadable(tab) and tab.stored(:local, "which-sock-ran") == "not a save"
+  expect not says_unreadable(tab) and saved_text(tab) == "not a save"
   tab.reload()
   expect says_unreadable(tab)
 }
@@ -92,7 +92,7 @@ test "a tab that still has its game when the save is spoiled carries on, and sav
   tab = open_game()
   dab(tab, ["Stain"])
   tab.reload()
-  tab.store(:local, "which-sock-ran", "not a save")
+  save_elsewhere(tab, "not a save")
   expect paper(tab) == "Dabs of Stain." and not says_unreadable(tab)
   dab(tab, ["Mitten"])
   tab.reload()
@@ -116,9 +116,8 @@ test "the report is in view on any screen, wherever the page is scrolled to" {
 test "a saved game that breaks the rules is set aside, and reported" {
   tab = open_game()
   dab(tab, ["Stain"])
-  text = tab.stored(:local, "which-sock-ran") else panic("nothing was saved")
-  tab.store(:local, "which-sock-ran", text.replace(`"sheets":[`, `"sheets":[{},`))
-  tab.reload()
+  text = saved_text(tab)
+  reload_with(tab, text.replace(`"sheets":[`, `"sheets":[{},`))
   expect tab.texts(css("[role=tab]")) == ["Sheet 1 blank", "Sheet 2 blank", "Sheet 3 blank"]
   expect says_unreadable(tab)
 }
@@ -135,9 +134,7 @@ fn save_with_spirit(number: Int, is_midway: Bool) -> Text {
 test "a save that has poured more than it had is unreadable, even in a wash that was left" {
   set_time_limit(120s)
   (number, is_midway) = (each(1, 2), each(false, true))
-  tab = open_game()
-  tab.store(:local, "which-sock-ran", save_with_spirit(number, is_midway))
-  tab.reload()
+  tab = open_save(save_with_spirit(number, is_midway))
   expect says_unreadable(tab) == (number == 1)
   if number == 1 {
     expect tab.is_visible("Cottons, no. 1")
@@ -164,9 +161,7 @@ const first_save = `{"game":{"cycle":"boil","number":1,"sheets":[`
   + `"scores":[{"cycle":"cottons","number":1,"stars":3}]}`
 
 test "a game that the first release saved comes back with the same spots, marks and record" {
-  tab = open_game()
-  tab.store(:local, "which-sock-ran", first_save)
-  tab.reload()
+  tab = open_save(first_save)
   expect tab.is_visible("Boil wash, no. 1") and paper(tab) == "Dabs of Mitten."
   expect not says_unreadable(tab)
   expect tab.attribute("Shorts: Clean", "aria-pressed") == "true"
@@ -185,12 +180,12 @@ test "a tab that missed a change of wash doesn't spend the new wash's sheet, or 
   dab(tab, ["Stain"])
   choose_wash(other, "Boil wash", 1)
   dab(other, ["Mitten"])
-  newer = other.stored(:local, "which-sock-ran")
-  tab.store(:local, "which-sock-ran", newer, is_heard: false)
+  newer = saved_text(other)
+  save_unheard(tab, newer)
   expect tab.is_visible("Cottons, no. 1")
 
   tab.click(each("Hint", "Run the sheet"))
-  expect tab.stored(:local, "which-sock-ran") == newer
+  expect saved_text(tab) == newer
   expect tab.is_visible("Boil wash, no. 1") and paper(tab) == "Dabs of Mitten."
   expect tab.has_text(css(".toast"), "The game changed in another tab")
   expect tab.count(css(".hint")) == 0
@@ -200,15 +195,15 @@ test "a tab that missed a change of wash isn't told what's confused, and neither
   set_time_limit(120s)
   (tab, other) = (open_game(), open_tab("/", browser: "other"))
   run_every_garment(tab)
-  other.store(:local, "which-sock-ran", tab.stored(:local, "which-sock-ran"))
+  save_elsewhere(other, saved_text(tab))
   choose_wash(other, "Cottons", 2)
-  newer = other.stored(:local, "which-sock-ran") else panic("nothing was saved")
-  tab.store(:local, "which-sock-ran", newer, is_heard: false)
+  newer = saved_text(other)
+  save_unheard(tab, newer)
 
   tab.click("Hint")
   expect tab.has_text(css(".toast"), "The game changed in another tab")
   expect not tab.screen().contains("confused")
-  expect tab.stored(:local, "which-sock-ran") == newer
+  expect saved_text(tab) == newer
   choose_wash(tab, "Cottons", 1)
   accuse(tab, ["Mitten", "Rugby sock"])
   expect tab.texts(css(".earned")) == ["Named what ran", "Had a sheet to spare", "Took no hints"]
@@ -245,10 +240,10 @@ test "no control in a tab that shows an old game changes the new one, and each s
   expect newer.toggle_dab(0, :stain)
   for garment in [Garment.mitten, :scarf] { newer.toggle_mark(garment, :suspected) }
   if each(false, true) { newer.accuse() }
-  tab.store(:local, "which-sock-ran", json.encode(newer), is_heard: false)
+  save_unheard(tab, json.encode(newer))
 
   for label in presses { tab.click(label) }
-  expect tab.stored(:local, "which-sock-ran") == json.encode(newer)
+  expect saved_text(tab) == json.encode(newer)
   expect tab.is_visible("Boil wash, no. 1")
   expect tab.has_text(css(".toast"), "The game changed in another tab")
 }
@@ -257,7 +252,7 @@ test "a tab that missed a change of wash doesn't overwrite the new wash's marks"
   (tab, other) = (open_game(), open_tab("/", browser: "other"))
   choose_wash(other, "Boil wash", 1)
   other.click("Scarf: Ran")
-  tab.store(:local, "which-sock-ran", other.stored(:local, "which-sock-ran"), is_heard: false)
+  save_unheard(tab, saved_text(other))
   tab.click("Scarf: Clean")
   expect tab.is_visible("Boil wash, no. 1")
     and tab.attribute("Scarf: Ran", "aria-pressed") == "true"
@@ -304,7 +299,7 @@ test "whatever Hint has to say, it's charged for and changes nothing else, or el
   }
 
   tab = open_game()
-  tab.store(:local, "which-sock-ran", json.encode(before))
+  save_elsewhere(tab, json.encode(before))
   tab.click("Sheet 1 {if runs.size == 1 { "run" } else { "turned" }}")
   tab.click("pure spirit")
 
@@ -312,11 +307,11 @@ test "whatever Hint has to say, it's charged for and changes nothing else, or el
   is_old = each(false, true)
   if is_old { before.toggle_mark(:shorts, :cleared) }
   text = json.encode(before)
-  if is_old { tab.store(:local, "which-sock-ran", text, is_heard: false) }
+  if is_old { save_unheard(tab, text) }
 
   tab.click("Hint")
   charged = text.replace(`"has_had_hint":false`, `"has_had_hint":true`)
-  expect tab.stored(:local, "which-sock-ran") == if is_old { text } else { charged }
+  expect saved_text(tab) == if is_old { text } else { charged }
   expect tab.screen().contains(answer) == not is_old
   expect tab.screen().contains("The game changed in another tab") == is_old
   expect tab.is_checked("pure spirit") == (is_old or not answer.starts_with("Turn"))

@@ -3,6 +3,7 @@ import ./player {
   accuse, advice, blends_described, bottles, choose_wash, dab, open_eco, open_game, paper,
   pick_spot, run_in, turn_in,
 }
+import ./saves { save_elsewhere, save_unheard, saved_text }
 
 with test_tabs
 
@@ -134,9 +135,9 @@ test "no reload, change of wash or old tab gives solvent back, but practice has 
   tab = open_eco(999)
   expect bottles(tab) == "5-7-3"
   dab(tab, ["Stain"])
-  before = tab.stored(:local, "which-sock-ran")
+  before = saved_text(tab)
   run_in(tab, "pure vinegar")
-  after = tab.stored(:local, "which-sock-ran")
+  after = saved_text(tab)
   expect bottles(tab) == "5-3-3"
   tab.reload()
   expect bottles(tab) == "5-3-3"
@@ -146,13 +147,13 @@ test "no reload, change of wash or old tab gives solvent back, but practice has 
   expect bottles(tab) == "5-3-3"
 
   // This is now a tab that missed the run.
-  tab.store(:local, "which-sock-ran", before)
-  tab.store(:local, "which-sock-ran", after, is_heard: false)
+  save_elsewhere(tab, before)
+  save_unheard(tab, after)
   expect bottles(tab) == "5-7-3"
   tab.click("pure vinegar")
   tab.click("Run the sheet")
   expect tab.has_text(css(".toast"), "The game changed in another tab")
-  expect bottles(tab) == "5-3-3" and tab.stored(:local, "which-sock-ran") == after
+  expect bottles(tab) == "5-3-3" and saved_text(tab) == after
 
   accuse(tab, ["Mitten", "Scarf"])
   choose_wash(tab, "Eco wash", 999)
@@ -174,9 +175,9 @@ test "a tab that catches up with a run drops the hint that it was showing" {
   set_time_limit(120s)
   tab = open_eco(1)
   tab.click("Hint")
-  hinted = tab.stored(:local, "which-sock-ran") else panic("nothing was saved")
+  hinted = saved_text(tab)
   poured = hinted.replace(`{"lanes":[],"runs":[]}]`, `{"lanes":["stain"],"runs":["wsss"]}]`)
-  tab.store(:local, "which-sock-ran", poured, is_heard: false)
+  save_unheard(tab, poured)
   expect tab.count(css(".hint")) == 1
   tab.click("Run the sheet")
   expect bottles(tab) == "6-5-0" and tab.count(css(".hint")) == 0
