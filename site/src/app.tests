@@ -1,5 +1,6 @@
 import test_tabs { BrowserTab, css, open_tab, wait }
-import ./player { accuse, dab, hue_at, hue_of, open_game, paper, run_in, turn_in }
+import ./pixels { has_ring_in_lane, hue_of, painted_in_lane, painted_on_square }
+import ./player { accuse, dab, open_game, paper, run_in, turn_in }
 
 with test_tabs
 
@@ -36,17 +37,6 @@ test "a sixth dab is refused, with the reason" {
 
   expect tab.attribute("Dab Bed sock", "aria-pressed") == "false"
   expect tab.has_text(css(".toast"), "A sheet has just 5 lanes.")
-}
-
-// Reads the painted spots up one lane of a sheet that hasn't been turned.
-fn painted_in_lane(tab: BrowserTab, lane: Int) -> List<Text> {
-  var found = List<Text>()
-  for distance in 1..=10 {
-    hue = hue_at(tab, 158.0 + 136.0 * F64(lane), 437.0 - 34.0 * F64(distance))
-    if hue != "paper" { found.push("{hue} {distance}") }
-  }
-
-  found
 }
 
 test "a run paints each dye at its distance, and says the same in words" {
@@ -99,20 +89,6 @@ test "there's no fourth sheet" {
   expect tab.texts(css("[role=tab]")) == ["Sheet 1 run", "Sheet 2 run", "Sheet 3 run"]
 }
 
-// Reads the painted spots on one of the top three squares of a turned sheet.
-fn painted_on_square(tab: BrowserTab, lane: Int) -> List<Text> {
-  var found = List<Text>()
-  for across in 1..=10 {
-    for up in 1..=10 {
-      // This is just beside the crossing of two grid lines, which would darken the color.
-      hue = hue_at(tab, 67.5 + 270.0 * F64(lane) + 17.0 * F64(across), 230.5 - 17.0 * F64(up))
-      if hue != "paper" { found.push("{hue} {across},{up}") }
-    }
-  }
-
-  found
-}
-
 test "turning the paper parts the dyes that traveled together" {
   set_time_limit(120s)
   tab = open_game()
@@ -136,12 +112,6 @@ test "a sheet is turned once, and not in the blend that it has had" {
   expect tab.texts(css("[role=tab]"))[0] == "Sheet 1 turned"
 }
 
-// Whether the top of a ring is painted round this distance, in the first lane.
-fn has_ring(tab: BrowserTab, distance: Int) -> Bool {
-  y = 440.0 - 34.0 * (F64(distance) + 0.48)
-  List.filled_by(10, i => 150.0 + F64(i)).any(x => hue_at(tab, x, y) != "paper")
-}
-
 test "the stain's spots are traced onto another sheet, but only in a blend that it has had" {
   set_time_limit(120s)
   tab = open_game()
@@ -149,12 +119,12 @@ test "the stain's spots are traced onto another sheet, but only in a blend that 
   run_in(tab, "pure vinegar")
   dab(tab, ["Mitten"])
   run_in(tab, "pure vinegar")
-  expect has_ring(tab, 6) and not has_ring(tab, 4)
+  expect has_ring_in_lane(tab, 0, :pink, 6) and not has_ring_in_lane(tab, 0, :pink, 4)
 
   // The stain has a pink spot at 4 cm in this blend, though nobody has seen it.
   dab(tab, ["Mitten"])
   run_in(tab, "pure spirit")
-  expect not has_ring(tab, 4) and not has_ring(tab, 6)
+  expect not has_ring_in_lane(tab, 0, :pink, 4) and not has_ring_in_lane(tab, 0, :pink, 6)
 }
 
 // The stain can turn up on a sheet that's still wet, on one that has dried, or on the proof, which
@@ -176,7 +146,7 @@ test "the rings, the notebook and the advice learn of the stain at the same mome
   if is_accused { accuse(tab, ["Mitten", "Scarf"]) }
   tab.click("Sheet 1 run")
   is_known = pause == 5s
-  expect has_ring(tab, 2) == is_known
+  expect has_ring_in_lane(tab, 0, :pink, 2) == is_known
   expect tab.texts(css(".stray"))
     == if is_known { ["✕ blue 8", "✕ yellow 7"] } else { List<Text>() }
   expect is_accused or tab.has_text(css(".advice"), "The rings trace the stain.") == is_known

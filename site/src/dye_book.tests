@@ -1,5 +1,6 @@
 import test_tabs { css }
-import ./player { click_bench, dab, open_game, run_in, turn_in }
+import ./pixels { Place, click_bench, in_lane, on_square }
+import ./player { dab, open_game, run_in, turn_in }
 
 with test_tabs
 
@@ -15,15 +16,15 @@ test "clicking a spot names the dyes that it could be, and a turn narrows them d
   tab = open_game()
   dab(tab, ["Ankle sock"])
   run_in(tab, "pure vinegar")
-  click_bench(tab, 150.0, 168.0)
+  click_bench(tab, in_lane(tab, 0, 8))
   expect tab.texts(css(".lookup")) == ["The pink at 8 cm could be Rhubarbin or Flamingine."]
   expect tab.count(css(".candidate")) == 2
 
   turn_in(tab, "pure spirit")
   expect tab.count(css(".candidate")) == 0
-  click_bench(tab, 201.0, 194.0)
+  click_bench(tab, on_square(tab, 0, 8, 2))
   expect tab.texts(css(".lookup")) == ["The pink at 8 cm, then 2 cm can only be Rhubarbin."]
-  click_bench(tab, 120.0, 100.0)
+  click_bench(tab, on_square(tab, 0, 3, 8))
   expect tab.texts(css(".lookup")) == ["Pick a spot to see which dyes it could be."]
 }
 
@@ -31,9 +32,12 @@ test "each of two spots that overlap can be picked, from its own side" {
   tab = open_game()
   dab(tab, ["Mitten"])
   run_in(tab, "pure water")
-  click_bench(tab, 135.0, 236.0)
+
+  // The blue leans to the left of the lane's middle, and the green to the right.
+  middle = in_lane(tab, 0, 6)
+  click_bench(tab, Place { ..middle, x: middle.x - 23.0 })
   expect tab.texts(css(".lookup")) == ["The blue at 6 cm can only be Duskol."]
-  click_bench(tab, 180.0, 236.0)
+  click_bench(tab, Place { ..middle, x: middle.x + 22.0 })
   expect tab.texts(css(".lookup")) == ["The green at 6 cm can only be Gherkinol."]
 }
 

@@ -9,7 +9,7 @@
 //     Scarf       custardine, rhubarbin, prawnol
 //     Bed sock    waspol, gherkinol, denimite
 //     Bobble hat  gherkinol, flamingine, mackerelin
-import test_tabs { BrowserTab, TestColor, css, open_tab, wait }
+import test_tabs { BrowserTab, css, open_tab, wait }
 import ./blends { Blend }
 
 // Few frames are drawn, so that a run is quick to wait for.
@@ -112,31 +112,3 @@ pub fn open_eco(number: Int) -> BrowserTab {
 }
 
 pub fn paper(tab: BrowserTab) -> Text { tab.attribute(css("#paper"), "aria-label") else "" }
-
-// A place on the bench is given in its layout's units: 840 across, or 400 on a phone.
-fn bench_zoom(tab: BrowserTab) -> F64 {
-  box = tab.bounding_box(css("#paper"))
-  box.width / if box.height > box.width { 400.0 } else { 840.0 }
-}
-
-pub fn click_bench(tab: BrowserTab, x: F64, y: F64) {
-  zoom = bench_zoom(tab)
-  tab.point_at(css("#paper"), x * zoom, y * zoom)
-  tab.pointer_down()
-  tab.pointer_up()
-}
-
-pub fn hue_at(tab: BrowserTab, x: F64, y: F64) -> Text {
-  zoom = bench_zoom(tab)
-  hue_of(tab.color_at(css("#paper"), x * zoom, y * zoom))
-}
-
-pub fn hue_of(color: TestColor) -> Text {
-  if min(color.r, min(color.g, color.b)) > 185 { return "paper" }
-  if color.r > 200 {
-    return if color.g > 150 { "yellow" } else { "pink" }
-  }
-
-  if color.r > 110 { return "mixed" }
-  if color.b > 180 { "blue" } else if color.g > 140 { "green" } else { "mixed" }
-}
