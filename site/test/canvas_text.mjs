@@ -34,14 +34,9 @@ function prepare() {
 }
 
 // Presses these controls, and returns the text that can then be read on the canvas.
-async function press(...labels) {
-  const frame = () => new Promise(requestAnimationFrame)
-  while (window.written.length === 0) await frame()
-  for (const label of labels) {
-    const controls = [...document.querySelectorAll("button, input, [role=tab]")]
-    controls.find(control => (control.ariaLabel ?? control.textContent) === label).click()
-    for (let i = 0; i < 4; i++) await frame()
-  }
+async function textAfter(...labels) {
+  await player.waitUntil(() => window.written.length > 0)
+  for (const label of labels) await player.press(label)
   return window.written.filter(piece => piece.fits && piece.shows()).map(({ text, x, y }) => ({ text, x, y }))
 }
 
@@ -106,12 +101,12 @@ const layouts = [{ width: 1280, height: 900, nameOffset: 30 }, { width: 390, hei
 
 for (const { width, height, nameOffset } of layouts) {
   await withPage({ width, height, prepare }, async inPage => {
-    let pieces = await inPage(press, "pure spirit")
+    let pieces = await inPage(textAfter, "pure spirit")
     assert.deepEqual(words(pieces), ["pure spirit", "cm", "Pick things off the line", "to dab them here."])
 
     // Once the sheet is run, the trough names its blend and not the picker's.
     const second = "2 water + 1 vinegar + 1 spirit"
-    pieces = await inPage(press, ...names.map(name => `Dab ${name}`), "pure vinegar", "Run the sheet", second)
+    pieces = await inPage(textAfter, ...names.map(name => `Dab ${name}`), "pure vinegar", "Run the sheet", second)
     assert.deepEqual(words(pieces), [...names, "pure vinegar", "cm"])
     assert.deepEqual(await readPleats(inPage, pieces, nameOffset), [
       "green 1; pink 6; mixed 8; yellow 10",
@@ -121,7 +116,7 @@ for (const { width, height, nameOffset } of layouts) {
       "green 1; blue 7; pink 8",
     ])
 
-    pieces = await inPage(press, "Turn it and run again", "pure water")
+    pieces = await inPage(textAfter, "Turn it and run again", "pure water")
     const legend = ["→ First run, across", "pure vinegar", "↑ Second run, up", second]
     assert.deepEqual(words(pieces), [...names, ...legend])
     assert.deepEqual(texts(legend.map(text => find(pieces, text)).sort((a, b) => a.y - b.y)), legend)

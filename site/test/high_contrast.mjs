@@ -13,28 +13,18 @@ const scenes = {
   over: ["Bed sock: Ran", "Accuse", "Yes, accuse"],
 }
 
-// These three run in the page.
+const save = { game: { cycle: "eco", number: 1, sheets: Array(3).fill({ lanes: [], runs: [] }) } }
 
-function prepare() {
-  const sheets = Array(3).fill({ lanes: [], runs: [] })
-  localStorage.setItem("which-sock-ran", JSON.stringify({ game: { cycle: "eco", number: 1, sheets } }))
-}
+// These two run in the page.
 
-async function press(labels) {
-  const frame = () => new Promise(requestAnimationFrame)
-  const find = label => [...document.querySelectorAll("button, input")]
-    .find(control => (control.ariaLabel ?? control.textContent) === label)
+async function setScene(labels) {
   const pickSpot = async () => {
     while (!document.querySelector(".diamond")) {
       document.querySelector("#paper").dispatchEvent(new KeyboardEvent("keydown", { key: "Enter", bubbles: true }))
-      await frame()
+      await player.waitFrames(4)
     }
   }
-  for (const label of labels) {
-    while (label !== "a spot" && !find(label)) await frame()
-    await (label === "a spot" ? pickSpot() : find(label).click())
-    for (let i = 0; i < 4; i++) await frame()
-  }
+  for (const label of labels) await (label === "a spot" ? pickSpot() : player.press(label))
   await Promise.all(document.getAnimations().map(animation => animation.finished))
 }
 
@@ -95,10 +85,10 @@ async function look(screenshot) {
 }
 
 function play(theme) {
-  return withPage({ width: 1280, height: 1400, prepare, theme }, async (inPage, screenshot) => {
+  return withPage({ width: 1280, height: 1400, save, theme }, async (inPage, screenshot) => {
     const seen = {}
     for (const [scene, labels] of Object.entries(scenes)) {
-      await inPage(press, labels)
+      await inPage(setScene, labels)
       seen[scene] = await inPage(look, await screenshot())
     }
     return seen

@@ -19,20 +19,15 @@ const games = [
 
 // This runs in the page.
 async function askForHint(sheetIndex) {
-  const frame = () => new Promise(requestAnimationFrame)
-  const button = () => [...document.querySelectorAll("button")].find(button => button.textContent === "Hint")
-  while (!button()) await frame()
-  document.querySelectorAll("[role=tab]")[sheetIndex].click()
-  await frame()
-  const began = performance.now()
-  button().click()
-  while (!document.querySelector(".hint, .toast")) await frame()
-  return { ms: Math.round(performance.now() - began), answer: document.querySelector(".hint, .toast").textContent }
+  await player.waitUntil(() => player.find("Hint"))
+  await player.press(document.querySelectorAll("[role=tab]")[sheetIndex].textContent)
+  const answer = () => document.querySelector(".hint, .toast")
+  const ms = await player.press("Hint", () => player.waitUntil(answer))
+  return { ms, answer: answer().textContent }
 }
 
 for (const game of games) {
-  const prepare = `() => localStorage.setItem("which-sock-ran", ${JSON.stringify(JSON.stringify({ game }))})`
-  await withPage({ width: 1280, height: 800, prepare }, async inPage => {
+  await withPage({ width: 1280, height: 800, save: { game } }, async inPage => {
     const { ms, answer } = await inPage(askForHint, 0)
     console.log(`In ${game.cycle} no. ${game.number}, Hint took ${ms} ms.`)
     assert.match(answer, /^(Run|Turn) this sheet in /)

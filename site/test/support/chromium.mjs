@@ -5,6 +5,7 @@ import { mkdtemp, readFile, rm } from "node:fs/promises"
 import { createServer } from "node:http"
 import { tmpdir } from "node:os"
 import { extname, join } from "node:path"
+import { addPlayer, storeSave } from "./player.mjs"
 
 const types = { ".html": "text/html", ".js": "text/javascript", ".svg": "image/svg+xml" }
 
@@ -40,10 +41,14 @@ function connect(browser) {
   })
 }
 
+// The text of a call, for the page to run.
+const sourceOf = (code, ...values) => `(${code})(...${JSON.stringify(values)})`
+
 // Calls `use` with a function that runs a function in the page, and one that returns a screenshot
-// as a PNG in base64. `prepare` runs in the page before its own script. The page is asked for less
-// motion, so a run's result is shown at once. A `theme` of "light" or "dark" forces its colors.
-export async function withPage({ width, height, prepare, theme }, use) {
+// as a PNG in base64. The page starts with the `save`, if there is one, and `prepare` runs in it
+// before its own script. It's asked for less motion, so a run's result is shown at once. A `theme`
+// of "light" or "dark" forces its colors.
+export async function withPage({ width, height, save, prepare, theme }, use) {
   const server = await serve(process.env.SITE)
   const profile = await mkdtemp(join(tmpdir(), "which-sock-ran-"))
   const flags = ["--headless", "--remote-debugging-pipe", `--user-data-dir=${profile}`]
@@ -59,14 +64,17 @@ export async function withPage({ width, height, prepare, theme }, use) {
     const { sessionId } = await send("Target.attachToTarget", { targetId, flatten: true })
     const tell = (method, params) => send(method, params, sessionId)
     await tell("Page.enable")
-    await tell("Page.addScriptToEvaluateOnNewDocument", { source: `(${prepare})()` })
+    const runFirst = (...call) => tell("Page.addScriptToEvaluateOnNewDocument", { source: sourceOf(...call) })
+    await runFirst(addPlayer)
+    if (save) await runFirst(storeSave, save)
+    if (prepare) await runFirst(prepare)
     await tell("Emulation.setDeviceMetricsOverride", { width, height, deviceScaleFactor: 1, mobile: false })
     const features = [{ name: "prefers-reduced-motion", value: "reduce" }]
     if (theme) features.push({ name: "forced-colors", value: "active" }, { name: "prefers-color-scheme", value: theme })
     await tell("Emulation.setEmulatedMedia", { features })
     await tell("Page.navigate", { url: `http://127.0.0.1:${server.address().port}/` })
     const inPage = async (code, ...values) => {
-      const expression = `(${code})(...${JSON.stringify(values)})`
+      const expression = sourceOf(code, ...values)
       const answer = await tell("Runtime.evaluate", { expression, awaitPromise: true, returnByValue: true })
       if (answer.exceptionDetails) throw new Error(answer.exceptionDetails.exception.description)
       return answer.result.value
