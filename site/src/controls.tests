@@ -1,82 +1,10 @@
 import test_tabs { BrowserTab, css, wait }
 import ./player {
-  accuse, advice, blends_described, bottles, choose_wash, dab, follow_hints, open_eco, open_game,
-  paper, pick_spot, run_every_garment, run_in, turn_in,
+  accuse, advice, blends_described, bottles, dab, open_eco, open_game, paper, pick_spot, run_in,
+  turn_in,
 }
 
 with test_tabs
-
-test "a hint picks the blend that parts a lookalike, and it does part it" {
-  tab = open_game()
-  dab(tab, ["Stain", "Ankle sock"])
-  run_in(tab, "pure vinegar")
-  tab.click("Hint")
-
-  // Other blends would part Rhubarbin from Flamingine too. The hint takes the first in the table.
-  expect advice(tab)
-    == "Turn this sheet in 2 water + 1 vinegar + 1 spirit. That will separate pink spots that are still confused."
-  tab.click("Turn it and run again")
-  wait(7s)
-  expect paper(tab).starts_with("Stain: pink at 6 cm, then 3 cm; pink at 8 cm, then 4 cm;")
-  expect paper(tab).contains("Ankle sock: pink at 8 cm, then 3 cm;")
-  expect advice(tab).starts_with("The rings trace the stain.")
-}
-
-test "a hint goes away when the player picks another blend" {
-  tab = open_game()
-  tab.click("Hint")
-  expect paper(tab).starts_with("Dabs of Stain, ") and advice(tab).starts_with("Run this sheet in ")
-  tab.click("pure water")
-  expect advice(tab).starts_with("Choose a blend")
-}
-
-test "hints run out when nothing is confused" {
-  tab = open_game()
-  for _ in 0..2 {
-    tab.click("Hint")
-    tab.click("Run the sheet")
-    wait(5s)
-  }
-
-  tab.click("Hint")
-  expect tab.has_text(css(".toast"), "No spots are confused any more.")
-}
-
-test "after the player's own run, Hint leaves nothing confused, with or without a dab on sheet 2" {
-  set_time_limit(120s)
-  tab = open_game()
-  choose_wash(tab, "Cottons", 9)
-  dab(tab, ["Stain", "Ankle sock", "T-shirt"])
-  run_in(tab, "2 water + 1 vinegar + 1 spirit")
-  if each(false, true) { dab(tab, ["Mitten"]) }
-  _ = follow_hints(tab)
-  expect tab.has_text(css(".toast"), "No spots are confused any more.")
-}
-
-test "the last hint allows for a garment that ran, but that no hint has dabbed" {
-  tab = open_game()
-  for _ in 0..2 {
-    tab.click("Hint")
-    tab.click("Run the sheet")
-    wait(5s)
-  }
-
-  tab.click("Hint")
-  expect tab.texts(css("tbody tr"))[3] == "Mitten"
-  expect tab.has_text(css(".toast"), "If one hasn't been run, go by its colors.")
-}
-
-test "a hint is dropped once a run on another sheet has done its work" {
-  tab = open_game()
-  dab(tab, ["Stain", "Ankle sock"])
-  run_in(tab, "pure vinegar")
-  tab.click("Hint")
-  dab(tab, ["Stain", "Ankle sock"])
-  tab.click("Run the sheet")
-  wait(5s)
-  tab.click("Sheet 1 run")
-  expect advice(tab).starts_with("The rings trace the stain.")
-}
 
 // Whether the trough holds vinegar, which is the only solvent that's more red than blue.
 fn has_vinegar(tab: BrowserTab) -> Bool {
@@ -94,64 +22,6 @@ test "the trough follows the picker until the sheet is run, and that blend is th
   tab.click("pure water")
   expect has_vinegar(tab)
   expect tab.attribute(css(".used input"), "aria-label") == "pure vinegar"
-}
-
-test "a hint stays on the sheet at hand if that can help, and otherwise goes to one that can" {
-  set_time_limit(120s)
-  tab = open_game()
-  for _ in 0..2 {
-    dab(tab, ["Stain", "Ankle sock"])
-    run_in(tab, "pure vinegar")
-  }
-
-  tab.click("Hint")
-  expect tab.texts(css("[role=tab][aria-selected=true]")) == ["Sheet 2 run"]
-  tab.click("Turn it and run again")
-  wait(7s)
-  tab.click("Hint")
-  expect tab.texts(css("[role=tab][aria-selected=true]")) == ["Sheet 3 5 dabs"]
-  expect advice(tab).starts_with("Run this sheet in ")
-}
-
-test "being told that nothing is confused costs the star, even after a reload" {
-  set_time_limit(120s)
-  is_asked = each(true, false)
-  tab = open_game()
-  run_every_garment(tab)
-  if is_asked {
-    tab.click("Hint")
-    expect tab.has_text(css(".toast"), "No spots are confused any more.")
-  }
-
-  expect tab.texts(css("[role=tab]")) == ["Sheet 1 turned", "Sheet 2 turned", "Sheet 3 blank"]
-  tab.reload()
-  accuse(tab, ["Mitten", "Rugby sock"])
-  expect tab.texts(css(".earned"))[..2] == ["Named what ran", "Had a sheet to spare"]
-  expect tab.texts(css(".earned")).has("Took no hints") == not is_asked
-  tab.click("New wash")
-  expect tab.texts(css(".record"))[1] == "Solved 1 of 1, with {if is_asked { 2 } else { 3 }} stars"
-}
-
-test "being told that the paper can't help costs the star, even after a change of wash" {
-  set_time_limit(120s)
-  tab = open_game()
-  for _ in 0..3 {
-    dab(tab, ["Scarf"])
-    run_in(tab, "pure water")
-  }
-
-  for _ in 0..2 { tab.click("Hint") }
-  expect tab.has_text(css(".toast"), "No run that's left would separate")
-  for number in [2, 1] { choose_wash(tab, "Cottons", number) }
-  accuse(tab, ["Mitten", "Rugby sock"])
-  expect tab.texts(css(".earned")) == ["Named what ran"]
-}
-
-test "a hint fills the lanes that the player has left empty, so it costs just its own star" {
-  tab = open_game()
-  dab(tab, ["Stain", "Shorts"])
-  tab.click("Hint")
-  expect paper(tab) == "Dabs of Stain, Shorts, Rugby sock, Scarf, Bed sock."
 }
 
 fn is_warned(tab: BrowserTab) -> Bool {

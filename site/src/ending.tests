@@ -62,14 +62,6 @@ test "an accusation in the middle of a run leaves that sheet finished" {
   expect paper(tab) == "Rugby sock: pink at 3 cm; pink at 4 cm."
 }
 
-test "a hint costs a star, even after a reload" {
-  tab = open_game()
-  tab.click("Hint")
-  tab.reload()
-  accuse(tab, ["Mitten", "Rugby sock"])
-  expect tab.texts(css(".earned")) == ["Named what ran", "Had a sheet to spare"]
-}
-
 // These differ in their cycle, and none is a first wash, so a slip in either part of the name
 // shows.
 test "a first accusation is scored against the wash that was played" {

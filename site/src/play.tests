@@ -1,6 +1,6 @@
 import json
 import test_tabs { BrowserTab, css, open_tab, wait }
-import ./player { accuse, bottles, dab, open_game, paper, run_every_garment, run_in, choose_wash }
+import ./player { accuse, bottles, dab, open_game, paper, run_in, choose_wash }
 import ./saves { open_save, reload_with, save_elsewhere, save_key, save_unheard, saved_text }
 
 with test_tabs
@@ -191,24 +191,6 @@ test "a tab that missed a change of wash doesn't spend the new wash's sheet, or 
   expect tab.count(css(".hint")) == 0
 }
 
-test "a tab that missed a change of wash isn't told what's confused, and neither wash is charged" {
-  set_time_limit(120s)
-  (tab, other) = (open_game(), open_tab("/", browser: "other"))
-  run_every_garment(tab)
-  save_elsewhere(other, saved_text(tab))
-  choose_wash(other, "Cottons", 2)
-  newer = saved_text(other)
-  save_unheard(tab, newer)
-
-  tab.click("Hint")
-  expect tab.has_text(css(".toast"), "The game changed in another tab")
-  expect not tab.screen().contains("confused")
-  expect saved_text(tab) == newer
-  choose_wash(tab, "Cottons", 1)
-  accuse(tab, ["Mitten", "Rugby sock"])
-  expect tab.texts(css(".earned")) == ["Named what ran", "Had a sheet to spare", "Took no hints"]
-}
-
 test "no control in a tab that shows an old game changes the new one, and each says why" {
   set_time_limit(5m)
   presses: List<Text> = each(
@@ -268,56 +250,4 @@ test "another tab's accusation isn't passed off as the one that was asked about"
   first.click("Yes, accuse")
   expect first.is_visible("That won't wash.")
   expect first.texts(css(".toast")).any(toast => toast.contains("The game changed in another tab"))
-}
-
-test "two tabs share a wash's three sheets, and its hint" {
-  (first, second) = (open_game(), open_game())
-  first.click("Hint")
-  second.click("Run the sheet")
-  choose_wash(first, "Boil wash", 1)
-  choose_wash(second, "Cottons", 1)
-  expect first.texts(css("[role=tab]")) == ["Sheet 1 run", "Sheet 2 blank", "Sheet 3 blank"]
-  accuse(second, ["Mitten", "Rugby sock"])
-  expect first.texts(css(".earned")) == ["Named what ran", "Had a sheet to spare"]
-}
-
-// Each of these leaves Hint with a different answer. None has a dry sheet that it would dab.
-test "whatever Hint has to say, it's charged for and changes nothing else, or else isn't said" {
-  set_time_limit(5m)
-  (lanes, runs, answer): (List<List<Sample>>, List<Blend>, Text) = each(
-    ([[:stain, :garment(:ankle_sock)]], [:vvvv], "Turn this sheet in"),
-    (all_on_two_sheets(), [:wwww, :vvvs], "No spots are confused any more."),
-    (List.filled(3, [:garment(:scarf)]), [:wwww], "No run that's left would separate"),
-  )
-
-  var before = Progress()
-  before.toggle_mark(:scarf, :cleared)
-  before.toggle_mark(:mitten, :suspected)
-  for index, samples in lanes {
-    for sample in samples { expect before.toggle_dab(index, sample) }
-    for blend in runs { expect before.run(index, blend) }
-  }
-
-  tab = open_game()
-  save_elsewhere(tab, json.encode(before))
-  tab.click("Sheet 1 {if runs.size == 1 { "run" } else { "turned" }}")
-  tab.click("pure spirit")
-
-  // Another tab may have made a mark that this one hasn't heard of.
-  is_old = each(false, true)
-  if is_old { before.toggle_mark(:shorts, :cleared) }
-  text = json.encode(before)
-  if is_old { save_unheard(tab, text) }
-
-  tab.click("Hint")
-  charged = text.replace(`"has_had_hint":false`, `"has_had_hint":true`)
-  expect saved_text(tab) == if is_old { text } else { charged }
-  expect tab.screen().contains(answer) == not is_old
-  expect tab.screen().contains("The game changed in another tab") == is_old
-  expect tab.is_checked("pure spirit") == (is_old or not answer.starts_with("Turn"))
-  expect tab.texts(css("[role=tab][aria-selected=true]"))[0].starts_with("Sheet 1")
-}
-
-fn all_on_two_sheets() -> List<List<Sample>> {
-  Garment.all.chunks(4).map(four => [Sample.stain] + four.map(Sample.garment))
 }

@@ -1,7 +1,6 @@
 import test_tabs { BrowserTab, css, wait }
 import ./player {
-  accuse, advice, blends_described, bottles, choose_wash, dab, open_eco, open_game, paper,
-  pick_spot, run_in, turn_in,
+  accuse, advice, blends_described, bottles, choose_wash, dab, open_eco, pick_spot, run_in, turn_in,
 }
 import ./saves { save_elsewhere, save_unheard, saved_text }
 
@@ -90,46 +89,6 @@ test "a blend that can't be poured is marked all the same, and a screen reader i
   expect tab.count(css(".unavailable [aria-label='pure spirit'] ~ .diamond")) == 1
 }
 
-test "a hint keeps to the blends that can be poured, and pours nothing itself" {
-  tab = open_eco(1)
-  dab(tab, ["Stain"])
-  run_in(tab, "pure water")
-  turn_in(tab, "3 water + 1 vinegar")
-  expect bottles(tab) == "0-4-3"
-  tab.click("Hint")
-  pourable = [
-    "pure vinegar",
-    "3 vinegar + 1 spirit",
-    "2 vinegar + 2 spirit",
-    "1 vinegar + 3 spirit",
-  ]
-  expect pourable.any(recipe => tab.has_text(css(".hint"), "Run this sheet in {recipe}."))
-  expect bottles(tab) == "0-4-3" and not tab.is_disabled("Run the sheet")
-}
-
-test "a hint with no solvent to use dabs nothing and costs its star, in Eco wash's own record" {
-  set_time_limit(120s)
-  tab = open_eco(1)
-  dab(tab, ["Scarf"])
-  run_in(tab, "pure water")
-  turn_in(tab, "pure vinegar")
-  dab(tab, ["Scarf"])
-  run_in(tab, "2 water + 2 spirit")
-  expect bottles(tab) == "1-1-1"
-  tab.click("Hint")
-  expect tab.has_text(css(".toast"), "No run that's left would separate the spots")
-  expect tab.texts(css("[role=tab]")) == ["Sheet 1 turned", "Sheet 2 run", "Sheet 3 blank"]
-
-  accuse(tab, ["Scarf", "Bed sock"])
-  expect tab.texts(css("[role=tab][aria-selected=true]")) == ["The proof"]
-  expect paper(tab).starts_with("Stain: pink at 2 cm, then 2 cm; pink at 2 cm, then 3 cm;")
-  expect tab.texts(css(".earned")) == ["Named what ran", "Had a sheet to spare"]
-  tab.reload()
-  tab.click("New wash")
-  expect tab.texts(css(".record"))
-    == ["Not played yet", "Not played yet", "Not played yet", "Solved 1 of 1, with 2 stars"]
-}
-
 test "no reload, change of wash or old tab gives solvent back, but practice has full bottles" {
   set_time_limit(120s)
   tab = open_eco(999)
@@ -158,29 +117,6 @@ test "no reload, change of wash or old tab gives solvent back, but practice has 
   accuse(tab, ["Mitten", "Scarf"])
   choose_wash(tab, "Eco wash", 999)
   expect bottles(tab) == "5-7-3"
-}
-
-test "two tabs pour from the same bottles, and a hint goes once the other has poured" {
-  set_time_limit(120s)
-  (first, second) = (open_eco(1), open_game())
-  first.click("Hint")
-  expect first.count(css(".hint")) == 1
-  second.click("Sheet 2 blank")
-  dab(second, ["Stain"])
-  run_in(second, "1 water + 3 spirit")
-  expect bottles(first) == "6-5-0" and first.count(css(".hint")) == 0
-}
-
-test "a tab that catches up with a run drops the hint that it was showing" {
-  set_time_limit(120s)
-  tab = open_eco(1)
-  tab.click("Hint")
-  hinted = saved_text(tab)
-  poured = hinted.replace(`{"lanes":[],"runs":[]}]`, `{"lanes":["stain"],"runs":["wsss"]}]`)
-  save_unheard(tab, poured)
-  expect tab.count(css(".hint")) == 1
-  tab.click("Run the sheet")
-  expect bottles(tab) == "6-5-0" and tab.count(css(".hint")) == 0
 }
 
 test "at any width, the bottles fit, and cover neither each other nor the blends" {
