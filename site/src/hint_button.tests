@@ -21,7 +21,10 @@ const no_useful_run = "No run that's left would separate the spots that are stil
 fn crossed(tab: BrowserTab) -> List<Text> { tab.texts(css("tbody tr:has(.stray) strong")) }
 
 // The label of the sheet at hand, such as "Sheet 2 run".
-fn at_hand(tab: BrowserTab) -> Text { tab.texts(css("[role=tab][aria-selected=true]"))[0] }
+fn at_hand(tab: BrowserTab) -> Text {
+  [label] = tab.texts(css("[role=tab][aria-selected=true]")) else panic("not just one is selected")
+  label
+}
 
 // What one press does to the bench.
 
@@ -57,11 +60,11 @@ test "a hint stays on the sheet at hand if that can help, and otherwise goes to 
   }
 
   tab.click("Hint")
-  expect tab.texts(css("[role=tab][aria-selected=true]")) == ["Sheet 2 run"]
+  expect at_hand(tab) == "Sheet 2 run"
   tab.click("Turn it and run again")
   wait(7s)
   tab.click("Hint")
-  expect tab.texts(css("[role=tab][aria-selected=true]")) == ["Sheet 3 5 dabs"]
+  expect at_hand(tab) == "Sheet 3 5 dabs"
   expect advice(tab).starts_with("Run this sheet in ")
 }
 
@@ -102,7 +105,7 @@ test "a hint is dropped once a run on another sheet has done its work" {
   expect advice(tab).starts_with("The rings trace the stain.")
 }
 
-test "hints run out when nothing is confused" {
+test "hints end when nothing is confused, and allow for a garment that ran but was never dabbed" {
   tab = open_game()
   for _ in 0..2 {
     tab.click("Hint")
@@ -111,18 +114,7 @@ test "hints run out when nothing is confused" {
   }
 
   tab.click("Hint")
-  expect tab.has_text(css(".toast"), "No spots are confused any more.")
-}
-
-test "the last hint allows for a garment that ran, but that no hint has dabbed" {
-  tab = open_game()
-  for _ in 0..2 {
-    tab.click("Hint")
-    tab.click("Run the sheet")
-    wait(5s)
-  }
-
-  tab.click("Hint")
+  expect tab.has_text(css(".toast"), nothing_confused)
   expect tab.texts(css("tbody tr"))[3] == "Mitten"
   expect tab.has_text(css(".toast"), "If one hasn't been run, go by its colors.")
 }
@@ -144,7 +136,7 @@ test "being told that nothing is confused costs the star, even after a reload" {
   run_every_garment(tab)
   if is_asked {
     tab.click("Hint")
-    expect tab.has_text(css(".toast"), "No spots are confused any more.")
+    expect tab.has_text(css(".toast"), nothing_confused)
   }
 
   expect tab.texts(css("[role=tab]")) == ["Sheet 1 turned", "Sheet 2 turned", "Sheet 3 blank"]
@@ -165,7 +157,7 @@ test "being told that the paper can't help costs the star, even after a change o
   }
 
   for _ in 0..2 { tab.click("Hint") }
-  expect tab.has_text(css(".toast"), "No run that's left would separate")
+  expect tab.has_text(css(".toast"), no_useful_run)
   for number in [2, 1] { choose_wash(tab, "Cottons", number) }
   accuse(tab, ["Mitten", "Rugby sock"])
   expect tab.texts(css(".earned")) == ["Named what ran"]
@@ -181,11 +173,11 @@ test "a hint with no solvent to use dabs nothing and costs its star, in Eco wash
   run_in(tab, "2 water + 2 spirit")
   expect bottles(tab) == "1-1-1"
   tab.click("Hint")
-  expect tab.has_text(css(".toast"), "No run that's left would separate the spots")
+  expect tab.has_text(css(".toast"), no_useful_run)
   expect tab.texts(css("[role=tab]")) == ["Sheet 1 turned", "Sheet 2 run", "Sheet 3 blank"]
 
   accuse(tab, ["Scarf", "Bed sock"])
-  expect tab.texts(css("[role=tab][aria-selected=true]")) == ["The proof"]
+  expect at_hand(tab) == "The proof"
   expect paper(tab).starts_with("Stain: pink at 2 cm, then 2 cm; pink at 2 cm, then 3 cm;")
   expect tab.texts(css(".earned")) == ["Named what ran", "Had a sheet to spare"]
   tab.reload()
@@ -203,8 +195,8 @@ test "whatever Hint has to say, it's charged for and changes nothing else, or el
   set_time_limit(5m)
   (lanes, runs, answer): (List<List<Sample>>, List<Blend>, Text) = each(
     ([[:stain, :garment(:ankle_sock)]], [:vvvv], "Turn this sheet in"),
-    (all_on_two_sheets(), [:wwww, :vvvs], "No spots are confused any more."),
-    (List.filled(3, [:garment(:scarf)]), [:wwww], "No run that's left would separate"),
+    (all_on_two_sheets(), [:wwww, :vvvs], nothing_confused),
+    (List.filled(3, [:garment(:scarf)]), [:wwww], no_useful_run),
   )
 
   var before = Progress()
@@ -232,7 +224,7 @@ test "whatever Hint has to say, it's charged for and changes nothing else, or el
   expect tab.screen().contains(answer) == not is_old
   expect tab.screen().contains("The game changed in another tab") == is_old
   expect tab.is_checked("pure spirit") == (is_old or not answer.starts_with("Turn"))
-  expect tab.texts(css("[role=tab][aria-selected=true]"))[0].starts_with("Sheet 1")
+  expect at_hand(tab).starts_with("Sheet 1")
 }
 
 // Hint in several tabs.
@@ -370,20 +362,10 @@ test "in an Eco wash, the hints don't waste the two runs that would settle it, e
   expect tab.texts(css(".earned")).has("Named what ran")
 }
 
-test "after the player's own run, Hint leaves nothing confused, with or without a dab on sheet 2" {
-  set_time_limit(120s)
-  tab = open_game()
-  choose_wash(tab, "Cottons", 9)
-  dab(tab, ["Stain", "Ankle sock", "T-shirt"])
-  run_in(tab, "2 water + 1 vinegar + 1 spirit")
-  if each(false, true) { dab(tab, ["Mitten"]) }
-  _ = follow_hints(tab)
-  expect tab.has_text(css(".toast"), "No spots are confused any more.")
-}
-
 test "a dab on the next sheet doesn't make the hints run out of paper or solvent" {
   set_time_limit(120s)
   (cycle, number, first, dabbed): (Text, Int, List<Text>, Text) = each(
+    ("Cottons", 9, ["Stain", "Ankle sock", "T-shirt"], "Mitten"),
     ("Boil wash", 359, ["Ankle sock", "T-shirt", "Mitten", "Rugby sock", "Shorts"], "Shorts"),
     ("Eco wash", 6, ["Stain", "Ankle sock", "T-shirt"], "Scarf"),
   )
@@ -392,7 +374,11 @@ test "a dab on the next sheet doesn't make the hints run out of paper or solvent
   choose_wash(tab, cycle, number)
   for name in first { dab(tab, [name]) }
   run_in(tab, default_blend)
-  if each(false, true) { dab(tab, [dabbed]) }
+  if each(false, true) {
+    dab(tab, [dabbed])
+    tab.click(each("Sheet 1 run", "Sheet 2 1 dab"))
+  }
+
   _ = follow_hints(tab)
   expect tab.has_text(css(".toast"), nothing_confused)
 }

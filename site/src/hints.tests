@@ -258,13 +258,6 @@ test "hints help from any sheets, until nothing is confused or the paper or solv
     or cycle == :eco and not can_dry_paper_help(wash, sheets)
 }
 
-test "one dab on the next sheet doesn't make the hints run out of paper" {
-  wash = deal(:cottons, 9)
-  first = Sheet { lanes: [:stain, :garment(:ankle_sock), :garment(:t_shirt)], runs: [:wwvs] }
-  second = each(Sheet {}, Sheet { lanes: [:garment(:mitten)] })
-  expect confusions(wash, follow_hints(wash, [first, second, Sheet {}])).is_empty()
-}
-
 // The blends for which an Eco wash has enough left, going by the letters in their names.
 fn pourable(wash: Wash, sheets: [Sheet]) -> List<Blend> {
   full = wash.bottles else panic("no bottles")
