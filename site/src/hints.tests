@@ -7,12 +7,38 @@ import ./helpers { handmade_wash }
 import ./sheets { spots_of }
 import ./wash { Cycle }
 
-fn follow_hints(wash: Wash, start: [Sheet]) -> List<Sheet> {
-  var sheets = start.list()
-  while find_hint(wash, sheets, 0) is some(hint) {
+const blank_paper = [Sheet {}, Sheet {}, Sheet {}]
+
+fn without_run(sheets: [Sheet], hint: Hint) -> List<Sheet> {
+  var others = sheets.list()
+  others[hint.index].runs.retain(blend => blend != hint.blend)
+  others
+}
+
+// Makes each hint's run until there's none, and checks that it helps. If one separates nothing by
+// itself, the next one that does has to rely on it.
+fn sheets_after_hints(
+  wash: Wash,
+  start: [Sheet],
+  at_hand: SheetIndex = 0,
+  hint_for: fn(Wash, [Sheet], SheetIndex) -> Hint? = find_hint,
+) -> List<Sheet> {
+  var sheets = start.list(), waiting = List<Hint>()
+  while hint_for(wash, sheets, at_hand) is some(hint) {
+    before = confusions(wash, sheets)
     sheets[hint.index] = hint.sheet.after(hint.blend)
+    after = confusions(wash, sheets)
+    expect after.all(spot => before.has(spot))
+    if after.size == before.size {
+      waiting.push(hint)
+      continue
+    }
+
+    expect waiting.all(earlier => confusions(wash, without_run(sheets, earlier)) == before)
+    waiting.clear()
   }
 
+  expect waiting.is_empty()
   sheets
 }
 
@@ -35,7 +61,7 @@ test "in every wash, following the hints shows up each stray dye, with a sheet t
   cycle = each(Cycle.all)
   for number in 1..=last_wash_number {
     wash = deal(cycle, number)
-    sheets = follow_hints(wash, [Sheet {}, Sheet {}, Sheet {}])
+    sheets = sheets_after_hints(wash, blank_paper)
     expect confusions(wash, sheets).is_empty() and sheets[2].is_dry()
     for garment in Garment.all {
       has_stray = wash.load.dyes_in(garment).any(dye => not wash.stain.has(dye))
@@ -44,7 +70,8 @@ test "in every wash, following the hints shows up each stray dye, with a sheet t
   }
 }
 
-// The owner wants hints that end with nothing confused to stay as they are.
+// These hints already solve every wash, and the Eco washes were picked to suit them. So a change to
+// the hints that alters one has gone further than it should: mend the hints and not the digest.
 test "the hints from blank paper are the ones that they have always been" {
   set_time_limit(120s)
   (cycle, digest) = each(
@@ -54,11 +81,8 @@ test "the hints from blank paper are the ones that they have always been" {
     (Cycle.eco, "77198edc1430942f"),
   )
 
-  endings = List.filled_by(last_wash_number, i => follow_hints(deal(cycle, i + 1), [
-    Sheet {},
-    Sheet {},
-    Sheet {},
-  ]))
+  endings =
+    List.filled_by(last_wash_number, i => sheets_after_hints(deal(cycle, i + 1), blank_paper))
   expect codec.hex(sha256.sha256(json.encode(endings)))[..16] == digest
 }
 
@@ -70,7 +94,7 @@ test "whatever has been dabbed, hints that start before any run leave a sheet to
   var game = Game(cycle, number)
   for (index, sample) in dabs { _ = game.toggle_dab(index, sample) }
   wash = deal(cycle, number)
-  sheets = follow_hints(wash, game.sheets)
+  sheets = sheets_after_hints(wash, game.sheets)
   expect confusions(wash, sheets).is_empty() and sheets.any(sheet => sheet.is_dry())
 }
 
@@ -131,34 +155,6 @@ test "a hint dabs the last dry sheet afresh, if its own dabs would separate noth
     == ["Stain", "Shorts", "Bed sock", "Bobble hat", "Ankle sock"]
 }
 
-fn without_run(sheets: [Sheet], hint: Hint) -> List<Sheet> {
-  var others = sheets.list()
-  others[hint.index].runs.retain(blend => blend != hint.blend)
-  others
-}
-
-// Follows the hints, and checks each. If it separates nothing by itself, the next one that does
-// has to rely on it.
-fn follow_helpful_hints(wash: Wash, start: [Sheet], at_hand: SheetIndex) -> List<Sheet> {
-  var sheets = start.list(), waiting = List<Hint>()
-  while find_hint(wash, sheets, at_hand) is some(hint) {
-    before = confusions(wash, sheets)
-    sheets[hint.index] = hint.sheet.after(hint.blend)
-    after = confusions(wash, sheets)
-    expect after.all(spot => before.has(spot))
-    if after.size == before.size {
-      waiting.push(hint)
-      continue
-    }
-
-    expect waiting.all(earlier => confusions(wash, without_run(sheets, earlier)) == before)
-    waiting.clear()
-  }
-
-  expect waiting.is_empty()
-  sheets
-}
-
 // The stain is run alone, and then every garment, which leaves no dry paper.
 fn three_sheets(blend: Blend) -> List<Sheet> {
   garments = Garment.all.map(Sample.garment)
@@ -176,20 +172,16 @@ test "with the stain on a sheet of its own, each hint helps, and they go on whil
 ) {
   // An Eco wash would have no solvent left by then.
   wash = deal(each(Cycle.delicates, :cottons, :boil), number)
-  sheets = follow_helpful_hints(wash, three_sheets(blend), at_hand)
+  sheets = sheets_after_hints(wash, three_sheets(blend), at_hand: at_hand)
   for next in Blend.all {
     turned = sheets.map(sheet => if sheet.can_run(next) { sheet.after(next) } else { sheet })
     expect confusions(wash, turned) == confusions(wash, sheets)
   }
 }
 
-fn follow_greedy_hints(wash: Wash, start: [Sheet]) -> List<Sheet> {
-  var sheets = start.list()
-  while greedy_hint(wash, sheets, 0) is some(hint) { sheets = hint.made_on(sheets) }
-  sheets
-}
-
-// The owner counted the washes in which greedy hints miss a way to finish, after these openings.
+// After these runs of a player's own, greedy hints often leave spots confused that the paper could
+// have separated. `missed` is how many such washes there are, by a count that was made apart from
+// this code, so rescuing fewer means that the look-ahead has overlooked a way to finish.
 test "the hints finish each wash that greedy ones miss, and are the same wherever those finish" {
   set_time_limit(5m)
   first_five = Sheet { lanes: [Sample.stain] + Garment.all[..4].map(Sample.garment), runs: [:wwvs] }
@@ -202,7 +194,8 @@ test "the hints finish each wash that greedy ones miss, and are the same whereve
   for cycle in cycles {
     for number in 1..=last_wash_number {
       wash = deal(cycle, number)
-      (greedy, ending) = (follow_greedy_hints(wash, start), follow_helpful_hints(wash, start, 0))
+      greedy = sheets_after_hints(wash, start, hint_for: greedy_hint)
+      ending = sheets_after_hints(wash, start)
       if confusions(wash, greedy).is_empty() {
         expect ending == greedy
       } else if confusions(wash, ending).is_empty() {
@@ -239,7 +232,7 @@ test "a hint leaves the stain off the last sheet, if five garments need its lane
     Sheet { lanes: [:stain], runs: [:vvss] },
   ]
 
-  ending = follow_helpful_hints(wash, sheets, 0)
+  ending = sheets_after_hints(wash, sheets)
   expect confusions(wash, ending).is_empty()
   expect ending[0].lanes.size == 5 and not ending[0].lanes.has(:stain)
 }
@@ -252,7 +245,7 @@ test "hints help from any sheets, until nothing is confused or the paper or solv
   at_hand: SheetIndex,
 ) {
   wash = deal(cycle, number)
-  sheets = follow_helpful_hints(wash, chosen, at_hand)
+  sheets = sheets_after_hints(wash, chosen, at_hand: at_hand)
   expect confusions(wash, sheets).is_empty()
     or not sheets.any(sheet => sheet.is_dry())
     or cycle == :eco and not can_dry_paper_help(wash, sheets)
