@@ -3,7 +3,8 @@ import sha256
 import ./blends { Blend }
 import ./evidence { confusions }
 import ./game { Game }
-import ./hints { Hint, find_hint }
+import ./hint_choice { find_hint }
+import ./hints { Hint }
 import ./sheets { Sample, Sheet }
 import ./verdict { proof_sheet }
 

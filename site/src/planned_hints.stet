@@ -1,18 +1,17 @@
 // The hints that come from looking further ahead than one run.
 import ./blends { Blend, Solvent }
-import ./bottles { is_within, poured_on }
-import ./evidence { Confusion, confusions, is_settled, is_told_apart, separates_any }
+import ./bottles { poured_on }
+import ./evidence { confusions, is_settled, is_told_apart, separates_any }
 import ./game { SheetIndex, sheet_count }
-import ./hints {
-  Hint, can_make, filled_sheet, has_solvent, is_in_doubt, is_most, is_thrifty, is_well_used,
-  separated_by, spoils,
-}
+import ./hint_dabs { filled_sheet, topped_up }
+import ./hint_rules { can_make, is_most, is_thrifty, is_well_used, spoils }
+import ./hints { Hint, has_solvent, separated_by }
 import ./plans {
   can_reach, can_solve, empty_plan, finish, includes, is_allowed, is_dead_end, is_plan, is_solvable,
   less_was_poured_before, more_dabs_keep_it_settled, separating_takes_a_run, settling_separates,
   ways_to_separate,
 }
-import ./sheets { Sample, Sheet, lanes_on_a_sheet }
+import ./sheets { Sheet }
 import ./wash { Wash }
 
 // A run after which the wash can still be solved. It separates something by itself if any such run
@@ -169,19 +168,6 @@ fn next_run(wash: Wash, sheets: [Sheet], way: [Sheet], plan: List<Sheet>) -> Hin
   prove is_allowed(own, planned) and planned.runs.size > own.runs.size
   prove hint.sheet.can_run(hint.blend)
   hint
-}
-
-// A dry sheet with the planned dabs, whose other lanes are filled as they usually are.
-fn topped_up(planned: [Sample], own: [Sample], confused: [Confusion]) -> Sheet {
-  proved require planned.size <= lanes_on_a_sheet
-  proved require every sample in planned { sample == :stain or is_in_doubt(sample, confused) }
-  claim result.is_dry() and is_well_used(result, confused)
-  claim every sample in planned { result.lanes.has(sample) }
-
-  garments = planned.filter(sample => is_in_doubt(sample, confused))
-  if garments.size == lanes_on_a_sheet { return Sheet { lanes: garments } }
-  dabs = garments + own.filter(sample => not garments.has(sample))
-  filled_sheet(dabs, confused)
 }
 
 // A run that leads to an ending within the bottles can itself be poured.

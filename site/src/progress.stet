@@ -7,7 +7,8 @@ import ./dealer { WashNumber, deal, last_wash_number }
 import ./evidence { confusions }
 import ./game { Game, Mark, SheetIndex }
 import ./garments { Garment }
-import ./hints { Answer, find_hint }
+import ./hint_choice { find_hint }
+import ./hints { Answer }
 import ./sheets { Sample }
 import ./wash { Cycle, Wash }
 

@@ -1,10 +1,14 @@
 import codec
 import json
 import sha256
+import ./blends { Blend }
 import ./dealer { WashNumber, deal, last_wash_number }
 import ./dyes { Dye }
+import ./evidence { Confusion }
+import ./garments { Garment }
 import ./helpers { handmade_wash }
-import ./sheets { spots_of }
+import ./hint_dabs { filled_sheet }
+import ./sheets { Sample, spots_of }
 import ./wash { Cycle }
 
 const blank_paper = [Sheet {}, Sheet {}, Sheet {}]
