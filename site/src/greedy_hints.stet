@@ -2,10 +2,10 @@
 import ./blends { Blend }
 import ./evidence { confusions }
 import ./game { SheetIndex, sheet_count }
-import ./hint_dabs { dry_paper_is_no_use, filled_sheet, is_in_doubt, redabbed_sheet }
+import ./hint_dabs { dry_paper_is_no_use, usual_dabs, is_full_of_doubt, dabs_for_solvent_left }
 import ./hint_rules { can_make, is_well_used }
-import ./hints { Hint, separated_by }
-import ./sheets { Sheet, lanes_on_a_sheet }
+import ./hints { Hint, separated_by, sheet_to_dab, sheets_to_turn }
+import ./sheets { Sheet }
 import ./wash { Wash }
 
 // The run that does best by itself, with no thought for those that will follow.
@@ -53,48 +53,29 @@ pub fn greedy_hint(wash: Wash, sheets: [Sheet], at_hand: SheetIndex) -> Hint? {
     confusions(wash, sheets).is_empty() or every sheet in sheets { not sheet.is_dry() }
   }
 
-  if find_turn(wash, sheets, at_hand) is some(hint) { return hint }
-
-  index = if sheets[at_hand].is_dry() {
-    at_hand
-  } else {
-    try sheets.find_where(sheet => sheet.is_dry())
+  for index in sheets_to_turn(sheets, at_hand) {
+    if best_blend(wash, sheets, sheets[index]) is some(blend) {
+      return Hint { index, sheet: sheets[index], blend }
+    }
   }
+
+  index = try sheet_to_dab(sheets, at_hand)
 
   // The stain needn't push a garment off a full sheet, if it can be compared from another.
   (own, confused) = (sheets[index], confusions(wash, sheets))
-  is_full =
-    own.lanes.size == lanes_on_a_sheet and own.lanes.all(sample => is_in_doubt(sample, confused))
-  if is_full and best_blend(wash, sheets, own) is some(blend) {
+  if is_full_of_doubt(own, confused) and best_blend(wash, sheets, own) is some(blend) {
     return Hint { index, sheet: own, blend }
   }
 
-  filled = filled_sheet(own.lanes, confused)
-  if best_blend(wash, sheets, filled) is some(blend) { return Hint { index, sheet: filled, blend } }
+  usual = usual_dabs(own.lanes, confused)
+  if best_blend(wash, sheets, usual) is some(blend) { return Hint { index, sheet: usual, blend } }
 
-  sheet = redabbed_sheet(wash, sheets, filled) else {
+  sheet = dabs_for_solvent_left(wash, sheets, usual) else {
     proof dry_paper_is_no_use(wash, sheets)
     return none
   }
 
   Hint { index, sheet, blend: try best_blend(wash, sheets, sheet) }
-}
-
-// A turn that would separate something, on the sheet at hand if possible.
-fn find_turn(wash: Wash, sheets: [Sheet], at_hand: SheetIndex) -> Hint? {
-  require sheets.size == sheet_count
-
-  if not sheets[at_hand].is_dry() and best_blend(wash, sheets, sheets[at_hand]) is some(blend) {
-    return Hint { index: at_hand, sheet: sheets[at_hand], blend }
-  }
-
-  for index, sheet in sheets {
-    if not sheet.is_dry() and best_blend(wash, sheets, sheet) is some(blend) {
-      return Hint { index, sheet, blend }
-    }
-  }
-
-  none
 }
 
 fn best_blend(wash: Wash, sheets: [Sheet], sheet: Sheet) -> Blend? {

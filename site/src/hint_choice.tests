@@ -7,7 +7,7 @@ import ./dyes { Dye }
 import ./evidence { Confusion }
 import ./garments { Garment }
 import ./helpers { handmade_wash }
-import ./hint_dabs { filled_sheet }
+import ./hint_dabs { usual_dabs }
 import ./sheets { Sample, spots_of }
 import ./wash { Cycle }
 
@@ -129,7 +129,7 @@ test "a hint keeps the player's dabs, except to make room for one that's needed"
     == ["Stain", "Scarf", "Shorts", "Bed sock", "Bobble hat"]
 
   just_mitten = [Confusion { sample: :garment(:mitten), dye: :blushine }]
-  expect filled_sheet(sheet.lanes, just_mitten).lanes == [:stain, :garment(:mitten)] + sheet.lanes
+  expect usual_dabs(sheet.lanes, just_mitten).lanes == [:stain, :garment(:mitten)] + sheet.lanes
 }
 
 test "five garments that are in doubt keep their sheet, if the stain can be traced onto it" {

@@ -1,6 +1,9 @@
-// Which samples a hint dabs on a dry sheet.
+// Which samples a hint dabs on a dry sheet. That's usually `usual_dabs`. The exceptions are a sheet
+// that the player has filled well, solvent that's short, and a plan that needs certain samples.
 import ./blends { Blend }
-import ./evidence { Confusion, confusions, is_told_apart, own_blend, stands_apart, stands_apart_between }
+import ./evidence {
+  Confusion, confusions, is_told_apart, own_blend, stands_apart, stands_apart_between,
+}
 import ./game { sheet_count }
 import ./garments { Garment }
 import ./hint_rules { is_well_used }
@@ -11,13 +14,18 @@ import ./wash { Wash }
 part proofs/hint_dabs
 
 // Whether the sample is a garment that has a confused spot.
-pub fn is_in_doubt(sample: Sample, confused: [Confusion]) -> Bool {
+fn is_in_doubt(sample: Sample, confused: [Confusion]) -> Bool {
   sample != :stain and confused.any(spot => spot.sample == sample)
+}
+
+// Whether every lane has a garment that's in doubt, so that the stain would push one off.
+pub fn is_full_of_doubt(sheet: Sheet, confused: [Confusion]) -> Bool {
+  sheet.lanes.size == lanes_on_a_sheet and sheet.lanes.all(sample => is_in_doubt(sample, confused))
 }
 
 // Dabs the stain, and then the garments that are in doubt: first the player's own, and then those
 // that have the most confused spots. The player's other dabs stay if there's room.
-pub fn filled_sheet(own: [Sample], confused: [Confusion]) -> Sheet {
+pub fn usual_dabs(own: [Sample], confused: [Confusion]) -> Sheet {
   claim result.is_dry() and result.lanes.has(:stain) and is_well_used(result, confused)
   claim confused.is_empty() or any spot in confused { result.lanes.has(spot.sample) }
   claim every i, sample in own.filter(sample => is_in_doubt(sample, confused)) {
@@ -36,13 +44,13 @@ pub fn filled_sheet(own: [Sample], confused: [Confusion]) -> Sheet {
   Sheet { lanes: needed + others }
 }
 
-// The blends that are left may separate nothing on the filled sheet, and still help a garment that
+// The blends that are left may separate nothing on the usual sheet, and still help a garment that
 // it had no room for. This makes room for those, if there are any.
-pub fn redabbed_sheet(wash: Wash, sheets: [Sheet], filled: Sheet) -> Sheet? {
+pub fn dabs_for_solvent_left(wash: Wash, sheets: [Sheet], usual: Sheet) -> Sheet? {
   require sheets.size == sheet_count
-  proved require filled.is_dry() and filled.lanes.has(:stain)
-  proved require is_well_used(filled, confusions(wash, sheets))
-  proved require every blend: Blend { separated_by(wash, sheets, filled, blend).is_empty() }
+  proved require usual.is_dry() and usual.lanes.has(:stain)
+  proved require is_well_used(usual, confusions(wash, sheets))
+  proved require every blend: Blend { separated_by(wash, sheets, usual, blend).is_empty() }
 
   claim if result is some(sheet) {
     sheet.is_dry()
@@ -56,11 +64,11 @@ pub fn redabbed_sheet(wash: Wash, sheets: [Sheet], filled: Sheet) -> Sheet? {
 
   separable = confusions(wash, sheets).filter(spot => can_separate(wash, sheets, spot))
   if separable.is_empty() { return none }
-  prove every spot in separable { not filled.lanes.has(spot.sample) } by {
-    dry_paper_separates(wash, sheets, filled, spot)
+  prove every spot in separable { not usual.lanes.has(spot.sample) } by {
+    dry_paper_separates(wash, sheets, usual, spot)
   }
 
-  redabbed = with_room_for(filled, separable)
+  redabbed = with_room_for(usual, separable)
   prove any blend: Blend { not separated_by(wash, sheets, redabbed, blend).is_empty() } by {
     if separable.first_where(spot => redabbed.lanes.has(spot.sample)) is some(spot) {
       dry_paper_separates(wash, sheets, redabbed, spot)
@@ -99,7 +107,7 @@ fn with_room_for(full: Sheet, spots: [Confusion]) -> Sheet {
 }
 
 // A dry sheet with the planned dabs, whose other lanes are filled as they usually are.
-pub fn topped_up(planned: [Sample], own: [Sample], confused: [Confusion]) -> Sheet {
+pub fn dabs_for_plan(planned: [Sample], own: [Sample], confused: [Confusion]) -> Sheet {
   proved require planned.size <= lanes_on_a_sheet
   proved require every sample in planned { sample == :stain or is_in_doubt(sample, confused) }
   claim result.is_dry() and is_well_used(result, confused)
@@ -108,5 +116,5 @@ pub fn topped_up(planned: [Sample], own: [Sample], confused: [Confusion]) -> She
   garments = planned.filter(sample => is_in_doubt(sample, confused))
   if garments.size == lanes_on_a_sheet { return Sheet { lanes: garments } }
   dabs = garments + own.filter(sample => not garments.has(sample))
-  filled_sheet(dabs, confused)
+  usual_dabs(dabs, confused)
 }

@@ -42,3 +42,38 @@ pub fn separated_by(wash: Wash, sheets: [Sheet], sheet: Sheet, blend: Blend) -> 
   afterward = sheets + [sheet.after(blend)]
   confusions(wash, sheets).filter(spot => is_told_apart(wash, afterward, spot.sample, spot.dye))
 }
+
+// The sheets that have been run, in the order that a hint tries turning them.
+pub fn sheets_to_turn(sheets: [Sheet], at_hand: SheetIndex) -> List<SheetIndex> {
+  require sheets.size == sheet_count
+  claim every index: SheetIndex { result.has(index) == not sheets[index].is_dry() }
+
+  at_hand_first(at_hand).filter(index => not sheets[index].is_dry())
+}
+
+// The dry sheet that a hint would spend next, if there is one.
+pub fn sheet_to_dab(sheets: [Sheet], at_hand: SheetIndex) -> SheetIndex? {
+  require sheets.size == sheet_count
+  claim match result {
+    some(index) => sheets[index].is_dry()
+    none => every sheet in sheets { not sheet.is_dry() }
+  }
+
+  at_hand_first(at_hand).first_where(index => sheets[index].is_dry())
+}
+
+// A hint keeps to the sheet at hand if it can, and otherwise takes them in their order.
+fn at_hand_first(at_hand: SheetIndex) -> List<SheetIndex> {
+  claim every index: SheetIndex { result.has(index) }
+
+  var order: List<SheetIndex> = [at_hand]
+  for index in 0..sheet_count {
+    if index != at_hand { order.push(index) }
+  }
+
+  order
+}
+
+expect at_hand_first(0) == [0, 1, 2]
+expect at_hand_first(1) == [1, 0, 2]
+expect at_hand_first(2) == [2, 0, 1]

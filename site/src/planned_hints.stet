@@ -3,9 +3,9 @@ import ./blends { Blend, Solvent }
 import ./bottles { poured_on }
 import ./evidence { confusions, is_settled, is_told_apart, separates_any }
 import ./game { SheetIndex, sheet_count }
-import ./hint_dabs { filled_sheet, topped_up }
+import ./hint_dabs { usual_dabs, dabs_for_plan }
 import ./hint_rules { can_make, is_most, is_thrifty, is_well_used, spoils }
-import ./hints { Hint, has_solvent, separated_by }
+import ./hints { Hint, has_solvent, separated_by, sheet_to_dab, sheets_to_turn }
 import ./plans {
   can_reach, can_solve, empty_plan, finish, includes, is_allowed, is_dead_end, is_plan, is_solvable,
   less_was_poured_before, more_dabs_keep_it_settled, separating_takes_a_run, settling_separates,
@@ -25,20 +25,17 @@ pub fn careful_hint(wash: Wash, sheets: [Sheet], at_hand: SheetIndex) -> Hint? {
       and is_thrifty(wash, sheets, hint)
   }
 
-  order = List.filled_by(sheet_count, index => index).sorted_by(index => index != at_hand)
-  for at, index in order {
-    invariant every tried in order[..at] {
-      sheets[tried].is_dry() or is_most(0, wash, sheets, tried, sheets[tried])
-    }
+  to_turn = sheets_to_turn(sheets, at_hand)
+  for at, index in to_turn {
+    invariant every tried in to_turn[..at] { is_most(0, wash, sheets, tried, sheets[tried]) }
 
-    if sheets[index].is_dry() { continue }
     if best_safe_run(wash, sheets, index, sheets[index]) is some(hint) { return hint }
   }
 
   confused = confusions(wash, sheets)
-  if order.first_where(index => sheets[index].is_dry()) is some(index) {
-    filled = filled_sheet(sheets[index].lanes, confused)
-    if best_safe_run(wash, sheets, index, filled) is some(hint) { return hint }
+  if sheet_to_dab(sheets, at_hand) is some(index) {
+    usual = usual_dabs(sheets[index].lanes, confused)
+    if best_safe_run(wash, sheets, index, usual) is some(hint) { return hint }
   }
 
   // It takes other dabs, or more than one run.
@@ -156,7 +153,7 @@ fn next_run(wash: Wash, sheets: [Sheet], way: [Sheet], plan: List<Sheet>) -> Hin
   to_run = List.filled_by(sheet_count, i => i).filter(i => way[i].runs.size > sheets[i].runs.size)
   index = to_run.first_where(i => way[i].lanes.has(:stain)) else to_run[0]
   (own, planned) = (sheets[index], plan[index])
-  sheet = if own.is_dry() { topped_up(planned.lanes, own.lanes, confused) } else { own }
+  sheet = if own.is_dry() { dabs_for_plan(planned.lanes, own.lanes, confused) } else { own }
   hint = Hint { index, sheet, blend: planned.runs[own.runs.size] }
 
   // The rest of the plan can still be carried out, with whatever has been added to that sheet.
