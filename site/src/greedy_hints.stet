@@ -54,39 +54,39 @@ pub fn greedy_hint(wash: Wash, sheets: [Sheet], at_hand: SheetIndex) -> Hint? {
   }
 
   for index in sheets_to_turn(sheets, at_hand) {
-    if best_blend(wash, sheets, sheets[index]) is some(blend) {
-      return Hint { index, sheet: sheets[index], blend }
-    }
+    if best_run(wash, sheets, index, sheets[index]) is some(hint) { return hint }
   }
 
   index = try sheet_to_dab(sheets, at_hand)
 
   // The stain needn't push a garment off a full sheet, if it can be compared from another.
   (own, confused) = (sheets[index], confusions(wash, sheets))
-  if is_full_of_doubt(own, confused) and best_blend(wash, sheets, own) is some(blend) {
-    return Hint { index, sheet: own, blend }
+  if is_full_of_doubt(own, confused) and best_run(wash, sheets, index, own) is some(hint) {
+    return hint
   }
 
   usual = usual_dabs(own.lanes, confused)
-  if best_blend(wash, sheets, usual) is some(blend) { return Hint { index, sheet: usual, blend } }
+  if best_run(wash, sheets, index, usual) is some(hint) { return hint }
 
-  sheet = dabs_for_solvent_left(wash, sheets, usual) else {
+  redabbed = dabs_for_solvent_left(wash, sheets, usual) else {
     proof dry_paper_is_no_use(wash, sheets)
     return none
   }
 
-  Hint { index, sheet, blend: try best_blend(wash, sheets, sheet) }
+  best_run(wash, sheets, index, redabbed)
 }
 
-fn best_blend(wash: Wash, sheets: [Sheet], sheet: Sheet) -> Blend? {
+// The run of this sheet that separates the most, if one separates any.
+fn best_run(wash: Wash, sheets: [Sheet], index: SheetIndex, sheet: Sheet) -> Hint? {
   claim (result is none)
     == every blend: Blend { separated_by(wash, sheets, sheet, blend).is_empty() }
-  claim if result is some(best) {
-    every blend: Blend {
-      separated_by(wash, sheets, sheet, blend).size <= separated_by(wash, sheets, sheet, best).size
-    }
+  claim if result is some(hint) {
+    count = separated_by(wash, sheets, sheet, hint.blend).size
+    hint == Hint { index, sheet, blend: hint.blend }
+      and every blend: Blend { separated_by(wash, sheets, sheet, blend).size <= count }
   }
 
   best = try Blend.all.max_by(blend => separated_by(wash, sheets, sheet, blend).size)
-  if separated_by(wash, sheets, sheet, best).is_empty() { none } else { best }
+  if separated_by(wash, sheets, sheet, best).is_empty() { return none }
+  Hint { index, sheet, blend: best }
 }

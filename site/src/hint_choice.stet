@@ -3,9 +3,9 @@ import ./bottles { full_bottles }
 import ./evidence { confusions, evidence_lasts, is_told_apart, separates_any }
 import ./game { Game, SheetIndex, sheet_count }
 import ./greedy_hints { greedy_hint }
-import ./hint_rules { can_make, is_thrifty, spoils }
+import ./hint_rules { can_make, is_greedy_where_safe, spoils }
 import ./hints { Hint, separated_by }
-import ./planned_hints { careful_hint, opening_hint }
+import ./planned_hints { safe_hint, salvage_hint }
 import ./plans { can_reach, can_solve, is_solvable }
 import ./sheets { Sheet }
 import ./wash { Wash }
@@ -45,15 +45,15 @@ pub fn find_hint(wash: Wash, sheets: [Sheet], at_hand: SheetIndex) -> Hint? {
     result == hint
   }
 
-  claim if result is some(hint) { is_thrifty(wash, sheets, hint) }
+  claim if result is some(hint) { is_greedy_where_safe(wash, sheets, hint) }
 
   greedy = greedy_hint(wash, sheets, at_hand)
   if greedy is some(hint) and can_solve(wash, hint.made_on(sheets)) { return hint }
-  if can_solve(wash, sheets) { return careful_hint(wash, sheets, at_hand) }
+  if can_solve(wash, sheets) { return safe_hint(wash, sheets, at_hand) }
 
   // The wash can't be finished now, but some spots may still be separated.
   if greedy is some(hint) { return hint }
-  opening_hint(wash, sheets)
+  salvage_hint(wash, sheets)
 }
 
 // A player who takes a hint can make its run, and then has the sheets that it planned on, and sees

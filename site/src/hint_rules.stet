@@ -15,7 +15,7 @@ pub spec fn can_make(wash: Wash, sheets: [Sheet], hint: Hint) -> Bool {
     and (hint.sheet == sheets[hint.index] or hint.sheet.is_dry() and sheets[hint.index].is_dry())
 }
 
-// Whether the run would throw away the chance to leave nothing confused.
+// Whether the run would throw away the chance to leave nothing confused. Any other is safe.
 pub spec fn spoils(wash: Wash, sheets: [Sheet], hint: Hint) -> Bool {
   is_solvable(wash, sheets)
     and sheets.size == sheet_count
@@ -24,7 +24,7 @@ pub spec fn spoils(wash: Wash, sheets: [Sheet], hint: Hint) -> Bool {
 }
 
 // Whether each blend that would separate more than this many spots on the sheet spoils the wash.
-pub spec fn is_most(
+pub spec fn no_safe_run_beats(
   count: Int,
   wash: Wash,
   sheets: [Sheet],
@@ -48,14 +48,14 @@ pub spec fn is_well_used(sheet: Sheet, confused: [Confusion]) -> Bool {
 // Whether the hint keeps the greedy hint's rules, except where they would spoil the wash. No blend
 // separates more on its sheet, and it spends dry paper only if no turn would help, and uses it
 // well.
-pub spec fn is_thrifty(wash: Wash, sheets: [Sheet], hint: Hint) -> Bool {
+pub spec fn is_greedy_where_safe(wash: Wash, sheets: [Sheet], hint: Hint) -> Bool {
   count = separated_by(wash, sheets, hint.sheet, hint.blend).size
   has_no_useful_turn = every index in 0..sheet_count {
     sheets.size == sheet_count
-      and (sheets[index].is_dry() or is_most(0, wash, sheets, index, sheets[index]))
+      and (sheets[index].is_dry() or no_safe_run_beats(0, wash, sheets, index, sheets[index]))
   }
 
-  is_most(count, wash, sheets, hint.index, hint.sheet)
+  no_safe_run_beats(count, wash, sheets, hint.index, hint.sheet)
     and (not hint.sheet.is_dry()
       or has_no_useful_turn and is_well_used(hint.sheet, confusions(wash, sheets)))
 }

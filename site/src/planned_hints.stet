@@ -1,33 +1,36 @@
-// The hints that come from looking further ahead than one run.
+// The hints that come from looking further ahead than one run. `safe_hint` is for a wash that can
+// still be solved, and `salvage_hint` for one that can't.
 import ./blends { Blend, Solvent }
 import ./bottles { poured_on }
 import ./evidence { confusions, is_settled, is_told_apart, separates_any }
 import ./game { SheetIndex, sheet_count }
 import ./hint_dabs { usual_dabs, dabs_for_plan }
-import ./hint_rules { can_make, is_most, is_thrifty, is_well_used, spoils }
+import ./hint_rules { can_make, no_safe_run_beats, is_greedy_where_safe, is_well_used, spoils }
 import ./hints { Hint, has_solvent, separated_by, sheet_to_dab, sheets_to_turn }
 import ./plans {
-  can_reach, can_solve, empty_plan, finish, includes, is_allowed, is_dead_end, is_plan, is_solvable,
-  less_was_poured_before, more_dabs_keep_it_settled, separating_takes_a_run, settling_separates,
-  ways_to_separate,
+  can_reach, can_solve, empty_plan, find_solution, includes, is_allowed, is_dead_end, is_plan,
+  is_solvable, less_was_poured_before, more_dabs_keep_it_settled, separating_takes_a_run,
+  settling_separates, ways_to_separate,
 }
 import ./sheets { Sheet }
 import ./wash { Wash }
 
 // A run after which the wash can still be solved. It separates something by itself if any such run
 // does. Otherwise it's one of the fewest that together would, so the hints that follow rely on it.
-pub fn careful_hint(wash: Wash, sheets: [Sheet], at_hand: SheetIndex) -> Hint? {
+pub fn safe_hint(wash: Wash, sheets: [Sheet], at_hand: SheetIndex) -> Hint? {
   proved require is_solvable(wash, sheets)
   claim (result is none) == confusions(wash, sheets).is_empty()
   claim if result is some(hint) {
     can_make(wash, sheets, hint)
       and is_solvable(wash, hint.made_on(sheets))
-      and is_thrifty(wash, sheets, hint)
+      and is_greedy_where_safe(wash, sheets, hint)
   }
 
   to_turn = sheets_to_turn(sheets, at_hand)
   for at, index in to_turn {
-    invariant every tried in to_turn[..at] { is_most(0, wash, sheets, tried, sheets[tried]) }
+    invariant every tried in to_turn[..at] {
+      no_safe_run_beats(0, wash, sheets, tried, sheets[tried])
+    }
 
     if best_safe_run(wash, sheets, index, sheets[index]) is some(hint) { return hint }
   }
@@ -39,11 +42,11 @@ pub fn careful_hint(wash: Wash, sheets: [Sheet], at_hand: SheetIndex) -> Hint? {
   }
 
   // It takes other dabs, or more than one run.
-  ways = openings(wash, sheets)
+  ways = ranked_ways(wash, sheets)
   for at, way in ways {
     invariant every tried in ways[..at] { is_dead_end(wash, sheets, tried) }
 
-    hint = next_run(wash, sheets, way, finish(wash, sheets, way) else continue)
+    hint = next_run_of(wash, sheets, way, find_solution(wash, sheets, way) else continue)
     return best_safe_run(wash, sheets, hint.index, hint.sheet) else hint
   }
 
@@ -58,16 +61,16 @@ pub fn careful_hint(wash: Wash, sheets: [Sheet], at_hand: SheetIndex) -> Hint? {
   none
 }
 
-// The run of this sheet that separates the most without spoiling the wash, if one separates any.
+// As the greedy hint's `best_run`, but it passes over any run that would spoil the wash.
 fn best_safe_run(wash: Wash, sheets: [Sheet], index: SheetIndex, sheet: Sheet) -> Hint? {
   proved require is_solvable(wash, sheets)
-  claim if result is none { is_most(0, wash, sheets, index, sheet) }
+  claim if result is none { no_safe_run_beats(0, wash, sheets, index, sheet) }
   claim if result is some(hint) {
     count = separated_by(wash, sheets, sheet, hint.blend).size
     hint == Hint { index, sheet, blend: hint.blend }
       and count > 0
       and not spoils(wash, sheets, hint)
-      and is_most(count, wash, sheets, index, sheet)
+      and no_safe_run_beats(count, wash, sheets, index, sheet)
   }
 
   var best: Blend? = none, most = 0
@@ -93,8 +96,9 @@ fn best_safe_run(wash: Wash, sheets: [Sheet], index: SheetIndex, sheet: Sheet) -
   Hint { index, sheet, blend: try best }
 }
 
-// The first of the fewest runs that would together separate a spot, if there are any.
-pub fn opening_hint(wash: Wash, sheets: [Sheet]) -> Hint? {
+// The first of the fewest runs that would together separate a spot, if there are any. It takes no
+// care for what could be separated after that.
+pub fn salvage_hint(wash: Wash, sheets: [Sheet]) -> Hint? {
   require sheets.size == sheet_count
   claim if result is some(hint) {
     can_make(wash, sheets, hint) and not confusions(wash, sheets).is_empty()
@@ -111,13 +115,13 @@ pub fn opening_hint(wash: Wash, sheets: [Sheet]) -> Hint? {
     }
   }
 
-  way = try openings(wash, sheets).first()
-  next_run(wash, sheets, way, way)
+  way = try ranked_ways(wash, sheets).first()
+  next_run_of(wash, sheets, way, way)
 }
 
 // The ways to separate a first spot. Those with the fewest runs come first, and then those that
 // spend the least paper, and then those that separate the most.
-fn openings(wash: Wash, sheets: [Sheet]) -> List<List<Sheet>> {
+fn ranked_ways(wash: Wash, sheets: [Sheet]) -> List<List<Sheet>> {
   require sheets.size == sheet_count
   claim every way in result {
     is_plan(wash, sheets, way) and separates_any(wash, way, confusions(wash, sheets))
@@ -141,7 +145,7 @@ fn openings(wash: Wash, sheets: [Sheet]) -> List<List<Sheet>> {
 }
 
 // One of the way's runs, dabbed for the whole plan. The stain's goes first, which keeps the rings.
-fn next_run(wash: Wash, sheets: [Sheet], way: [Sheet], plan: List<Sheet>) -> Hint {
+fn next_run_of(wash: Wash, sheets: [Sheet], way: [Sheet], plan: List<Sheet>) -> Hint {
   proved require is_plan(wash, sheets, way) and separates_any(wash, way, confusions(wash, sheets))
   proved require is_plan(wash, sheets, plan) and includes(plan, way)
   claim can_make(wash, sheets, result)

@@ -84,7 +84,7 @@ pub fn can_solve(wash: Wash, sheets: [Sheet]) -> Bool {
   require sheets.size == sheet_count
   claim result == is_solvable(wash, sheets)
 
-  empty_plan(wash, sheets) is some(plan) and finish(wash, sheets, plan) is not none
+  empty_plan(wash, sheets) is some(plan) and find_solution(wash, sheets, plan) is not none
 }
 
 // Whether nothing that could be added to the plan would settle the wash.
@@ -95,7 +95,7 @@ pub spec fn is_dead_end(wash: Wash, sheets: [Sheet], plan: [Sheet]) -> Bool {
 }
 
 // Adds to the plan until it leaves nothing confused, if there's any way to.
-pub fn finish(wash: Wash, sheets: [Sheet], plan: List<Sheet>) -> List<Sheet>? {
+pub fn find_solution(wash: Wash, sheets: [Sheet], plan: List<Sheet>) -> List<Sheet>? {
   proved require is_plan(wash, sheets, plan)
   claim if result is some(ending) {
     is_plan(wash, sheets, ending) and includes(ending, plan) and is_settled(wash, ending)
@@ -126,7 +126,7 @@ pub fn finish(wash: Wash, sheets: [Sheet], plan: List<Sheet>) -> List<Sheet>? {
     // Any finish includes one of the ways, so if they're all dead ends, so is the plan.
     invariant every tried in ways[..at] { is_dead_end(wash, sheets, tried) }
 
-    if finish(wash, sheets, way) is some(ending) {
+    if find_solution(wash, sheets, way) is some(ending) {
       proof includes_is_transitive(ending, way, plan)
       return ending
     }
@@ -290,14 +290,14 @@ fn with_comparison(
     }
   }
 
-  half = try extended(wash, sheets, plan, comparison.own, sample, comparison.blends)
-  way = try extended(wash, sheets, half, comparison.reference, :stain, comparison.blends)
+  half = try with_sample_run(wash, sheets, plan, comparison.own, sample, comparison.blends)
+  way = try with_sample_run(wash, sheets, half, comparison.reference, :stain, comparison.blends)
   proof includes_is_transitive(way, half, plan)
   way
 }
 
 // The plan with the sample and both blends on one of its sheets, if there's the room and solvent.
-fn extended(
+fn with_sample_run(
   wash: Wash,
   sheets: [Sheet],
   plan: [Sheet],
@@ -318,7 +318,7 @@ fn extended(
     }
   }
 
-  sheet = try extended_sheet(sheets[index], plan[index], sample, blends)
+  sheet = try sheet_with_sample_run(sheets[index], plan[index], sample, blends)
   var way = plan.list()
   way[index] = sheet
   proof less_is_poured(wash, way)
@@ -326,7 +326,12 @@ fn extended(
 }
 
 // `start` is the sheet as it is now. Only a dry one can have new dabs.
-fn extended_sheet(start: Sheet, planned: Sheet, sample: Sample, blends: (Blend, Blend)) -> Sheet? {
+fn sheet_with_sample_run(
+  start: Sheet,
+  planned: Sheet,
+  sample: Sample,
+  blends: (Blend, Blend),
+) -> Sheet? {
   proved require is_allowed(start, planned)
   claim if result is some(sheet) {
     is_allowed(start, sheet)
