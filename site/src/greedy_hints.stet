@@ -2,7 +2,7 @@
 import ./blends { Blend }
 import ./evidence { confusions }
 import ./game { SheetIndex, sheet_count }
-import ./hint_dabs { dry_paper_is_no_use, usual_dabs, is_full_of_doubt, dabs_for_solvent_left }
+import ./hint_dabs { dabs_for_solvent_left, dry_paper_is_no_use, is_full_of_doubt, usual_dabs }
 import ./hint_rules { can_make, is_well_used }
 import ./hints { Hint, separated_by, sheet_to_dab, sheets_to_turn }
 import ./sheets { Sheet }

@@ -6,7 +6,7 @@ import ./greedy_hints { greedy_hint }
 import ./hint_rules { can_make, is_greedy_where_safe, spoils }
 import ./hints { Hint, separated_by }
 import ./planned_hints { safe_hint, salvage_hint }
-import ./plans { can_reach, can_solve, is_solvable }
+import ./plans { Outcome, can_reach, can_solve, is_solvable }
 import ./sheets { Sheet }
 import ./wash { Wash }
 
@@ -28,9 +28,9 @@ pub fn find_hint(wash: Wash, sheets: [Sheet], at_hand: SheetIndex) -> Hint? {
 
   // There's none only if no runs that are left would separate anything, alone or together.
   claim if result is none {
-    every ending: List<Sheet> {
-      not can_reach(wash, sheets, ending)
-        or not separates_any(wash, ending, confusions(wash, sheets))
+    every outcome: Outcome {
+      not can_reach(wash, sheets, outcome)
+        or not separates_any(wash, outcome, confusions(wash, sheets))
     }
   }
 

@@ -85,9 +85,9 @@ test "the hints from blank paper are the ones that they have always been" {
     (Cycle.eco, "77198edc1430942f"),
   )
 
-  endings =
+  outcomes =
     List.filled_by(last_wash_number, i => sheets_after_hints(deal(cycle, i + 1), blank_paper))
-  expect codec.hex(sha256.sha256(json.encode(endings)))[..16] == digest
+  expect codec.hex(sha256.sha256(json.encode(outcomes)))[..16] == digest
 }
 
 test "whatever has been dabbed, hints that start before any run leave a sheet to spare" (
@@ -199,10 +199,10 @@ test "the hints finish each wash that greedy ones miss, and are the same whereve
     for number in 1..=last_wash_number {
       wash = deal(cycle, number)
       greedy = sheets_after_hints(wash, start, hint_for: greedy_hint)
-      ending = sheets_after_hints(wash, start)
+      outcome = sheets_after_hints(wash, start)
       if confusions(wash, greedy).is_empty() {
-        expect ending == greedy
-      } else if confusions(wash, ending).is_empty() {
+        expect outcome == greedy
+      } else if confusions(wash, outcome).is_empty() {
         rescued += 1
       }
     }
@@ -236,9 +236,9 @@ test "a hint leaves the stain off the last sheet, if five garments need its lane
     Sheet { lanes: [:stain], runs: [:vvss] },
   ]
 
-  ending = sheets_after_hints(wash, sheets)
-  expect confusions(wash, ending).is_empty()
-  expect ending[0].lanes.size == 5 and not ending[0].lanes.has(:stain)
+  outcome = sheets_after_hints(wash, sheets)
+  expect confusions(wash, outcome).is_empty()
+  expect outcome[0].lanes.size == 5 and not outcome[0].lanes.has(:stain)
 }
 
 // A player's own sheets, any of which may be blank, dry, run or turned.

@@ -4,13 +4,13 @@ import ./blends { Blend, Solvent }
 import ./bottles { poured_on }
 import ./evidence { confusions, is_settled, is_told_apart, separates_any }
 import ./game { SheetIndex, sheet_count }
-import ./hint_dabs { usual_dabs, dabs_for_plan }
-import ./hint_rules { can_make, no_safe_run_beats, is_greedy_where_safe, is_well_used, spoils }
+import ./hint_dabs { dabs_for_plan, usual_dabs }
+import ./hint_rules { can_make, is_greedy_where_safe, is_well_used, no_safe_run_beats, spoils }
 import ./hints { Hint, has_solvent, separated_by, sheet_to_dab, sheets_to_turn }
 import ./plans {
-  can_reach, can_solve, empty_plan, find_solution, includes, is_allowed, is_dead_end, is_plan,
-  is_solvable, less_was_poured_before, more_dabs_keep_it_settled, separating_takes_a_run,
-  settling_separates, ways_to_separate,
+  Outcome, Plan, Way, can_reach, can_solve, empty_plan, find_solution, includes, is_allowed,
+  is_dead_end, is_plan, is_solvable, less_was_poured_before, more_dabs_keep_it_settled,
+  separating_takes_a_run, settling_separates, ways_to_separate,
 }
 import ./sheets { Sheet }
 import ./wash { Wash }
@@ -50,12 +50,12 @@ pub fn safe_hint(wash: Wash, sheets: [Sheet], at_hand: SheetIndex) -> Hint? {
     return best_safe_run(wash, sheets, hint.index, hint.sheet) else hint
   }
 
-  prove every ending: List<Sheet> {
-    if is_settled(wash, ending) and not confused.is_empty() {
-      separates_any(wash, ending, confused)
+  prove every outcome: Outcome {
+    if is_settled(wash, outcome) and not confused.is_empty() {
+      separates_any(wash, outcome, confused)
     }
   } by {
-    settling_separates(wash, sheets, ending, confused[0], confused)
+    settling_separates(wash, sheets, outcome, confused[0], confused)
   }
 
   none
@@ -109,9 +109,9 @@ pub fn salvage_hint(wash: Wash, sheets: [Sheet]) -> Hint? {
   }
 
   claim if result is none {
-    every ending: List<Sheet> {
-      not can_reach(wash, sheets, ending)
-        or not separates_any(wash, ending, confusions(wash, sheets))
+    every outcome: Outcome {
+      not can_reach(wash, sheets, outcome)
+        or not separates_any(wash, outcome, confusions(wash, sheets))
     }
   }
 
@@ -121,15 +121,15 @@ pub fn salvage_hint(wash: Wash, sheets: [Sheet]) -> Hint? {
 
 // The ways to separate a first spot. Those with the fewest runs come first, and then those that
 // spend the least paper, and then those that separate the most.
-fn ranked_ways(wash: Wash, sheets: [Sheet]) -> List<List<Sheet>> {
+fn ranked_ways(wash: Wash, sheets: [Sheet]) -> List<Way> {
   require sheets.size == sheet_count
   claim every way in result {
     is_plan(wash, sheets, way) and separates_any(wash, way, confusions(wash, sheets))
   }
 
-  claim every ending: List<Sheet> {
-    if can_reach(wash, sheets, ending) and separates_any(wash, ending, confusions(wash, sheets)) {
-      any way in result { includes(ending, way) }
+  claim every outcome: Outcome {
+    if can_reach(wash, sheets, outcome) and separates_any(wash, outcome, confusions(wash, sheets)) {
+      any way in result { includes(outcome, way) }
     }
   }
 
@@ -145,7 +145,7 @@ fn ranked_ways(wash: Wash, sheets: [Sheet]) -> List<List<Sheet>> {
 }
 
 // One of the way's runs, dabbed for the whole plan. The stain's goes first, which keeps the rings.
-fn next_run_of(wash: Wash, sheets: [Sheet], way: [Sheet], plan: List<Sheet>) -> Hint {
+fn next_run_of(wash: Wash, sheets: [Sheet], way: Way, plan: Plan) -> Hint {
   proved require is_plan(wash, sheets, way) and separates_any(wash, way, confusions(wash, sheets))
   proved require is_plan(wash, sheets, plan) and includes(plan, way)
   claim can_make(wash, sheets, result)
@@ -161,24 +161,24 @@ fn next_run_of(wash: Wash, sheets: [Sheet], way: [Sheet], plan: List<Sheet>) -> 
   hint = Hint { index, sheet, blend: planned.runs[own.runs.size] }
 
   // The rest of the plan can still be carried out, with whatever has been added to that sheet.
-  spec ending = plan.with_item_at(index, Sheet { lanes: sheet.lanes, runs: planned.runs })
-  prove includes(ending, plan)
-  proof more_dabs_keep_it_settled(wash, plan, ending)
-  prove can_reach(wash, hint.made_on(sheets), ending)
-  proof can_be_poured(wash, sheets, hint, ending)
+  spec outcome = plan.with_item_at(index, Sheet { lanes: sheet.lanes, runs: planned.runs })
+  prove includes(outcome, plan)
+  proof more_dabs_keep_it_settled(wash, plan, outcome)
+  prove can_reach(wash, hint.made_on(sheets), outcome)
+  proof can_be_poured(wash, sheets, hint, outcome)
   prove is_allowed(own, planned) and planned.runs.size > own.runs.size
   prove hint.sheet.can_run(hint.blend)
   hint
 }
 
-// A run that leads to an ending within the bottles can itself be poured.
-proof fn can_be_poured(wash: Wash, sheets: [Sheet], hint: Hint, ending: [Sheet]) {
+// A run that leads to an outcome within the bottles can itself be poured.
+proof fn can_be_poured(wash: Wash, sheets: [Sheet], hint: Hint, outcome: Outcome) {
   require sheets.size == sheet_count and not hint.sheet.is_turned()
   require hint.sheet.runs == sheets[hint.index].runs
-  require can_reach(wash, hint.made_on(sheets), ending)
+  require can_reach(wash, hint.made_on(sheets), outcome)
   claim has_solvent(wash, sheets, hint.blend)
 
-  less_was_poured_before(wash, hint.made_on(sheets), ending)
+  less_was_poured_before(wash, hint.made_on(sheets), outcome)
   prove every solvent: Solvent {
     poured_on(hint.made_on(sheets), solvent)
       == poured_on(sheets, solvent) + hint.blend.measures_of(solvent)

@@ -1,5 +1,4 @@
-// Looks ahead, to what the paper and solvent that are left could still show. A plan is the three
-// sheets as they would be after some more dabs and runs.
+// Looks ahead, to what the paper and solvent that are left could still show.
 import ./blends { Blend, Solvent }
 import ./bottles { is_within, poured_on }
 import ./comparisons {
@@ -17,22 +16,36 @@ import ./wash { Wash }
 
 part proofs/plans
 
+// The three sheets as they might be after any more dabs and runs, which `can_reach` tests. The
+// claims use these to speak of all that a player could do.
+pub type Outcome = List<Sheet>
+
+// An outcome that the search has built, with only the dabs that it needs, which `is_plan` tests.
+// One that leaves nothing confused is a solution.
+pub type Plan = Outcome
+
+// A plan that adds to an earlier one, so as to tell one more spot apart. The search goes from each
+// way to the next, until it has a solution.
+pub type Way = Plan
+
 // Whether the paper and solvent could end up like this. It doesn't matter what's on a dry sheet,
 // since dabs can be taken off.
-pub spec fn can_reach(wash: Wash, sheets: [Sheet], ending: [Sheet]) -> Bool {
+pub spec fn can_reach(wash: Wash, sheets: [Sheet], outcome: Outcome) -> Bool {
   sheets.size == sheet_count
-    and ending.size == sheet_count
-    and is_within(wash.bottles, ending)
-    and every i, sheet in sheets { ending[i].follows(sheet) }
+    and outcome.size == sheet_count
+    and is_within(wash.bottles, outcome)
+    and every i, sheet in sheets { outcome[i].follows(sheet) }
 }
 
 // Whether the paper and solvent that are left could leave nothing confused.
 pub spec fn is_solvable(wash: Wash, sheets: [Sheet]) -> Bool {
-  any ending: List<Sheet> { can_reach(wash, sheets, ending) and is_settled(wash, ending) }
+  any outcome: Outcome {
+    can_reach(wash, sheets, outcome) and is_settled(wash, outcome)
+  }
 }
 
 // Whether the plan's dabs and runs are all allowed, and it dabs nothing that isn't needed.
-pub spec fn is_plan(wash: Wash, sheets: [Sheet], plan: [Sheet]) -> Bool {
+pub spec fn is_plan(wash: Wash, sheets: [Sheet], plan: Plan) -> Bool {
   can_reach(wash, sheets, plan) and every i, sheet in sheets {
     is_allowed(sheet, plan[i])
       and (not sheet.is_dry() or every sample in plan[i].lanes { is_needed(wash, sheets, sample) })
@@ -52,7 +65,7 @@ pub spec fn is_needed(wash: Wash, sheets: [Sheet], sample: Sample) -> Bool {
 }
 
 // Whether each of the later sheets has all of its planned dabs and runs, in any order.
-pub fn includes(later: [Sheet], plan: [Sheet]) -> Bool {
+pub fn includes(later: [Sheet], plan: Plan) -> Bool {
   later.size == sheet_count
     and plan.size == sheet_count
     and has_all_of(later[0], plan[0])
@@ -68,11 +81,11 @@ fn has_all_of(later: Sheet, planned: Sheet) -> Bool {
 }
 
 // The plan that has no dabs or runs yet. There's none if the sheets have had too much solvent.
-pub fn empty_plan(wash: Wash, sheets: [Sheet]) -> List<Sheet>? {
+pub fn empty_plan(wash: Wash, sheets: [Sheet]) -> Plan? {
   require sheets.size == sheet_count
   claim if result is some(plan) { is_plan(wash, sheets, plan) }
-  claim every ending: List<Sheet> {
-    if can_reach(wash, sheets, ending) { result is some(plan) and includes(ending, plan) }
+  claim every outcome: Outcome {
+    if can_reach(wash, sheets, outcome) { result is some(plan) and includes(outcome, plan) }
   }
 
   plan = sheets.map(sheet => if sheet.is_dry() { Sheet {} } else { sheet })
@@ -88,17 +101,17 @@ pub fn can_solve(wash: Wash, sheets: [Sheet]) -> Bool {
 }
 
 // Whether nothing that could be added to the plan would settle the wash.
-pub spec fn is_dead_end(wash: Wash, sheets: [Sheet], plan: [Sheet]) -> Bool {
-  every ending: List<Sheet> {
-    not (can_reach(wash, sheets, ending) and includes(ending, plan) and is_settled(wash, ending))
+pub spec fn is_dead_end(wash: Wash, sheets: [Sheet], plan: Plan) -> Bool {
+  every outcome: Outcome {
+    not (can_reach(wash, sheets, outcome) and includes(outcome, plan) and is_settled(wash, outcome))
   }
 }
 
 // Adds to the plan until it leaves nothing confused, if there's any way to.
-pub fn find_solution(wash: Wash, sheets: [Sheet], plan: List<Sheet>) -> List<Sheet>? {
+pub fn find_solution(wash: Wash, sheets: [Sheet], plan: Plan) -> Plan? {
   proved require is_plan(wash, sheets, plan)
-  claim if result is some(ending) {
-    is_plan(wash, sheets, ending) and includes(ending, plan) and is_settled(wash, ending)
+  claim if result is some(solution) {
+    is_plan(wash, sheets, solution) and includes(solution, plan) and is_settled(wash, solution)
   }
 
   claim if result is none { is_dead_end(wash, sheets, plan) }
@@ -123,19 +136,19 @@ pub fn find_solution(wash: Wash, sheets: [Sheet], plan: List<Sheet>) -> List<She
 
   ways = ways_to_separate(wash, sheets, plan, spots)
   for at, way in ways {
-    // Any finish includes one of the ways, so if they're all dead ends, so is the plan.
+    // Any solution includes one of the ways, so if they're all dead ends, so is the plan.
     invariant every tried in ways[..at] { is_dead_end(wash, sheets, tried) }
 
-    if find_solution(wash, sheets, way) is some(ending) {
-      proof includes_is_transitive(ending, way, plan)
-      return ending
+    if find_solution(wash, sheets, way) is some(solution) {
+      proof includes_is_transitive(solution, way, plan)
+      return solution
     }
   }
 
-  prove every ending: List<Sheet> {
-    if is_settled(wash, ending) { separates_any(wash, ending, spots) }
+  prove every outcome: Outcome {
+    if is_settled(wash, outcome) { separates_any(wash, outcome, spots) }
   } by {
-    settling_separates(wash, plan, ending, spot, spots)
+    settling_separates(wash, plan, outcome, spot, spots)
   }
 
   none
@@ -146,44 +159,39 @@ pub fn find_solution(wash: Wash, sheets: [Sheet], plan: List<Sheet>) -> List<She
 pub spec fn are_the_ways(
   wash: Wash,
   sheets: [Sheet],
-  plan: [Sheet],
+  plan: Plan,
   spots: [Confusion],
-  ways: [List<Sheet>],
+  ways: [Way],
 ) -> Bool {
   (every way in ways {
     is_plan(wash, sheets, way) and includes(way, plan) and separates_any(wash, way, spots)
   })
-    and every ending: List<Sheet> {
-      if can_reach(wash, sheets, ending)
-          and includes(ending, plan)
-          and separates_any(wash, ending, spots) {
-        any way in ways { includes(ending, way) }
+    and every outcome: Outcome {
+      if can_reach(wash, sheets, outcome)
+          and includes(outcome, plan)
+          and separates_any(wash, outcome, spots) {
+        any way in ways { includes(outcome, way) }
       }
     }
 }
 
 // Each way of adding to the plan that tells one of these spots apart, with the fewest runs first.
-pub fn ways_to_separate(
-  wash: Wash,
-  sheets: [Sheet],
-  plan: [Sheet],
-  spots: [Confusion],
-) -> List<List<Sheet>> {
+pub fn ways_to_separate(wash: Wash, sheets: [Sheet], plan: Plan, spots: [Confusion]) -> List<Way> {
   proved require is_plan(wash, sheets, plan)
   proved require every spot in spots { is_confused(wash, sheets, spot) }
   claim are_the_ways(wash, sheets, plan, spots, result)
 
-  var ways = List<List<Sheet>>()
+  var ways = List<Way>()
   for at, spot in spots {
     invariant every way in ways {
       is_plan(wash, sheets, way) and includes(way, plan) and separates_any(wash, way, spots)
     }
 
-    invariant every ending: List<Sheet> {
-      if can_reach(wash, sheets, ending)
-          and includes(ending, plan)
-          and separates_any(wash, ending, spots[..at]) {
-        any way in ways { includes(ending, way) }
+    invariant every outcome: Outcome {
+      if can_reach(wash, sheets, outcome)
+          and includes(outcome, plan)
+          and separates_any(wash, outcome, spots[..at]) {
+        any way in ways { includes(outcome, way) }
       }
     }
 
@@ -194,17 +202,17 @@ pub fn ways_to_separate(
 }
 
 // Leaves out each way that only adds to another, which keeps a search small.
-fn least_of(ways: [List<Sheet>]) -> List<List<Sheet>> {
+fn least_of(ways: [Way]) -> List<Way> {
   claim every way in result { ways.has(way) }
-  claim every ending: List<Sheet> {
-    if any way in ways { includes(ending, way) } {
-      any way in result { includes(ending, way) }
+  claim every outcome: Outcome {
+    if any way in ways { includes(outcome, way) } {
+      any way in result { includes(outcome, way) }
     }
   }
 
   sorted =
     ways.sorted_by(way => (way.sum(sheet => sheet.runs.size), way.sum(sheet => sheet.lanes.size)))
-  var least = List<List<Sheet>>()
+  var least = List<Way>()
   for at, way in sorted {
     invariant every seen in sorted[..at] {
       any kept in least { seen == kept or includes(seen, kept) }
@@ -213,20 +221,20 @@ fn least_of(ways: [List<Sheet>]) -> List<List<Sheet>> {
     if not least.any(kept => includes(way, kept)) { least.push(way) }
   }
 
-  prove every ending: List<Sheet> {
+  prove every outcome: Outcome {
     every way in ways {
       every kept in least {
-        if includes(ending, way) and includes(way, kept) { includes(ending, kept) }
+        if includes(outcome, way) and includes(way, kept) { includes(outcome, kept) }
       }
     }
   } by {
-    includes_is_transitive(ending, way, kept)
+    includes_is_transitive(outcome, way, kept)
   }
 
   least
 }
 
-fn ways_for(wash: Wash, sheets: [Sheet], plan: [Sheet], spot: Confusion) -> List<List<Sheet>> {
+fn ways_for(wash: Wash, sheets: [Sheet], plan: Plan, spot: Confusion) -> List<Way> {
   proved require is_plan(wash, sheets, plan) and is_confused(wash, sheets, spot)
   claim every way in result {
     is_plan(wash, sheets, way)
@@ -234,22 +242,22 @@ fn ways_for(wash: Wash, sheets: [Sheet], plan: [Sheet], spot: Confusion) -> List
       and is_told_apart(wash, way, spot.sample, spot.dye)
   }
 
-  claim every ending: List<Sheet> {
-    if can_reach(wash, sheets, ending)
-        and includes(ending, plan)
-        and is_told_apart(wash, ending, spot.sample, spot.dye) {
-      any way in result { includes(ending, way) }
+  claim every outcome: Outcome {
+    if can_reach(wash, sheets, outcome)
+        and includes(outcome, plan)
+        and is_told_apart(wash, outcome, spot.sample, spot.dye) {
+      any way in result { includes(outcome, way) }
     }
   }
 
   comparisons = comparisons_for(spot.dye, wash.stain)
-  var ways = List<List<Sheet>>()
+  var ways = List<Way>()
   for at, comparison in comparisons {
-    invariant every ending: List<Sheet> {
-      if can_reach(wash, sheets, ending)
-          and includes(ending, plan)
-          and any tried in comparisons[..at] { has_made(ending, spot.sample, tried) } {
-        any way in ways { includes(ending, way) }
+    invariant every outcome: Outcome {
+      if can_reach(wash, sheets, outcome)
+          and includes(outcome, plan)
+          and any tried in comparisons[..at] { has_made(outcome, spot.sample, tried) } {
+        any way in ways { includes(outcome, way) }
       }
     }
 
@@ -259,12 +267,12 @@ fn ways_for(wash: Wash, sheets: [Sheet], plan: [Sheet], spot: Confusion) -> List
     }
   }
 
-  prove every ending: List<Sheet> {
-    if ending.size == sheet_count and is_told_apart(wash, ending, spot.sample, spot.dye) {
-      any comparison in comparisons { has_made(ending, spot.sample, comparison) }
+  prove every outcome: Outcome {
+    if outcome.size == sheet_count and is_told_apart(wash, outcome, spot.sample, spot.dye) {
+      any comparison in comparisons { has_made(outcome, spot.sample, comparison) }
     }
   } by {
-    separating_compares(wash, ending, spot)
+    separating_compares(wash, outcome, spot)
   }
 
   ways
@@ -273,20 +281,20 @@ fn ways_for(wash: Wash, sheets: [Sheet], plan: [Sheet], spot: Confusion) -> List
 fn with_comparison(
   wash: Wash,
   sheets: [Sheet],
-  plan: [Sheet],
+  plan: Plan,
   sample: Sample,
   comparison: Comparison,
-) -> List<Sheet>? {
+) -> Way? {
   proved require is_plan(wash, sheets, plan) and is_needed(wash, sheets, sample)
   claim if result is some(way) {
     is_plan(wash, sheets, way) and includes(way, plan) and has_made(way, sample, comparison)
   }
 
-  claim every ending: List<Sheet> {
-    if can_reach(wash, sheets, ending)
-        and includes(ending, plan)
-        and has_made(ending, sample, comparison) {
-      result is some(way) and includes(ending, way)
+  claim every outcome: Outcome {
+    if can_reach(wash, sheets, outcome)
+        and includes(outcome, plan)
+        and has_made(outcome, sample, comparison) {
+      result is some(way) and includes(outcome, way)
     }
   }
 
@@ -300,29 +308,31 @@ fn with_comparison(
 fn with_sample_run(
   wash: Wash,
   sheets: [Sheet],
-  plan: [Sheet],
+  plan: Plan,
   index: SheetIndex,
   sample: Sample,
   blends: (Blend, Blend),
-) -> List<Sheet>? {
+) -> Plan? {
   proved require is_plan(wash, sheets, plan) and is_needed(wash, sheets, sample)
-  claim if result is some(way) {
-    is_plan(wash, sheets, way) and includes(way, plan) and has_had(way[index], sample, blends)
+  claim if result is some(longer) {
+    is_plan(wash, sheets, longer)
+      and includes(longer, plan)
+      and has_had(longer[index], sample, blends)
   }
 
-  claim every ending: List<Sheet> {
-    if can_reach(wash, sheets, ending)
-        and includes(ending, plan)
-        and has_had(ending[index], sample, blends) {
-      result is some(way) and includes(ending, way)
+  claim every outcome: Outcome {
+    if can_reach(wash, sheets, outcome)
+        and includes(outcome, plan)
+        and has_had(outcome[index], sample, blends) {
+      result is some(longer) and includes(outcome, longer)
     }
   }
 
   sheet = try sheet_with_sample_run(sheets[index], plan[index], sample, blends)
-  var way = plan.list()
-  way[index] = sheet
-  proof less_is_poured(wash, way)
-  if is_within(wash.bottles, way) { way } else { none }
+  var longer = copy plan
+  longer[index] = sheet
+  proof less_is_poured(wash, longer)
+  if is_within(wash.bottles, longer) { longer } else { none }
 }
 
 // `start` is the sheet as it is now. Only a dry one can have new dabs.

@@ -10,7 +10,7 @@ const stain_run = Sheet { lanes: [:stain], runs: [:vvvv] }
 const t_shirt_run = Sheet { lanes: [stray.sample], runs: [:vvvv] }
 const spent = Sheet { lanes: [:garment(:scarf)], runs: [:wwww, :wwwv] }
 
-fn ways_from(wash: Wash, sheets: [Sheet], spot: Confusion) -> List<List<Sheet>> {
+fn ways_from(wash: Wash, sheets: [Sheet], spot: Confusion) -> List<Way> {
   spots = confusions(wash, sheets).filter(other => other == spot)
   ways_to_separate(wash, sheets, empty_plan(wash, sheets) else panic("overpoured"), spots)
 }

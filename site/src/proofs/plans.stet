@@ -6,12 +6,12 @@ proof fn includes_is_transitive(last: [Sheet], middle: [Sheet], first: [Sheet]) 
 }
 
 // If a plan would take too much solvent, so would anything that includes it.
-proof fn less_is_poured(wash: Wash, plan: [Sheet]) {
-  claim every later: List<Sheet> {
+proof fn less_is_poured(wash: Wash, plan: Plan) {
+  claim every later: Outcome {
     if includes(later, plan) and is_within(wash.bottles, later) { is_within(wash.bottles, plan) }
   }
 
-  prove every later: List<Sheet> {
+  prove every later: Outcome {
     every solvent: Solvent {
       if includes(later, plan) { poured_on(plan, solvent) <= poured_on(later, solvent) }
     }
@@ -28,15 +28,15 @@ proof fn less_is_poured_on(later: Sheet, planned: Sheet, solvent: Solvent) {
     <= later.runs.sum(blend => blend.measures_of(solvent))
 }
 
-pub proof fn less_was_poured_before(wash: Wash, sheets: [Sheet], ending: [Sheet]) {
-  require can_reach(wash, sheets, ending)
+pub proof fn less_was_poured_before(wash: Wash, sheets: [Sheet], outcome: Outcome) {
+  require can_reach(wash, sheets, outcome)
   claim is_within(wash.bottles, sheets)
 
-  prove every solvent: Solvent { poured_on(sheets, solvent) <= poured_on(ending, solvent) }
+  prove every solvent: Solvent { poured_on(sheets, solvent) <= poured_on(outcome, solvent) }
 }
 
 // Dabs alone separate nothing.
-pub proof fn separating_takes_a_run(wash: Wash, sheets: [Sheet], way: [Sheet], spots: [Confusion]) {
+pub proof fn separating_takes_a_run(wash: Wash, sheets: [Sheet], way: Way, spots: [Confusion]) {
   require can_reach(wash, sheets, way) and separates_any(wash, way, spots)
   require every spot in spots { is_confused(wash, sheets, spot) }
   claim any i in 0..sheet_count { way[i].runs.size > sheets[i].runs.size }
@@ -64,28 +64,30 @@ proof fn confusion_only_shrinks(wash: Wash, sheets: [Sheet], later: [Sheet], spo
 // A spot stops being confused only when it's told apart, or a stray one in its garment is.
 pub proof fn settling_separates(
   wash: Wash,
-  plan: [Sheet],
-  ending: [Sheet],
+  sheets: [Sheet],
+  outcome: Outcome,
   spot: Confusion,
   spots: [Confusion],
 ) {
-  require is_confused(wash, plan, spot) and is_settled(wash, ending)
+  require is_confused(wash, sheets, spot) and is_settled(wash, outcome)
   require spots.has(spot) or any other in spots {
-    other.sample == spot.sample and not wash.stain.has(other.dye) and is_confused(wash, plan, other)
+    other.sample == spot.sample
+      and not wash.stain.has(other.dye)
+      and is_confused(wash, sheets, other)
   }
 
   require every other: Confusion {
     if other.sample == spot.sample
         and not wash.stain.has(other.dye)
-        and is_confused(wash, plan, other) {
+        and is_confused(wash, sheets, other) {
       spots.has(other)
     }
   }
 
-  claim separates_any(wash, ending, spots)
+  claim separates_any(wash, outcome, spots)
 }
 
-pub proof fn more_dabs_keep_it_settled(wash: Wash, plan: [Sheet], later: [Sheet]) {
+pub proof fn more_dabs_keep_it_settled(wash: Wash, plan: Plan, later: [Sheet]) {
   require includes(later, plan)
   claim if is_settled(wash, plan) { is_settled(wash, later) }
 
@@ -98,7 +100,7 @@ pub proof fn more_dabs_keep_it_settled(wash: Wash, plan: [Sheet], later: [Sheet]
   }
 }
 
-proof fn more_dabs_keep_it_apart(wash: Wash, plan: [Sheet], later: [Sheet], spot: Confusion) {
+proof fn more_dabs_keep_it_apart(wash: Wash, plan: Plan, later: [Sheet], spot: Confusion) {
   require includes(later, plan) and is_told_apart(wash, plan, spot.sample, spot.dye)
   claim is_told_apart(wash, later, spot.sample, spot.dye)
 
