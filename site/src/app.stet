@@ -30,7 +30,7 @@ view Page() {
         <h1>"Which Sock " <em>"Ran"</em></h1>
         <p>"The whole wash has turned a murky pink."</p>
       </hgroup>
-      <p class="wash-name">"{play.game.cycle.label}, no. {play.game.number}"</p>
+      <p class="wash-name">{play.wash_name.label()}</p>
       <div class="menu">
         <button class="ghost small" on.click={@is_helping = true}>"How to play"</button>
         <button class="ghost small" on.click={@is_choosing = true}>"New wash"</button>

@@ -1,9 +1,8 @@
 // The bottles of solvent that an Eco wash is run from. The other cycles have none, and never run
 // short, so there they're `none`.
 import ./blends { Blend, Solvent }
-import ./dealer { WashNumber }
 import ./sheets { Sheet }
-import ./wash { Cycle }
+import ./wash_name { WashName }
 
 // The measures of each solvent.
 pub data Bottles { water: Int, vinegar: Int, spirit: Int }
@@ -16,11 +15,11 @@ pub fn Bottles.measures_of(self, solvent: Solvent) -> Int {
   }
 }
 
-pub fn full_bottles(cycle: Cycle, number: WashNumber) -> Bottles? {
-  claim (result is not none) == (cycle == :eco)
+pub fn full_bottles(name: WashName) -> Bottles? {
+  claim (result is not none) == (name.cycle == :eco)
 
-  if cycle != :eco { return none }
-  match number % 6 {
+  if name.cycle != :eco { return none }
+  match name.number % 6 {
     1 => Bottles { water: 7, vinegar: 5, spirit: 3 }
     2 => Bottles { water: 7, vinegar: 3, spirit: 5 }
     3 => Bottles { water: 5, vinegar: 7, spirit: 3 }

@@ -1,3 +1,5 @@
+import ./wash { Cycle }
+
 fn figures(bottles: Bottles?) -> Text {
   bottles.map(it => "{it.water}-{it.vinegar}-{it.spirit}") else "none"
 }
@@ -5,8 +7,10 @@ fn figures(bottles: Bottles?) -> Text {
 test "the six fillings come round in turn, and only an Eco wash has any" {
   fillings = ["7-5-3", "7-3-5", "5-7-3", "5-3-7", "3-7-5", "3-5-7"]
   for number in 1..=999 {
-    expect figures(full_bottles(:eco, number)) == fillings[(number - 1) % 6]
-    expect [Cycle.delicates, :cottons, :boil].all(cycle => full_bottles(cycle, number) is none)
+    expect figures(full_bottles(WashName(:eco, number))) == fillings[(number - 1) % 6]
+    expect [Cycle.delicates, :cottons, :boil].all(
+      cycle => full_bottles(WashName(cycle, number)) is none
+    )
   }
 }
 
@@ -17,8 +21,8 @@ test "each run and each turn pours its blend, however many dabs it has" {
     Sheet { lanes: [:garment(:mitten)], runs: [:wwww] },
   ]
 
-  expect figures(bottles_left(full_bottles(:eco, 1), sheets[..2])) == "5-1-1"
-  expect figures(bottles_left(full_bottles(:eco, 1), sheets)) == "1-1-1"
+  expect figures(bottles_left(full_bottles(WashName(:eco, 1)), sheets[..2])) == "5-1-1"
+  expect figures(bottles_left(full_bottles(WashName(:eco, 1)), sheets)) == "1-1-1"
   expect figures(bottles_left(none, sheets)) == "none"
 }
 

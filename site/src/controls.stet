@@ -12,7 +12,7 @@ pub view Controls() {
   live lack = if play.is_ready { shortage(play.bottles, play.blend) } else { none }
 
   <section class="panel" aria-label="Controls">
-    <h2>"{play.game.cycle.how_many()} ran. Which?"</h2>
+    <h2>"{play.wash_name.cycle.how_many()} ran. Which?"</h2>
     <p class="advice" class.hint={play.is_hinting} role="status">
       {play.advice}
       if play.are_rings_at_risk {
@@ -52,7 +52,7 @@ pub view Controls() {
       </button>
     </div>
     <p class="tally">
-      "To accuse, mark {play.game.cycle.how_many()} “Ran” ({play.game.suspects.size()} so far)."
+      "To accuse, mark {play.wash_name.cycle.how_many()} “Ran” ({play.game.suspects.size()} so far)."
     </p>
   </section>
 }

@@ -5,29 +5,26 @@ import ./dyes { Dye, Hue }
 import ./eco_draws { eco_draws }
 import ./garments { Garment, Group, garment_count }
 import ./wash { Cycle, Load, Wash }
-
-pub const last_wash_number = 999
-
-pub type WashNumber = Int where 1 <= it <= last_wash_number, "Choose a number from 1 to 999."
+import ./wash_name { WashName, last_wash_number }
 
 const most_dyes_in_a_stain = 7
 
 // This was picked to make the first wash a colorful one. Changing it changes every wash.
 const first_seed = 15
 
-// The same cycle and number always give the same wash, so a saved game needs nothing more.
-pub fn deal(cycle: Cycle, number: WashNumber) -> Wash {
-  claim result.cycle == cycle and result.bottles == full_bottles(cycle, number)
+// The same name always gives the same wash, so a saved game needs nothing more.
+pub fn deal(name: WashName) -> Wash {
+  claim result.cycle == name.cycle and result.bottles == full_bottles(name)
 
-  var rng = numbers_for(cycle, number, if cycle == :eco { eco_draws[number - 1] } else { 0 })
+  var rng = numbers_for(name, if name.cycle == :eco { eco_draws[name.number - 1] } else { 0 })
   loop {
-    if propose(edit rng, cycle, full_bottles(cycle, number)) is some(wash) { return wash }
+    if propose(edit rng, name.cycle, full_bottles(name)) is some(wash) { return wash }
   }
 }
 
 // The random numbers for one draw of a wash. No two draws share them.
-fn numbers_for(cycle: Cycle, number: WashNumber, draw: Int) -> Rng {
-  random.stream(first_seed + number + draw * last_wash_number, Int(cycle))
+fn numbers_for(name: WashName, draw: Int) -> Rng {
+  random.stream(first_seed + name.number + draw * last_wash_number, Int(name.cycle))
 }
 
 fn propose(edit rng: Rng, cycle: Cycle, bottles: Bottles?) -> Wash? {

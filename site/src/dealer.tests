@@ -7,6 +7,7 @@ import ./hint_choice { find_hint }
 import ./hints { Hint }
 import ./sheets { Sample, Sheet }
 import ./verdict { proof_sheet }
+import ./wash_name { WashNumber }
 
 // The combined list of some garments' dyes, worked out without Group or Load's methods.
 fn combined(wash: Wash, places: [Int]) -> List<Text> {
@@ -37,7 +38,7 @@ test "every wash that can be asked for gets dealt, with two or three dyes in eac
   set_time_limit(120s)
   cycle = each(Cycle.all)
   for number in 1..=last_wash_number {
-    wash = deal(cycle, number)
+    wash = deal(WashName(cycle, number))
     expect wash.load.dyes.all(dyes => 2 <= dyes.size <= 3 and Set.of(dyes).size == dyes.size)
     expect wash.stain.any(dye => dye.hue == :pink)
   }
@@ -46,7 +47,7 @@ test "every wash that can be asked for gets dealt, with two or three dyes in eac
 test "a plain search finds one explanation, which is the guilty garments" (number: WashNumber) {
   (cycle, fewest, most) =
     each((Cycle.delicates, 1, 1), (Cycle.cottons, 2, 2), (Cycle.boil, 2, 3), (Cycle.eco, 2, 2))
-  wash = deal(cycle, number)
+  wash = deal(WashName(cycle, number))
   stain = wash.stain.map(dye => Text(dye.name)).sorted()
   allowed = groups_of_up_to_three().filter(group => fewest <= group.size <= most)
   found = allowed.filter(group => combined(wash, group) == stain)
@@ -68,7 +69,7 @@ test "in every Eco wash and every blend, some wrong pair makes just the stain's 
   set_time_limit(120s)
   pairs = groups_of_up_to_three().filter(group => group.size == 2)
   for number in 1..=last_wash_number {
-    wash = deal(:eco, number)
+    wash = deal(WashName(:eco, number))
     wrong = pairs.filter(pair => pair != wash.guilty.members().map(garment => Int(garment)))
     for blend in Blend.all {
       stain = spots_in(wash.stain, blend)
@@ -82,9 +83,11 @@ test "in every Eco wash and every blend, some wrong pair makes just the stain's 
 test "in every Eco wash, a player could make the proof's two runs" {
   set_time_limit(120s)
   for number in 1..=last_wash_number {
-    var game = Game(:eco, number)
+    var game = Game(WashName(:eco, number))
     expect game.toggle_dab(0, :stain)
-    for blend in proof_sheet(deal(:eco, number), Group {}).runs { expect game.run(0, blend) }
+    for blend in proof_sheet(deal(WashName(:eco, number)), Group {}).runs {
+      expect game.run(0, blend)
+    }
   }
 }
 
@@ -134,8 +137,8 @@ const blank_paper = [Sheet {}, Sheet {}, Sheet {}]
 fn first_good_draw(number: WashNumber) -> Int {
   var draw = 0
   loop {
-    var rng = numbers_for(:eco, number, draw)
-    if propose(edit rng, :eco, full_bottles(:eco, number)) is some(wash)
+    var rng = numbers_for(WashName(:eco, number), draw)
+    if propose(edit rng, :eco, full_bottles(WashName(:eco, number))) is some(wash)
         and hints_solve(wash, blank_paper) {
       return draw
     }
@@ -147,18 +150,18 @@ fn first_good_draw(number: WashNumber) -> Int {
 test "the hints solve every Eco wash, whichever sheet is at hand and whatever is dabbed" {
   set_time_limit(5m)
   number = each(1..=last_wash_number)
-  expect hints_solve(deal(:eco, number), blank_paper)
+  expect hints_solve(deal(WashName(:eco, number)), blank_paper)
 }
 
 test "every Eco wash is dealt at the first try, so there's no wait" {
   for number in 1..=last_wash_number {
-    var rng = numbers_for(:eco, number, eco_draws[number - 1])
-    expect propose(edit rng, :eco, full_bottles(:eco, number)) is not none
+    var rng = numbers_for(WashName(:eco, number), eco_draws[number - 1])
+    expect propose(edit rng, :eco, full_bottles(WashName(:eco, number))) is not none
   }
 }
 
 test "any garment may be guilty, and a boil wash has two of them or three" {
-  washes = List.filled_by(60, i => deal(:boil, i + 1))
+  washes = List.filled_by(60, i => deal(WashName(:boil, i + 1)))
   expect Garment.all.all(garment => washes.any(wash => wash.guilty.has(garment)))
   expect washes.count(wash => wash.guilty.size() == 2) >= 15
   expect washes.count(wash => wash.guilty.size() == 3) >= 15
@@ -173,7 +176,7 @@ fn listing(wash: Wash) -> List<Text> {
 }
 
 test "the first boil wash is the one that it has always been" {
-  expect listing(deal(:boil, 1)) == [
+  expect listing(deal(WashName(:boil, 1))) == [
     "ankle_sock: frogite duskol",
     "t_shirt: sproutin puddline prawnol (ran)",
     "mitten: sproutin flamingine prawnol",
@@ -196,6 +199,6 @@ test "no numbered wash has changed" {
     (Cycle.eco, "a1ef94a5bffd07d1"),
   )
 
-  lines = List.filled_by(999, i => listing(deal(cycle, i + 1)).join(", "))
+  lines = List.filled_by(999, i => listing(deal(WashName(cycle, i + 1))).join(", "))
   expect codec.hex(sha256.sha256(lines.join("\n")))[..16] == digest
 }

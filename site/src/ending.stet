@@ -7,7 +7,7 @@ import ./verdict { garment_names, objections }
 pub view Ending() {
   live is_won = play.game.is_won(play.wash)
   live earned = awards(play.game, play.wash)
-  live recorded = play.progress.stars_for(play.game.cycle, play.game.number)
+  live recorded = play.progress.stars_for(play.wash_name)
 
   <section class="panel ending" aria-label="The verdict">
     <h2 tabindex="-1" autofocus>

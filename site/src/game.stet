@@ -2,11 +2,11 @@
 import json { Json }
 import ./blends { Blend, Solvent }
 import ./bottles { Bottles, bottles_left, can_pour, full_bottles, is_within, poured_on }
-import ./dealer { WashNumber }
 import ./garments { Garment, Group }
 import ./hints { Hint }
 import ./sheets { Sample, Sheet, lanes_on_a_sheet }
 import ./wash { Cycle, Wash }
+import ./wash_name { WashName, WashNumber }
 
 pub const sheet_count = 3
 
@@ -16,8 +16,9 @@ pub type SheetIndex = Int where 0 <= it < sheet_count
 pub type Mark = undecided | cleared | suspected
 
 pub type Game {
-  pub readonly cycle: Cycle,
-  pub readonly number: WashNumber,
+  // A save has the wash's name as these two fields. Other modules get it from `name()`.
+  cycle: Cycle,
+  number: WashNumber,
   pub readonly sheets: List<Sheet>,
   pub readonly cleared: Group = Group {},
   pub readonly suspects: Group = Group {},
@@ -29,7 +30,7 @@ pub type Game {
   // Only an allowed group is ever accused.
   claim if @is_over { @cycle.allows(@suspects) }
   // No Eco wash ever uses more of a solvent than it started with, and only a run pours any.
-  claim is_within(full_bottles(@cycle, @number), @sheets)
+  claim is_within(full_bottles(WashName(@cycle, @number)), @sheets)
   claim every method except [run] {
     every solvent: Solvent {
       poured_on(@sheets, solvent) == poured_on(old @sheets, solvent)
@@ -49,27 +50,35 @@ pub Game is Json
 // or an accusation.
 pub spec fn Game.follows(self, earlier: Game) -> Bool {
   if earlier.is_over { return self == earlier }
-  @cycle == earlier.cycle
-    and @number == earlier.number
+  @name() == earlier.name()
     and (every i, sheet in earlier.sheets { @sheets[i].follows(sheet) })
     and (@has_had_hint or not earlier.has_had_hint)
 }
 
-pub fn Game.new(cycle: Cycle, number: WashNumber) -> Game {
+pub fn Game.new(name: WashName) -> Game {
   claim not result.has_had_hint and every sheet in result.sheets { sheet == Sheet {} }
 
-  Game { cycle, number, sheets: List.filled(sheet_count, Sheet {}) }
+  Game { cycle: name.cycle, number: name.number, sheets: List.filled(sheet_count, Sheet {}) }
 }
 
-pub fn Game.is_of(self, cycle: Cycle, number: WashNumber) -> Bool {
-  @cycle == cycle and @number == number
+pub fn Game.name(self) -> WashName { WashName(@cycle, @number) }
+
+pub fn Game.is_of(self, name: WashName) -> Bool { @cycle == name.cycle and @number == name.number }
+
+// Whether the game has a dab, a mark or a hint's charge.
+pub fn Game.is_begun(self) -> Bool {
+  spec is_blank = every sheet in @sheets { sheet == Sheet {} }
+  spec is_unmarked = @cleared == Group {} and @suspects == Group {}
+  claim result == not (is_blank and is_unmarked and not @has_had_hint)
+
+  self != Game(@name())
 }
 
 // A turn counts as a run.
 pub fn Game.run_count(self) -> Int { @sheets.sum(sheet => sheet.runs.size) }
 
 // What's left in the bottles, if this wash has any.
-pub fn Game.bottles(self) -> Bottles? { bottles_left(full_bottles(@cycle, @number), @sheets) }
+pub fn Game.bottles(self) -> Bottles? { bottles_left(full_bottles(@name()), @sheets) }
 
 // Dabs the sample on the sheet's next lane, or takes it off if it's there. Returns false if the
 // sheet has been run or is full.

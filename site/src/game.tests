@@ -1,7 +1,7 @@
 import ./helpers { handmade_wash }
 
 test "a second dab takes a sample off, and the rest close up" {
-  var game = Game(:cottons, 1)
+  var game = Game(WashName(:cottons, 1))
   for sample in [Sample.stain, :garment(:scarf), :garment(:mitten), :garment(:scarf)] {
     expect game.toggle_dab(1, sample)
   }
@@ -11,7 +11,7 @@ test "a second dab takes a sample off, and the rest close up" {
 }
 
 test "a sheet holds five samples, and none can be changed after a run" {
-  var game = Game(:cottons, 1)
+  var game = Game(WashName(:cottons, 1))
   for garment in Garment.all[..5] { expect game.toggle_dab(0, :garment(garment)) }
   expect not game.toggle_dab(0, :stain)
   expect game.run(0, :wwvs)
@@ -20,7 +20,7 @@ test "a sheet holds five samples, and none can be changed after a run" {
 }
 
 test "a garment has one mark at a time" {
-  var game = Game(:cottons, 1)
+  var game = Game(WashName(:cottons, 1))
   game.toggle_mark(:scarf, :suspected)
   expect game.mark_on(:scarf) == :suspected
   game.toggle_mark(:scarf, :cleared)
@@ -31,7 +31,7 @@ test "a garment has one mark at a time" {
 
 test "an accusation needs the right number of suspects, and ends the game" {
   (accomplice, is_right) = each((Garment.mitten, true), (Garment.scarf, false))
-  var game = Game(:cottons, 1)
+  var game = Game(WashName(:cottons, 1))
   game.toggle_mark(:ankle_sock, :suspected)
   game.accuse()
   expect not game.is_over
@@ -45,7 +45,7 @@ test "an accusation needs the right number of suspects, and ends the game" {
 
 test "a run that the bottles can't pour is refused, though another cycle would allow it" {
   (cycle, is_allowed) = each((Cycle.eco, false), (Cycle.cottons, true))
-  var game = Game(cycle, 1)
+  var game = Game(WashName(cycle, 1))
   expect game.toggle_dab(0, :stain)
   expect game.run(0, :ssss) == is_allowed
   expect game.sheets[0].is_dry() == not is_allowed
@@ -56,7 +56,7 @@ test "whatever is tried, the bottles go down by just what's run, and last for th
   number: WashNumber,
   tries: List<(SheetIndex, Blend)>,
 ) {
-  var game = Game(:eco, number), runs = 0
+  var game = Game(WashName(:eco, number)), runs = 0
   full = game.bottles() else panic("no bottles")
   var left = [full.water, full.vinegar, full.spirit]
   for index in 0..3 { expect game.toggle_dab(index, :stain) }

@@ -62,7 +62,7 @@ pub fn find_hint(wash: Wash, sheets: [Sheet], at_hand: SheetIndex) -> Hint? {
 pub fn hint_comes_true(take game: Game, wash: Wash, at_hand: SheetIndex) -> Bool {
   claim result
 
-  if game.is_over or wash.bottles != full_bottles(game.cycle, game.number) { return true }
+  if game.is_over or wash.bottles != full_bottles(game.name()) { return true }
   hint = find_hint(wash, game.sheets, at_hand) else return true
   promised = separated_by(wash, game.sheets, hint.sheet, hint.blend)
   planned = hint.made_on(game.sheets)

@@ -2,7 +2,7 @@ import codec
 import json
 import sha256
 import ./blends { Blend }
-import ./dealer { WashNumber, deal, last_wash_number }
+import ./dealer { deal }
 import ./dyes { Dye }
 import ./evidence { Confusion }
 import ./garments { Garment }
@@ -10,6 +10,7 @@ import ./helpers { handmade_wash }
 import ./hint_dabs { usual_dabs }
 import ./sheets { Sample, spots_of }
 import ./wash { Cycle }
+import ./wash_name { WashName, WashNumber, last_wash_number }
 
 const blank_paper = [Sheet {}, Sheet {}, Sheet {}]
 
@@ -64,7 +65,7 @@ test "in every wash, following the hints shows up each stray dye, with a sheet t
   set_time_limit(120s)
   cycle = each(Cycle.all)
   for number in 1..=last_wash_number {
-    wash = deal(cycle, number)
+    wash = deal(WashName(cycle, number))
     sheets = sheets_after_hints(wash, blank_paper)
     expect confusions(wash, sheets).is_empty() and sheets[2].is_dry()
     for garment in Garment.all {
@@ -85,8 +86,10 @@ test "the hints from blank paper are the ones that they have always been" {
     (Cycle.eco, "77198edc1430942f"),
   )
 
-  outcomes =
-    List.filled_by(last_wash_number, i => sheets_after_hints(deal(cycle, i + 1), blank_paper))
+  outcomes = List.filled_by(
+    last_wash_number,
+    i => sheets_after_hints(deal(WashName(cycle, i + 1)), blank_paper),
+  )
   expect codec.hex(sha256.sha256(json.encode(outcomes)))[..16] == digest
 }
 
@@ -95,9 +98,9 @@ test "whatever has been dabbed, hints that start before any run leave a sheet to
   number: WashNumber,
   dabs: List<(SheetIndex, Sample)>,
 ) {
-  var game = Game(cycle, number)
+  var game = Game(WashName(cycle, number))
   for (index, sample) in dabs { _ = game.toggle_dab(index, sample) }
-  wash = deal(cycle, number)
+  wash = deal(WashName(cycle, number))
   sheets = sheets_after_hints(wash, game.sheets)
   expect confusions(wash, sheets).is_empty() and sheets.any(sheet => sheet.is_dry())
 }
@@ -175,7 +178,7 @@ test "with the stain on a sheet of its own, each hint helps, and they go on whil
   at_hand: SheetIndex,
 ) {
   // An Eco wash would have no solvent left by then.
-  wash = deal(each(Cycle.delicates, :cottons, :boil), number)
+  wash = deal(WashName(each(Cycle.delicates, :cottons, :boil), number))
   sheets = sheets_after_hints(wash, three_sheets(blend), at_hand: at_hand)
   for next in Blend.all {
     turned = sheets.map(sheet => if sheet.can_run(next) { sheet.after(next) } else { sheet })
@@ -197,7 +200,7 @@ test "the hints finish each wash that greedy ones miss, and are the same whereve
   var rescued = 0
   for cycle in cycles {
     for number in 1..=last_wash_number {
-      wash = deal(cycle, number)
+      wash = deal(WashName(cycle, number))
       greedy = sheets_after_hints(wash, start, hint_for: greedy_hint)
       outcome = sheets_after_hints(wash, start)
       if confusions(wash, greedy).is_empty() {
@@ -218,7 +221,7 @@ test "after any one sheet, the hints finish, whatever is dabbed and at hand befo
   first: Sheet,
   meddling: [([Sample; 5], SheetIndex); 6],
 ) {
-  wash = deal(each(Cycle.delicates, :cottons, :boil), number)
+  wash = deal(WashName(each(Cycle.delicates, :cottons, :boil), number))
   var sheets: List<Sheet> = [first, Sheet {}, Sheet {}]
   for (dabs, at_hand) in meddling {
     if sheets[at_hand].is_dry() { sheets[at_hand] = Sheet { lanes: dabs.list() } }
@@ -229,7 +232,7 @@ test "after any one sheet, the hints finish, whatever is dabbed and at hand befo
 }
 
 test "a hint leaves the stain off the last sheet, if five garments need its lanes" {
-  wash = deal(:delicates, 814)
+  wash = deal(WashName(:delicates, 814))
   sheets = [
     Sheet {},
     Sheet { lanes: [:garment(:shorts)], runs: [:wwvs] },
@@ -248,7 +251,7 @@ test "hints help from any sheets, until nothing is confused or the paper or solv
   chosen: [Sheet; 3],
   at_hand: SheetIndex,
 ) {
-  wash = deal(cycle, number)
+  wash = deal(WashName(cycle, number))
   sheets = sheets_after_hints(wash, chosen, at_hand: at_hand)
   expect confusions(wash, sheets).is_empty()
     or not sheets.any(sheet => sheet.is_dry())
@@ -286,9 +289,9 @@ test "in an Eco wash, the greedy hint is the best run that can be poured, if any
   runs: [(SheetIndex, Blend); 3],
   at_hand: SheetIndex,
 ) {
-  var game = Game(:eco, number)
+  var game = Game(WashName(:eco, number))
   for (index, sample) in dabs { _ = game.toggle_dab(index, sample) }
-  wash = deal(:eco, number)
+  wash = deal(WashName(:eco, number))
   for (index, tried) in runs {
     _ = game.run(index, tried)
     (sheets, blends) = (game.sheets, pourable(wash, game.sheets))
@@ -309,20 +312,20 @@ test "in an Eco wash, the greedy hint is the best run that can be poured, if any
 fn with_just_water(number: WashNumber, first: [Garment], second: [Garment]) -> List<Sheet> {
   run = Sheet { lanes: [Sample.stain] + first.map(Sample.garment), runs: [:vvvv, :vsss] }
   sheets: List<Sheet> = [run, Sheet { lanes: second.map(Sample.garment) }, Sheet {}]
-  expect pourable(deal(:eco, number), sheets) == [:wwww]
+  expect pourable(deal(WashName(:eco, number)), sheets) == [:wwww]
   sheets
 }
 
 test "a hint makes room for the garments that can still be helped, if those on the sheet can't" {
   sheets = with_just_water(1, [], [:t_shirt, :shorts, :scarf, :bed_sock])
-  hint = find_hint(deal(:eco, 1), sheets, 1) else panic("no hint")
+  hint = find_hint(deal(WashName(:eco, 1)), sheets, 1) else panic("no hint")
   expect hint.index == 1 and hint.blend == :wwww
   expect hint.sheet.lanes.map(sample => Text(sample.label()))
     == ["Stain", "Ankle sock", "Mitten", "Bobble hat", "T-shirt"]
 }
 
 test "there's no hint if the solvent that's left would part nothing, though there's dry paper" {
-  (wash, sheets) = (deal(:eco, 97), with_just_water(97, Garment.all[4..], []))
+  (wash, sheets) = (deal(WashName(:eco, 97)), with_just_water(97, Garment.all[4..], []))
   confused = confusions(wash, sheets)
   expect confused.size == 4 and confused.all(spot => spot.dye.hue == :pink)
   expect find_hint(wash, sheets, each(0..3)) is none

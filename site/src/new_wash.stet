@@ -1,30 +1,30 @@
 // The dialog for choosing another wash.
 import widgets/dialog
-import ./dealer { WashNumber, last_wash_number }
-import ./game { Game }
 import ./play
 import ./progress { Progress }
 import ./wash { Cycle }
+import ./wash_name { WashName, WashNumber, last_wash_number }
 
 pub view NewWash(on.close) {
-  var cycle = play.game.cycle
-  var number: WashNumber? = play.progress.next_number(play.game.cycle)
-  live notice = @number.map(chosen => notice_for(play.progress, @cycle, chosen)) else ""
+  var cycle = play.wash_name.cycle
+  var number: WashNumber? = play.progress.next_number(play.wash_name.cycle)
+  live chosen = @number.map(typed => WashName(@cycle, typed))
+  live notice = @chosen.map(name => notice_for(play.progress, name)) else ""
 
   fn pick_cycle(picked: Cycle) {
     @cycle = picked
     @number = play.progress.next_number(picked)
   }
 
-  fn start(chosen_cycle: Cycle, chosen: WashNumber) {
-    play.start_wash(chosen_cycle, chosen)
+  fn start(name: WashName) {
+    play.start_wash(name)
     on.close()
   }
 
   // When a row is removed, its list takes the focus, or the dialog does if that was the last.
   <dialog.Dialog class="new-wash" aria-label="New wash" tabindex="-1" on.close={on.close()}>
     <h2>"Put on a new wash"</h2>
-    <form on.submit={if @number is some(chosen) { start(@cycle, chosen) }}>
+    <form on.submit={if @chosen is some(name) { start(name) }}>
       <fieldset aria-label="Cycle">
         for choice in Cycle.all {
           <label>
@@ -54,12 +54,12 @@ pub view NewWash(on.close) {
         </small>
       </label>
       if not @notice.is_empty() { <p class="alert">{@notice}</p> }
-      <LeftMidway on.carry_on={start(value.cycle, value.number)}/>
+      <LeftMidway on.carry_on={start(value)}/>
       <footer>
         // This is in the footer so that it's in view whenever Start or Carry on is.
         if play.progress.is_practicing() {
           <p class="alert">
-            "{play.game.cycle.label}, no. {play.game.number} is only practice, so you'll lose its sheets and marks."
+            "{play.wash_name.label()} is only practice, so you'll lose its sheets and marks."
           </p>
         }
         <button type="button" on.click={on.close()}>"Cancel"</button>
@@ -69,19 +69,19 @@ pub view NewWash(on.close) {
   </dialog.Dialog>
 }
 
-view LeftMidway(on.carry_on: Game) {
+view LeftMidway(on.carry_on: WashName) {
   live games = play.progress.left_midway()
 
   if @games.is_empty() { return }
   <section class="midway">
     <h3 id="midway-heading">"Left midway"</h3>
     <ul aria-labelledby="midway-heading" tabindex="-1">
-      for game in @games key (game.cycle, game.number) {
-        name = "{game.cycle.label}, no. {game.number}"
+      for game in @games key game.name() {
+        label = game.name().label()
         runs = game.run_count()
         <li>
           <p>
-            "{name}: "
+            "{label}: "
             <span>
               {if runs == 0 { "no runs" } else { runs.with_noun("run", "runs") }}
             </span>
@@ -89,16 +89,16 @@ view LeftMidway(on.carry_on: Game) {
           <button
             type="button"
             class="small"
-            aria-label="Carry on with {name}"
-            on.click={on.carry_on(game)}
+            aria-label="Carry on with {label}"
+            on.click={on.carry_on(game.name())}
           >
             "Carry on"
           </button>
           <button
             type="button"
             class="ghost small"
-            aria-label="Remove {name}"
-            on.click={play.remove_wash(game.cycle, game.number)}
+            aria-label="Remove {label}"
+            on.click={play.remove_wash(game.name())}
           >
             "Remove"
           </button>
@@ -108,16 +108,16 @@ view LeftMidway(on.carry_on: Game) {
   </section>
 }
 
-fn notice_for(progress: Progress, cycle: Cycle, number: WashNumber) -> Text {
-  if progress.is_midway(cycle, number) {
+fn notice_for(progress: Progress, name: WashName) -> Text {
+  if progress.is_midway(name) {
     return "You've begun this wash, so you'll carry on with the same sheets."
   }
 
-  if progress.has_finished(cycle, number) {
+  if progress.has_finished(name) {
     return "You've finished this wash, so playing it again won't change your record."
   }
 
-  game = progress.game
-  if not progress.is_midway(game.cycle, game.number) { return "" }
-  "{game.cycle.label}, no. {game.number} will be kept as it is, until you choose it again."
+  in_play = progress.game.name()
+  if not progress.is_midway(in_play) { return "" }
+  "{in_play.label()} will be kept as it is, until you choose it again."
 }

@@ -93,7 +93,7 @@ test "a tab that shows the proof follows another tab to a new wash" {
 test "the browser deals the same washes as the dealer's tests do" {
   (cycle, number) =
     each((Cycle.delicates, 500), (Cycle.boil, 1), (Cycle.boil, 999), (Cycle.eco, 999))
-  wash = deal(cycle, number)
+  wash = deal(WashName(cycle, number))
   tab = open_game()
   choose_wash(tab, cycle.label, number)
   accuse(tab, wash.guilty.members().map(garment => garment.label))
@@ -170,13 +170,13 @@ test "whichever wash is chosen, the game in play is kept unless the dialog says 
   chosen = each(1..=4)
   var progress = Progress()
   for number in finished {
-    progress.start(:cottons, number)
+    progress.start(WashName(:cottons, number))
     for garment in Garment.all[..2] { progress.toggle_mark(garment, :suspected) }
     progress.accuse()
   }
 
   for number in [3, 1] {
-    progress.start(:cottons, number)
+    progress.start(WashName(:cottons, number))
     expect progress.toggle_dab(0, :stain)
   }
 
@@ -334,7 +334,7 @@ test "a row counts the runs and turns of every sheet" {
   }
 
   expect progress.run(2, :vvvv)
-  progress.start(:cottons, 2)
+  progress.start(WashName(:cottons, 2))
   expect open_rows(open_save(json.encode(progress))) == ["Cottons, no. 1: 4 runs"]
 }
 
@@ -385,14 +385,14 @@ test "removing a wash gives back no sheet, solvent or star, and it's listed when
   choose_wash(tab, "Eco wash", 1)
   expect open_rows(tab) == [eco_row, delicates_row, cottons_row]
   tab.click("Carry on with Eco wash, no. 2")
-  accuse(tab, deal(:eco, 2).guilty.members().map(garment => garment.label))
+  accuse(tab, deal(WashName(:eco, 2)).guilty.members().map(garment => garment.label))
   expect tab.texts(css(".earned")) == ["Named what ran", "Had a sheet to spare"]
 }
 
 test "a tab that missed another's removal doesn't bring that row back with its own" {
   tab = open_save(save_of_three)
   var newer = json.decode<Progress>(save_of_three)
-  newer.remove(:eco, 2)
+  newer.remove(WashName(:eco, 2))
   save_unheard(tab, json.encode(newer))
   expect open_rows(tab) == [delicates_row, eco_row, cottons_row]
   tab.click("Remove Cottons, no. 1")
@@ -428,7 +428,7 @@ fn thirty_left() -> Progress {
   var progress = Progress()
   for number in 2..=31 {
     expect progress.toggle_dab(0, :stain)
-    progress.start(:cottons, number)
+    progress.start(WashName(:cottons, number))
   }
 
   progress
@@ -446,7 +446,7 @@ test "a long list scrolls to its last row, with Start and any warning about prac
   if is_practice {
     for garment in Garment.all[..2] { progress.toggle_mark(garment, :suspected) }
     progress.accuse()
-    progress.start(:cottons, 31)
+    progress.start(WashName(:cottons, 31))
     expect progress.toggle_dab(0, :stain)
   }
 

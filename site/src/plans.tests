@@ -1,8 +1,9 @@
-import ./dealer { WashNumber, deal }
+import ./dealer { deal }
 import ./game { Game }
 import ./garments { Garment }
 import ./wash { Cycle }
 import ./helpers { handmade_wash }
+import ./wash_name { WashName, WashNumber }
 
 // The T-shirt's Flamingine climbs with the stain's Rhubarbin unless there's spirit in the blend.
 const stray = Confusion { sample: :garment(:t_shirt), dye: :flamingine }
@@ -34,7 +35,7 @@ test "a dry sheet is planned afresh, and its one run comes before two turns" {
 }
 
 test "a way keeps to the bottles" {
-  wash = deal(:eco, 1)
+  wash = deal(WashName(:eco, 1))
   sheets = [Sheet { lanes: [:stain], runs: [:wwww, :wwwv] }, Sheet {}, Sheet {}]
   spot = confusions(wash, sheets).first_where(spot => spot.dye.hue == :pink) else panic("no pink")
   runs = ways_from(wash, sheets, spot).flat_map(way => way[1].runs + way[2].runs)
@@ -58,7 +59,7 @@ test "once every sheet has been run, a wash can be solved just when some turns w
 ) {
   set_time_limit(120s)
   cycle = each(Cycle.delicates, :cottons, :boil)
-  var game = Game(cycle, number)
+  var game = Game(WashName(cycle, number))
   for place, sample in [Sample.stain] + Garment.all.map(Sample.garment) {
     expect game.toggle_dab(place % 3, sample)
   }
@@ -71,12 +72,12 @@ test "once every sheet has been run, a wash can be solved just when some turns w
     expect game.run(index, blends[index])
   }
 
-  wash = deal(cycle, number)
+  wash = deal(WashName(cycle, number))
   expect can_solve(wash, game.sheets) == can_turns_settle(wash, game, 0)
 }
 
 test "an Eco wash can be solved until its solvent is wasted, however much paper is left" {
-  wash = deal(:eco, 6)
+  wash = deal(WashName(:eco, 6))
   first = Sheet { lanes: [Sample.stain] + Garment.all[..4].map(Sample.garment), runs: [:wwvs] }
   expect can_solve(wash, [first, Sheet {}, Sheet {}])
   expect not can_solve(wash, [first, Sheet { lanes: [:stain], runs: [:ssss] }, Sheet {}])

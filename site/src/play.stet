@@ -5,7 +5,7 @@ import widgets/toasts
 import ./blends { Blend }
 import ./bottles { can_pour }
 import ./coach { advise, advise_while_running, explain_hint, would_lose_rings }
-import ./dealer { WashNumber, deal }
+import ./dealer { deal }
 import ./dyes { Dye, parting_blends }
 import ./game { Game, Mark, SheetIndex, sheet_count }
 import ./garments { Garment }
@@ -14,7 +14,7 @@ import ./motion { Motion, motion_after }
 import ./progress { Progress }
 import ./sheets { Sample, Sheet, Spot, lanes_on_a_sheet }
 import ./verdict { garment_names, proof_sheet }
-import ./wash { Cycle }
+import ./wash_name { WashName }
 
 live saved = storage.slot("which-sock-ran", Progress(), on.outside_change: catch_up())
 
@@ -51,8 +51,8 @@ var last_hint: Hint? = none
 var last_pick: (Sheet, Spot)? = none
 
 // A move doesn't change this, so the wash isn't dealt again after each one.
-live wash_name = (@game.cycle, @game.number)
-pub live wash = deal(@wash_name.0, @wash_name.1)
+pub live wash_name = @game.name()
+pub live wash = deal(@wash_name)
 
 // When the game is over, the proof comes after the player's own sheets.
 pub const proof_index = sheet_count
@@ -197,21 +197,22 @@ pub action accuse() {
   show_run()
 }
 
-pub fn start_wash(cycle: Cycle, number: WashNumber) {
-  if save_move(@game, "no wash was started here", it => it.start(cycle, number)) is none { return }
+pub fn start_wash(name: WashName) {
+  if save_move(@game, "no wash was started here", it => it.start(name)) is none { return }
   tidy_bench()
   @picked_index = none
 }
 
 pub fn start_next_wash() {
-  start_wash(@game.cycle, @progress.next_number(@game.cycle))
+  cycle = @wash_name.cycle
+  start_wash(WashName(cycle, @progress.next_number(cycle)))
 
   // The button that was pressed has gone, and a new game begins at the line.
   Window.focus("line")
 }
 
-pub fn remove_wash(cycle: Cycle, number: WashNumber) {
-  _ = save_move(@game, "no wash was removed", it => it.remove(cycle, number))
+pub fn remove_wash(name: WashName) {
+  _ = save_move(@game, "no wash was removed", it => it.remove(name))
 }
 
 // Another tab has saved. If it only removed a wash from the list, the bench is still true.

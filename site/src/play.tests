@@ -127,7 +127,7 @@ fn save_with_spirit(number: Int, is_midway: Bool) -> Text {
   blank = `{"lanes":[],"runs":[]}`
   sheets = `[{"lanes":["stain"],"runs":["ssss"]},` + "{blank},{blank}]"
   eco = `{"cycle":"eco","number":` + "{number}" + `,"sheets":` + sheets + "}"
-  other = json.encode(Game(:boil, 1))
+  other = json.encode(Game(WashName(:boil, 1)))
   `{"game":` + (if is_midway { other + `,"set_aside":[` + eco + "]}" } else { eco + "}" })
 }
 
@@ -218,7 +218,7 @@ test "no control in a tab that shows an old game changes the new one, and each s
   if presses == ["Next wash"] { accuse(tab, []) }
 
   var newer = Progress()
-  newer.start(:boil, 1)
+  newer.start(WashName(:boil, 1))
   expect newer.toggle_dab(0, :stain)
   for garment in [Garment.mitten, :scarf] { newer.toggle_mark(garment, :suspected) }
   if each(false, true) { newer.accuse() }

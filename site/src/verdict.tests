@@ -1,6 +1,7 @@
-import ./dealer { WashNumber, deal }
+import ./dealer { deal }
 import ./helpers { handmade_wash }
 import ./wash { Cycle }
+import ./wash_name { WashName, WashNumber }
 
 test "a wrong accusation is told of its stray dyes, and of those that it leaves out" {
   expect objections(handmade_wash(), Group.of([:t_shirt, :scarf])) == [
@@ -10,7 +11,7 @@ test "a wrong accusation is told of its stray dyes, and of those that it leaves 
 }
 
 test "only the right accusation meets no objection" (cycle: Cycle, number: WashNumber) {
-  wash = deal(cycle, number)
+  wash = deal(WashName(cycle, number))
   allowed = List.filled_by(256, i => Group { bits: u8(i) }).filter(group => cycle.allows(group))
   expect allowed.filter(group => objections(wash, group).is_empty()) == [wash.guilty]
 }
