@@ -11,6 +11,8 @@
   --edge: #dccdb9;
   --bench: #21494d;
   --pencil: #423a48;
+  /* This yellow marks a hint's advice, and the picked spot's dyes and blends. */
+  --highlighter: #fff0b8;
 }
 
 body {
@@ -72,7 +74,13 @@ main > header button { color: var(--primary-text); font-size: 0.875rem }
 dialog h2 { font-size: 1.4rem }
 dialog li + li { margin-top: 0.4rem }
 
-/* These match colors.stet. */
+/* The solvents' and the dyes' colors have to match those that colors.stet gives the canvases. */
+:root {
+  --water: rgb(140 210 232);
+  --vinegar: rgb(222 164 96);
+  --spirit: rgb(172 146 228);
+}
+
 .dye-pink { --dye: rgb(232 72 128) }
 .dye-blue { --dye: rgb(52 124 214) }
 .dye-yellow { --dye: rgb(244 186 32) }

@@ -1,4 +1,5 @@
-// The colors that the canvases share.
+// The colors that the canvases share. The rest of the page takes its colors from site/style.css,
+// which repeats the hues', the solvents' and the pencil's, so change the two together.
 import ./blends { Blend, Solvent }
 import ./dyes { Hue }
 
@@ -28,7 +29,6 @@ pub fn mix(colors: [Color]) -> Color {
   }
 }
 
-// controls.css has these too.
 table solvent_color(solvent: Solvent) -> Color {
   :water   => Color { red: 140, green: 210, blue: 232 }
   :vinegar => Color { red: 222, green: 164, blue: 96 }

@@ -11,7 +11,7 @@
   .advice { min-height: 9rem }
 }
 
-.hint { margin: 0 -0.5rem; padding: 0.4rem 0.5rem; border-radius: 0.5rem; background: #fff0b8 }
+.hint { margin: 0 -0.5rem; padding: 0.4rem 0.5rem; border-radius: 0.5rem; background: var(--highlighter) }
 
 .rings-warning {
   display: flex;
@@ -90,13 +90,12 @@ legend { width: 100%; padding: 0; font-size: 0.9rem; font-weight: 400; text-alig
   pointer-events: none;
 }
 
-/* This has the yellow of the dye book's rows for the picked spot. */
 .diamond {
   display: inline-block;
   width: 1.05rem;
   border: 1px solid var(--pencil);
   border-radius: 50%;
-  background: #fff0b8;
+  background: var(--highlighter);
   color: var(--pencil);
   font-size: 0.7rem;
   line-height: calc(1.05rem - 2px);
@@ -108,9 +107,9 @@ legend { width: 100%; padding: 0; font-size: 0.9rem; font-weight: 400; text-alig
 .left { font-size: 0.85rem; font-weight: 600; line-height: 1.2rem; text-align: center }
 .key { min-height: 1.2rem; color: var(--muted-foreground); font-size: 0.75rem; line-height: 1.2rem; text-align: center }
 
-.measure-water { background: rgb(140 210 232) }
-.measure-vinegar { background: rgb(222 164 96) }
-.measure-spirit { background: rgb(172 146 228) }
+.measure-water { background: var(--water) }
+.measure-vinegar { background: var(--vinegar) }
+.measure-spirit { background: var(--spirit) }
 
 .panel > button { min-height: 2.6rem; font-weight: 600 }
 

@@ -13,7 +13,7 @@ li {
 }
 
 li:nth-child(4n + 1) { margin-top: 0.45rem }
-.candidate { background: #fff0b8; font-weight: 700 }
+.candidate { background: var(--highlighter); font-weight: 700 }
 
 .track {
   position: relative;

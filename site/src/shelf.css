@@ -1,9 +1,8 @@
 .bottle { position: absolute; display: grid; justify-items: center; width: 2rem; padding-top: 0.6rem }
 
-/* The colors match colors.stet. */
-.bottle-water { right: calc(50% + 6.5rem); bottom: 4.3rem; --solvent: rgb(140 210 232) }
-.bottle-vinegar { left: calc(50% + 6.5rem); bottom: 4.3rem; --solvent: rgb(222 164 96) }
-.bottle-spirit { left: calc(50% + 4.25rem); top: 0.2rem; --solvent: rgb(172 146 228) }
+.bottle-water { right: calc(50% + 6.5rem); bottom: 4.3rem; --solvent: var(--water) }
+.bottle-vinegar { left: calc(50% + 6.5rem); bottom: 4.3rem; --solvent: var(--vinegar) }
+.bottle-spirit { left: calc(50% + 4.25rem); top: 0.2rem; --solvent: var(--spirit) }
 
 .glass {
   position: relative;
