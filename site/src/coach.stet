@@ -21,7 +21,7 @@ pub fn advise_while_running(left: Bottles?) -> Text {
   if can_pour_any(left) { watch } else { "{watch} {out_of_solvent}" }
 }
 
-pub fn advise(sheets: [Sheet], sheet: Sheet, blend: Blend, left: Bottles? = none) -> Text {
+pub fn advise(sheets: [Sheet], sheet: Sheet, blend: Blend, left: Bottles?) -> Text {
   if not can_pour_any(left) {
     return "{if sheet.is_dry() { premise } else { reading(sheets, sheet) }} {out_of_solvent}"
   }

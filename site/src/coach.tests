@@ -1,22 +1,24 @@
 import ./helpers { handmade_wash }
 
+const no_bottles: Bottles? = none
 const with_stain = Sheet { lanes: [:stain], runs: [:wwww] }
 const turned = Sheet { lanes: [:stain], runs: [:wwww, :ssss] }
 
 test "the coach warns of a run that would have nothing to be compared with" {
   dabbed = Sheet { lanes: [:garment(:scarf)] }
-  expect advise([with_stain, dabbed], dabbed, :wwww).starts_with("Choose a blend")
-  expect advise([with_stain, dabbed], dabbed, :ssss).starts_with("The stain hasn't been run")
+  expect advise([with_stain, dabbed], dabbed, :wwww, no_bottles).starts_with("Choose a blend")
+  expect advise([with_stain, dabbed], dabbed, :ssss, no_bottles)
+    .starts_with("The stain hasn't been run")
 
   alone = Sheet { ..dabbed, runs: [:ssss] }
-  expect advise([with_stain, alone], alone, :ssss).starts_with("There are no rings")
+  expect advise([with_stain, alone], alone, :ssss, no_bottles).starts_with("There are no rings")
 }
 
 test "the coach points to whatever paper is left" {
-  expect advise([with_stain], with_stain, :wwww).ends_with("turn the sheet.")
-  expect advise([turned, Sheet {}], turned, :wwww).ends_with("start the next sheet.")
-  expect advise([turned, with_stain], turned, :wwww).ends_with("can still be turned.")
-  expect advise([turned, turned], turned, :wwww).ends_with("time to accuse.")
+  expect advise([with_stain], with_stain, :wwww, no_bottles).ends_with("turn the sheet.")
+  expect advise([turned, Sheet {}], turned, :wwww, no_bottles).ends_with("start the next sheet.")
+  expect advise([turned, with_stain], turned, :wwww, no_bottles).ends_with("can still be turned.")
+  expect advise([turned, turned], turned, :wwww, no_bottles).ends_with("time to accuse.")
 }
 
 // Water parts Duskol from Puddline and Canarine from Waspol, but none of the pinks.
@@ -50,5 +52,5 @@ test "once nothing can be poured, the coach suggests no dab, run or turn on any 
   expect advise(sheets, sheet, :ssss, Bottles { water: 3, vinegar: 0, spirit: 0 })
     == "{opening} There's too little solvent for another run, so it's time to accuse."
   expect advise(sheets, sheet, :ssss, Bottles { water: 2, vinegar: 1, spirit: 1 })
-    == advise(sheets, sheet, :ssss)
+    == advise(sheets, sheet, :ssss, no_bottles)
 }
