@@ -1,11 +1,7 @@
 import codec
 import sha256
 import ./blends { Blend }
-import ./evidence { confusions }
 import ./game { Game }
-import ./hint_choice { find_hint }
-import ./hints { Hint }
-import ./sheets { Sample, Sheet }
 import ./verdict { proof_sheet }
 import ./wash_name { WashNumber }
 
@@ -89,68 +85,6 @@ test "in every Eco wash, a player could make the proof's two runs" {
       expect game.run(0, blend)
     }
   }
-}
-
-// The hints that a player could get next, whichever sheet is at hand and whatever is dabbed. Dabs
-// matter only when the garments in doubt don't all fit, and then only by which are on the sheet.
-fn possible_hints(wash: Wash, sheets: [Sheet]) -> List<Hint?> {
-  hint = find_hint(wash, sheets, 0)
-  dry = hint else return [none]
-  if not dry.sheet.is_dry() { return [hint, find_hint(wash, sheets, 1)] }
-
-  confused = confusions(wash, sheets)
-  in_doubt = Garment.all.filter(garment => confused.any(spot => spot.sample == :garment(garment)))
-  var hints = [hint].list()
-  for bits in 0..256 {
-    group = Group { bits: u8(bits) }
-    if group.size() is not 4 | 5 or not group.members().all(garment => in_doubt.has(garment)) {
-      continue
-    }
-
-    var dabbed = sheets.list()
-    dabbed[dry.index] = Sheet { lanes: group.members().map(Sample.garment) }
-    hints.push(find_hint(wash, dabbed, dry.index))
-  }
-
-  hints
-}
-
-// Whether following the hints, in any of those ways, leaves nothing confused and a sheet to spare.
-fn hints_solve(wash: Wash, sheets: [Sheet]) -> Bool {
-  if confusions(wash, sheets).is_empty() { return sheets.any(sheet => sheet.is_dry()) }
-  var tried = List<Hint>()
-  for possible in possible_hints(wash, sheets) {
-    hint = possible else return false
-    if tried.has(hint) { continue }
-    tried.push(hint)
-    var next = sheets.list()
-    next[hint.index] = hint.sheet.after(hint.blend)
-    if not hints_solve(wash, next) { return false }
-  }
-
-  true
-}
-
-const blank_paper = [Sheet {}, Sheet {}, Sheet {}]
-
-// This made the table in eco_draws.stet, when every hint was the greedy one.
-fn first_good_draw(number: WashNumber) -> Int {
-  var draw = 0
-  loop {
-    var rng = numbers_for(WashName(:eco, number), draw)
-    if propose(edit rng, :eco, full_bottles(WashName(:eco, number))) is some(wash)
-        and hints_solve(wash, blank_paper) {
-      return draw
-    }
-
-    draw += 1
-  }
-}
-
-test "the hints solve every Eco wash, whichever sheet is at hand and whatever is dabbed" {
-  set_time_limit(5m)
-  number = each(1..=last_wash_number)
-  expect hints_solve(deal(WashName(:eco, number)), blank_paper)
 }
 
 test "every Eco wash is dealt at the first try, so there's no wait" {

@@ -1,7 +1,9 @@
-// Which of the dealer's draws each Eco wash is, from no. 1 on. It's the first one that's fair and
-// that greedy hints solve from its bottles, whatever the player dabs. Finding that takes too long
-// for the page, so `first_good_draw` in dealer.tests did it beforehand. These are the washes now,
-// so they have to stay as they are, even if the hints change.
+// Which of the dealer's draws each Eco wash is, from no. 1 on. In most fair washes, some choice of
+// dabs would leave greedy hints short of solvent, and checking for that would keep the player
+// waiting. So each was picked beforehand, as the first fair draw that greedy hints alone solve.
+//
+// Don't change this table or make it again, since saves and players know a wash only by its number.
+// If a change to the hints stops them solving one, it's the hints that have to be mended.
 pub const eco_draws: List<Int> = [
   68, 78, 309, 170, 244, 542, 419, 54, 76, 571, 213, 182, 55, 747, 166, 156, 34, 856, 586, 299, 93,
   292, 44, 33, 91, 206, 549, 185, 71, 143, 200, 343, 23, 371, 90, 200, 16, 404, 62, 331, 109, 1330,

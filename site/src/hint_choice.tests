@@ -5,7 +5,7 @@ import ./blends { Blend }
 import ./dealer { deal }
 import ./dyes { Dye }
 import ./evidence { Confusion }
-import ./garments { Garment }
+import ./garments { Garment, Group }
 import ./helpers { handmade_wash }
 import ./hint_dabs { usual_dabs }
 import ./sheets { Sample, spots_of }
@@ -103,6 +103,52 @@ test "whatever has been dabbed, hints that start before any run leave a sheet to
   wash = deal(WashName(cycle, number))
   sheets = sheets_after_hints(wash, game.sheets)
   expect confusions(wash, sheets).is_empty() and sheets.any(sheet => sheet.is_dry())
+}
+
+// The hints that a player could get next, whichever sheet is at hand and whatever is dabbed. Dabs
+// matter only when the garments in doubt don't all fit, and then only by which are on the sheet.
+fn possible_hints(wash: Wash, sheets: [Sheet]) -> List<Hint?> {
+  hint = find_hint(wash, sheets, 0)
+  dry = hint else return [none]
+  if not dry.sheet.is_dry() { return [hint, find_hint(wash, sheets, 1)] }
+
+  confused = confusions(wash, sheets)
+  in_doubt = Garment.all.filter(garment => confused.any(spot => spot.sample == :garment(garment)))
+  var hints = [hint].list()
+  for bits in 0..256 {
+    group = Group { bits: u8(bits) }
+    if group.size() is not 4 | 5 or not group.members().all(garment => in_doubt.has(garment)) {
+      continue
+    }
+
+    var dabbed = sheets.list()
+    dabbed[dry.index] = Sheet { lanes: group.members().map(Sample.garment) }
+    hints.push(find_hint(wash, dabbed, dry.index))
+  }
+
+  hints
+}
+
+// Whether following the hints, in any of those ways, leaves nothing confused and a sheet to spare.
+fn hints_solve(wash: Wash, sheets: [Sheet]) -> Bool {
+  if confusions(wash, sheets).is_empty() { return sheets.any(sheet => sheet.is_dry()) }
+  var tried = List<Hint>()
+  for possible in possible_hints(wash, sheets) {
+    hint = possible else return false
+    if tried.has(hint) { continue }
+    tried.push(hint)
+    var next = sheets.list()
+    next[hint.index] = hint.sheet.after(hint.blend)
+    if not hints_solve(wash, next) { return false }
+  }
+
+  true
+}
+
+test "the hints solve every Eco wash, whichever sheet is at hand and whatever is dabbed" {
+  set_time_limit(5m)
+  number = each(1..=last_wash_number)
+  expect hints_solve(deal(WashName(:eco, number)), blank_paper)
 }
 
 test "a hint turns the sheet at hand if that would help" {
